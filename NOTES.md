@@ -1,0 +1,21 @@
+# Notes
+
+## Open questions about the spec
+- **What makes a remainder useful?** The spec doesn't say. Here a piece is worth its area times the
+  side of its largest blemish-free square, so one large, squat piece beats several strips.
+- **May a part that needs a grain come from a panel that has none?** Here it may not, since plywood
+  that was entered without its grain would otherwise spoil a part. Ask for acrylic with grain `any`.
+- **Does the sawyer confirm a plan?** Here the reply is final: the panel leaves the stock and its
+  remainders enter it. After a miscut, DROP the labels and ADD what's really left.
+- **Who may send requests?** The spec has no sign-in, so anyone who can reach the port may.
+- **Are whole millimeters fine enough?** They're the only unit. Round the blade's width up.
+
+## Rules that must always hold
+1. The part, the remainders, the scrap and the saw cuts add up exactly to the panel that was cut.
+2. I get the size and material that I asked for, never turned against its required grain.
+3. My part never has a recorded blemish on it, and a remainder never forgets one.
+4. If my terminal sends a request again, I get the same reply and no second panel is used up, even
+   after a power cut.
+5. Every cut is one that a saw can make: straight, and right across the piece in hand.
+6. I'm never told that nothing fits while a panel in the racks could give my part.
+7. A label's number never means two different pieces.
