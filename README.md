@@ -1,0 +1,3 @@
+# Find Me an Offcut
+
+A UDP server that picks the best leftover panel for a needed rectangle.

@@ -1,0 +1,43 @@
+// offcut --listen HOST:PORT [--data DIR]
+//
+// A UDP server that finds leftover panels for the parts that a shop needs. README.md describes it.
+import cli
+import error
+import net
+import serving
+import system
+import tasks
+import server/saved_state
+import ./state { database }
+import ./talk
+
+// Finds the best leftover panel for a part, and labels what the cuts leave behind.
+data Options is cli.Cli {
+  listen: net.Address,  // where terminals send their requests, over UDP
+  data: cli.File?,      // the folder that holds the stock (data by default)
+}
+
+fn serve_until_stopped(address: net.Address) {
+  _serving = serving.begin()
+  socket = net.listen_udp(address.host, address.port)
+  Console.line("listening on {address}")
+  was_told_to_stop = tasks.cancel_when(
+    () => {
+      talk.serve(socket)
+      tasks.is_canceled()
+    },
+    () => { _ = Signal.wait_for_term() },
+  )
+  if not was_told_to_stop { fail error.other("the socket failed") }
+}
+
+// The exit code is 2 for a bad option, 3 if the data is in use, 4 if it's damaged, and 1 for any
+// other failure.
+fn main() {
+  system.private_file_modes()
+  options = cli.read<Options>("offcut")
+  data: Path = options.data?.path() else "data"
+  with saved_state.Store = database.open_in(data) {
+    database.upkeep().run(() => serve_until_stopped(options.listen))
+  }
+}

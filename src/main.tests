@@ -1,0 +1,54 @@
+// These tests run the real main on a simulated network, disk and clock.
+import tasks
+import server/scenarios {
+  checkpoint, power_loss, send_sigterm, set_disk_fault, start, udp_connect_to, wait, write_bytes,
+}
+
+with scenarios
+
+fn with_server(scene: fn()) {
+  scenarios.run(main, settings: ["--listen", "127.0.0.1:8090"], scene)
+}
+
+// Sends a datagram from the named terminal. Returns the reply, which is empty if none came.
+fn send(terminal: Str, request: [u8]) -> Text {
+  udp_connect_to(terminal, 8090)
+  write_bytes(terminal, request, 10s).bytes().utf8_lossy()
+}
+
+test "each panel gets the next number, even after a power failure" {
+  with_server(() => {
+    expect send("saw", "ADD a1 birch-18 1200x800 length A3\n")
+      == "OK a1\npanel 1 birch-18 1200x800 length A3\n"
+    power_loss()
+    start([])
+    expect send("saw", "add a2 Acrylic-5 500X900 NONE B1")
+      == "OK a2\npanel 2 acrylic-5 500x900 none B1\n"
+  })
+}
+
+test "a malformed request is told why, and anything else gets no reply" {
+  with_server(() => {
+    expect send("saw", "ADD a1 birch-18 0x800 length A3") == "ERR a1 bad_size\n"
+    for datagram in ["ERR a1 bad_size\n", "OK a1\n", "ADD", "ADD a:1 birch 1x1 none A", "\0"] {
+      expect send("saw", datagram) == ""
+    }
+
+    expect send("saw", "ADD a1 birch-18 9x9 length A3{" ".repeat(1_400)}") == ""
+  })
+}
+
+test "a shutdown answers a request that has begun" {
+  with_server(() => {
+    since = checkpoint()
+    set_disk_fault(:slow(1s))
+    (reply, _) = tasks.all(
+      () => send("saw", "ADD a1 birch-18 1200x800 length A3"),
+      () => {
+        wait(100ms)
+        send_sigterm()
+      },
+    )
+    expect reply.starts_with("OK a1\n") and since.exit_codes() == [0]
+  })
+}

@@ -1,0 +1,63 @@
+// Reads a datagram into a request. README.md describes the protocol.
+import ./geometry { Dimensions, Length }
+import ./panel { Grain, Material, Panel, Rack }
+
+// A terminal makes up a new id for each request, and repeats it when it retransmits.
+pub type RequestId = Text where panel.is_name(it)
+
+type Verb = add
+
+pub type Command = add(Panel)
+
+// What's wrong with a request's arguments. The terminal gets the case's name.
+pub type Mistake = bad_arguments | bad_material | bad_size | bad_grain | bad_rack
+
+pub type Request { pub readonly id: RequestId, verb: Verb, arguments: List<Text> }
+
+// Returns none unless the datagram begins with a verb and an id. No reply does, so two servers
+// can't be tricked into answering each other forever.
+pub fn read_request(datagram: [u8]) -> Request? {
+  words = datagram.utf8_lossy().words().map(word => Text(word))
+  [verb, id, ..] = words[..] else return none
+  Request {
+    id: try RequestId.of(id),
+    verb: try Verb.from_name(verb.lower_ascii()),
+    arguments: copy words[2..],
+  }
+}
+
+pub fn Request.command(self) -> Command fails Mistake {
+  match (@verb, @arguments[..]) {
+    (:add, [material, size, grain, rack]) => :add(Panel {
+      material: parse_material(material),
+      size: parse_size(size) else fail :bad_size,
+      grain: parse_grain(grain, word_for_none: "none"),
+      rack: parse_rack(rack),
+    })
+    else => fail :bad_arguments
+  }
+}
+
+// "Birch-18" and "birch-18" are one material.
+fn parse_material(word: Str) -> Material fails Mistake {
+  Material.of(word.lower_ascii()) else fail :bad_material
+}
+
+fn parse_rack(word: Str) -> Rack fails Mistake { Rack.of(word) else fail :bad_rack }
+
+fn parse_grain(word: Str, word_for_none: Str) -> Grain? fails Mistake {
+  name = word.lower_ascii()
+  if name == word_for_none { return none }
+  Grain.from_name(name) else fail :bad_grain
+}
+
+// Reads "600x400".
+fn parse_size(word: Str) -> Dimensions? {
+  (length, width) = try parse_pair(word.lower_ascii(), 'x')
+  Dimensions { length: try Length.of(length), width: try Length.of(width) }
+}
+
+fn parse_pair(word: Str, separator: u8) -> (Int, Int)? {
+  (first, second) = word.cut(separator)
+  (try first.parse_digits(10), try (try second).parse_digits(10))
+}

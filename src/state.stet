@@ -1,0 +1,40 @@
+// The stored data, and the rules that every change to it has to follow.
+import server/saved_state
+import server/store
+import ./panel { Label, Panel }
+
+const max_panels = 10_000
+
+// Why a well-formed request wasn't carried out. The terminal gets the case's name.
+pub type Refusal = full
+
+pub type State {
+  pub readonly panels: store.Table<Label, Panel> = store.Table(max_rows: max_panels),
+  labels_issued: Int = 0,
+}
+
+pub State is store.Tables
+
+pub const database = saved_state.Database<State>.new()
+
+pub fn State.new() -> State { State {} }
+
+pub State is saved_state.Stored {
+  // This runs after every change, and nothing is saved if a rule is broken.
+  fn rules(before: State, after: State, edit tx: saved_state.Tx) {
+    labels_are_new = after.labels_issued >= before.labels_issued
+      and after.panels.all_changes(before.panels, (label, earlier, _) => {
+        earlier is not none or before.labels_issued < Int(label) <= after.labels_issued
+      })
+
+    tx.guard_rule("a new panel gets a number that was never issued", labels_are_new)
+  }
+}
+
+pub fn State.add_panel(edit self, take panel: Panel) -> Label fails Refusal {
+  if @panels.size() >= max_panels { fail :full }
+  @labels_issued += 1
+  label = Label(@labels_issued)
+  @panels.insert(label, panel)
+  label
+}

@@ -1,0 +1,57 @@
+// Receives datagrams and answers them. A change gets its reply only once it's safely on disk.
+import net
+import tasks
+import server/rules
+import ./commands
+import ./protocol { Request }
+import ./replies
+import ./state { database }
+
+// This fits in one Ethernet frame. A longer datagram is dropped.
+const max_datagram_size = 1_400
+
+// Further datagrams wait in the socket's buffer, and are lost if that fills.
+const max_requests_at_once = 64
+
+// How long a request may wait for the disk. A shutdown waits for it too.
+const time_limit = 5s
+
+data Datagram { sender: net.Peer, bytes: List<u8> }
+
+// Runs until it's canceled or the socket fails.
+pub fn serve(socket: net.Socket) {
+  tasks.workers<Datagram>(
+    max_tasks: max_requests_at_once,
+    limits: tasks.request_limits,
+    () => next_datagram(socket),
+    datagram => handle_datagram(socket, datagram),
+  )
+}
+
+fn next_datagram(socket: net.Socket) -> tasks.Next<Datagram> {
+  var bytes = List<u8>()
+  match Udp.receive(socket, edit bytes, max_datagram_size) {
+    :ok(_, sender) => :ok(Datagram { sender, bytes })
+    :refused | :timed_out => :not_yet
+    :closed | :canceled | :malformed => :done
+  }
+}
+
+fn handle_datagram(socket: net.Socket, datagram: Datagram) {
+  request = protocol.read_request(datagram.bytes) else return
+  reply = tasks.uncanceled(time_limit, () => respond(request))
+
+  // If this is lost, the terminal asks again.
+  _ = tasks.uncanceled(1s, () => Udp.reply(socket, datagram.sender, reply))
+}
+
+fn respond(request: Request) -> Text {
+  command = request.command() catch mistake { return replies.refusal(request.id, mistake.name) }
+  database.change(
+    rules.no_caller(),
+    (state, _) => commands.answer(edit state, request.id, command),
+  ) catch e {
+    Log.line("can't save a change: {e}")
+    replies.refusal(request.id, "try_again")
+  }
+}
