@@ -19,3 +19,6 @@
 5. Every cut is one that a saw can make: straight, and right across the piece in hand.
 6. I'm never told that nothing fits while a panel in the racks could give my part.
 7. A label's number never means two different pieces.
+
+## Other rules
+- A refusal is remembered like any other reply, so asking afresh takes a new id.

@@ -8,6 +8,7 @@ import serving
 import system
 import tasks
 import server/saved_state
+import server/saved_state_disk
 import ./state { database }
 import ./talk
 
@@ -37,7 +38,7 @@ fn main() {
   system.private_file_modes()
   options = cli.read<Options>("offcut")
   data: Path = options.data?.path() else "data"
-  with saved_state.Store = database.open_in(data) {
+  with saved_state.Store = saved_state_disk.open_in(database, data) {
     database.upkeep().run(() => serve_until_stopped(options.listen))
   }
 }

@@ -52,3 +52,34 @@ test "a shutdown answers a request that has begun" {
     expect reply.starts_with("OK a1\n") and since.exit_codes() == [0]
   })
 }
+
+test "a retransmission gets the first reply, from any address and after a power failure" {
+  with_server(() => {
+    first = send("saw", "ADD a1 birch-18 1200x800 length A3")
+    expect first == "OK a1\npanel 1 birch-18 1200x800 length A3\n"
+    expect send("saw", "ADD a1 birch-18 1200x800 length A3") == first
+    power_loss()
+    start([])
+    expect send("rebooted", "ADD  a1 birch-18 1200x800 length A3\r\n") == first
+    expect send("saw", "ADD a2 oak 5x5 none B").starts_with("OK a2\npanel 2 ")
+  })
+}
+
+test "an id can't be used for a different request" {
+  with_server(() => {
+    first = send("saw", "ADD a1 oak 5x5 none B")
+    expect send("saw", "ADD a1 oak 5x6 none B") == "ERR a1 id_reused\n"
+    expect send("saw", "ADD a1 oak 5x5 none B") == first
+  })
+}
+
+test "with a full disk, a repeat is still answered and a new request can be tried again" {
+  with_server(() => {
+    first = send("saw", "ADD a1 oak 5x5 none B")
+    set_disk_fault(:full)
+    expect send("saw", "ADD a2 oak 6x6 none B") == "ERR a2 try_again\n"
+    expect send("saw", "ADD a1 oak 5x5 none B") == first
+    set_disk_fault(:ok)
+    expect send("saw", "ADD a2 oak 6x6 none B") == "OK a2\npanel 2 oak 6x6 none B\n"
+  })
+}

@@ -26,6 +26,9 @@ pub fn read_request(datagram: [u8]) -> Request? {
   }
 }
 
+// Two requests are the same if this is, however their words were spaced.
+pub fn Request.text(self) -> Text { "{@verb.name} {@arguments.join(" ")}" }
+
 pub fn Request.command(self) -> Command fails Mistake {
   match (@verb, @arguments[..]) {
     (:add, [material, size, grain, rack]) => :add(Panel {

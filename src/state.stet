@@ -2,15 +2,21 @@
 import server/saved_state
 import server/store
 import ./panel { Label, Panel }
+import ./protocol { RequestId }
 
 const max_panels = 10_000
 
 // Why a well-formed request wasn't carried out. The terminal gets the case's name.
 pub type Refusal = full
 
+// The reply is kept as it was sent, so a repeat doesn't depend on the stock, the options or the
+// build.
+pub data Receipt { request: Text, reply: Text }
+
 pub type State {
   pub readonly panels: store.Table<Label, Panel> = store.Table(max_rows: max_panels),
   labels_issued: Int = 0,
+  pub receipts: store.Table<RequestId, Receipt, store.OnDisk> = store.Table(),
 }
 
 pub State is store.Tables
@@ -28,6 +34,9 @@ pub State is saved_state.Stored {
       })
 
     tx.guard_rule("a new panel gets a number that was never issued", labels_are_new)
+
+    receipts_are_fixed = after.receipts.all_old_rows(before.receipts, _ => false)
+    tx.guard_rule("a receipt is never changed or removed", receipts_are_fixed)
   }
 }
 

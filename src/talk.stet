@@ -49,7 +49,7 @@ fn respond(request: Request) -> Text {
   command = request.command() catch mistake { return replies.refusal(request.id, mistake.name) }
   database.change(
     rules.no_caller(),
-    (state, _) => commands.answer(edit state, request.id, command),
+    (state, _) => commands.answer_once(edit state, request.id, request.text(), command),
   ) catch e {
     Log.line("can't save a change: {e}")
     replies.refusal(request.id, "try_again")
