@@ -1,7 +1,13 @@
 // Carries out the commands. Nothing here waits, so the tests need no fakes.
+import ./panel { Label }
 import ./protocol { Command, RequestId }
 import ./replies
 import ./state { Receipt, Refusal, State }
+
+pub fn show(state: State, id: RequestId, label: Label) -> Text {
+  panel = state.panel(label) catch refusal { return replies.refusal(id, refusal.name) }
+  replies.ok(id, replies.panel_lines(label, panel))
+}
 
 // Returns the reply. `request` is the text that `command` was read from.
 //

@@ -1,8 +1,30 @@
 // Sizes and rectangles, in whole millimeters.
+//
+// A panel lies with its label at the bottom left corner, which is (0, 0). x runs along its length,
+// and y along its width.
 
 pub const max_side = 10_000
 
 pub type Length = Int where 1 <= it <= max_side
+pub type Offset = Int where 0 <= it <= max_side
 
 // The length needn't be the longer side. It's just the one that's written first.
 pub data Dimensions { length: Length, width: Length }
+
+pub data Rect { left: Offset, bottom: Offset, right: Offset, top: Offset }
+  where left < right and bottom < top
+
+pub fn Dimensions.outline(self) -> Rect { Rect { left: 0, bottom: 0, right: @length, top: @width } }
+
+// Returns none if it would reach beyond the largest panel.
+pub fn Dimensions.at(self, x: Offset, y: Offset) -> Rect? {
+  Rect { left: x, bottom: y, right: try Offset.of(x + @length), top: try Offset.of(y + @width) }
+}
+
+pub fn Rect.size(self) -> Dimensions {
+  Dimensions { length: @right - @left, width: @top - @bottom }
+}
+
+pub fn Rect.contains(self, other: Rect) -> Bool {
+  @left <= other.left and other.right <= @right and @bottom <= other.bottom and other.top <= @top
+}

@@ -83,3 +83,15 @@ test "with a full disk, a repeat is still answered and a new request can be trie
     expect send("saw", "ADD a2 oak 6x6 none B") == "OK a2\npanel 2 oak 6x6 none B\n"
   })
 }
+
+test "a panel is shown with its blemishes, which have to be on it" {
+  with_server(() => {
+    lines = "panel 1 oak 900x600 width B\nblemish 30x20@870,580\nblemish 5x600@0,0\n"
+    expect send("saw", "ADD a1 oak 900x600 width B 30x20@870,580 5x600@0,0") == "OK a1\n{lines}"
+    expect send("saw", "SHOW s 1") == "OK s\n{lines}"
+    expect send("saw", "ADD a2 oak 900x600 width B 30x20@871,580") == "ERR a2 blemish_outside\n"
+    expect send("saw", "ADD a3 oak 900x600 width B{" 1x1@0,0".repeat(17)}")
+      == "ERR a3 too_many_blemishes\n"
+    expect send("saw", "SHOW s 2") == "ERR s no_such_panel\n"
+  })
+}

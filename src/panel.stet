@@ -1,5 +1,7 @@
 // A leftover panel in a rack.
-import ./geometry { Dimensions }
+import ./geometry { Dimensions, Rect }
+
+pub const max_blemishes = 16
 
 pub type Label = distinct Int  // The number that's written on a panel.
 
@@ -9,7 +11,21 @@ pub type Rack = Text where is_name(it)
 // The side that the grain runs along.
 pub type Grain = length | width
 
-pub data Panel { material: Material, size: Dimensions, grain: Grain?, rack: Rack }
+pub data Panel {
+  material: Material,
+  size: Dimensions,
+  grain: Grain?,
+  rack: Rack,
+  blemishes: List<Rect> = [],
+} where blemishes.size <= max_blemishes
+
+pub type BlemishError = too_many_blemishes | blemish_outside
+
+pub fn Panel.mark(edit self, blemish: Rect) fails BlemishError {
+  if not @size.outline().contains(blemish) { fail :blemish_outside }
+  if @blemishes.size >= max_blemishes { fail :too_many_blemishes }
+  @blemishes.push(blemish)
+}
 
 pub fn is_name(text: Str) -> Bool {
   1 <= text.size <= 40

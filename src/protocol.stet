@@ -1,16 +1,26 @@
 // Reads a datagram into a request. README.md describes the protocol.
-import ./geometry { Dimensions, Length }
-import ./panel { Grain, Material, Panel, Rack }
+import ./geometry { Dimensions, Length, Offset, Rect }
+import ./panel { BlemishError, Grain, Label, Material, Panel, Rack }
 
 // A terminal makes up a new id for each request, and repeats it when it retransmits.
 pub type RequestId = Text where panel.is_name(it)
 
-type Verb = add
+type Verb = show | add
+
+// Only a command changes the stock, so only a command needs a receipt.
+pub type Action = show(Label) | command(Command)
 
 pub type Command = add(Panel)
 
 // What's wrong with a request's arguments. The terminal gets the case's name.
-pub type Mistake = bad_arguments | bad_material | bad_size | bad_grain | bad_rack
+pub type Mistake =
+  | bad_arguments
+  | bad_material
+  | bad_size
+  | bad_grain
+  | bad_rack
+  | bad_label
+  | bad_blemish
 
 pub type Request { pub readonly id: RequestId, verb: Verb, arguments: List<Text> }
 
@@ -29,16 +39,26 @@ pub fn read_request(datagram: [u8]) -> Request? {
 // Two requests are the same if this is, however their words were spaced.
 pub fn Request.text(self) -> Text { "{@verb.name} {@arguments.join(" ")}" }
 
-pub fn Request.command(self) -> Command fails Mistake {
+pub fn Request.action(self) -> Action fails Mistake | BlemishError {
   match (@verb, @arguments[..]) {
-    (:add, [material, size, grain, rack]) => :add(Panel {
-      material: parse_material(material),
-      size: parse_size(size) else fail :bad_size,
-      grain: parse_grain(grain, word_for_none: "none"),
-      rack: parse_rack(rack),
-    })
-    else => fail :bad_arguments
+    (:show, [label]) => :show(parse_label(label))
+    (:add, [material, size, grain, rack, ..]) => {
+      var panel = Panel {
+        material: parse_material(material),
+        size: parse_size(size) else fail Mistake.bad_size,
+        grain: parse_grain(grain, word_for_none: "none"),
+        rack: parse_rack(rack),
+      }
+
+      for word in @arguments[4..] { panel.mark(parse_rect(word) else fail Mistake.bad_blemish) }
+      :command(:add(panel))
+    }
+    else => fail Mistake.bad_arguments
   }
+}
+
+fn parse_label(word: Str) -> Label fails Mistake {
+  Label(word.parse_digits(10) else fail :bad_label)
 }
 
 // "Birch-18" and "birch-18" are one material.
@@ -58,6 +78,13 @@ fn parse_grain(word: Str, word_for_none: Str) -> Grain? fails Mistake {
 fn parse_size(word: Str) -> Dimensions? {
   (length, width) = try parse_pair(word.lower_ascii(), 'x')
   Dimensions { length: try Length.of(length), width: try Length.of(width) }
+}
+
+// Reads "30x20@100,250".
+fn parse_rect(word: Str) -> Rect? {
+  (size, corner) = word.cut('@')
+  (x, y) = try parse_pair(try corner, ',')
+  (try parse_size(size)).at(try Offset.of(x), try Offset.of(y))
 }
 
 fn parse_pair(word: Str, separator: u8) -> (Int, Int)? {

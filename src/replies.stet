@@ -1,5 +1,5 @@
 // The text of each reply. README.md describes the protocol.
-import ./geometry { Dimensions }
+import ./geometry { Dimensions, Rect }
 import ./panel { Label, Panel }
 import ./protocol { RequestId }
 
@@ -9,7 +9,11 @@ pub fn ok(id: RequestId, body: Str) -> Text { "OK {id}\n{body}" }
 // `reason` is the name of a case.
 pub fn refusal(id: RequestId, reason: Str) -> Text { "ERR {id} {reason}\n" }
 
-pub fn panel_lines(label: Label, panel: Panel) -> Text { "panel {label_text(label, panel)}\n" }
+pub fn panel_lines(label: Label, panel: Panel) -> Text {
+  var lines = "panel {label_text(label, panel)}\n"
+  for blemish in panel.blemishes { lines.add("blemish {rect_text(blemish)}\n") }
+  lines
+}
 
 // What to write on a panel's label.
 fn label_text(label: Label, panel: Panel) -> Text {
@@ -18,3 +22,5 @@ fn label_text(label: Label, panel: Panel) -> Text {
 }
 
 fn size_text(size: Dimensions) -> Text { "{size.length}x{size.width}" }
+
+fn rect_text(rect: Rect) -> Text { "{size_text(rect.size())}@{rect.left},{rect.bottom}" }

@@ -7,7 +7,7 @@ import ./protocol { RequestId }
 const max_panels = 10_000
 
 // Why a well-formed request wasn't carried out. The terminal gets the case's name.
-pub type Refusal = full
+pub type Refusal = full | no_such_panel
 
 // The reply is kept as it was sent, so a repeat doesn't depend on the stock, the options or the
 // build.
@@ -38,6 +38,10 @@ pub State is saved_state.Stored {
     receipts_are_fixed = after.receipts.all_old_rows(before.receipts, _ => false)
     tx.guard_rule("a receipt is never changed or removed", receipts_are_fixed)
   }
+}
+
+pub fn State.panel(self, label: Label) -> Panel fails Refusal {
+  @panels.get(label) else fail :no_such_panel
 }
 
 pub fn State.add_panel(edit self, take panel: Panel) -> Label fails Refusal {

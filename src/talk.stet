@@ -3,7 +3,8 @@ import net
 import tasks
 import server/rules
 import ./commands
-import ./protocol { Request }
+import ./panel { BlemishError }
+import ./protocol { Command, Mistake, Request }
 import ./replies
 import ./state { database }
 
@@ -46,7 +47,20 @@ fn handle_datagram(socket: net.Socket, datagram: Datagram) {
 }
 
 fn respond(request: Request) -> Text {
-  command = request.command() catch mistake { return replies.refusal(request.id, mistake.name) }
+  action = request.action() catch e {
+    return replies.refusal(request.id, match e {
+      Mistake(mistake) => mistake.name
+      BlemishError(mistake) => mistake.name
+    })
+  }
+
+  match action {
+    :show(label) => commands.show(database.state(), request.id, label)
+    :command(command) => save_and_answer(request, command)
+  }
+}
+
+fn save_and_answer(request: Request, command: Command) -> Text {
   database.change(
     rules.no_caller(),
     (state, _) => commands.answer_once(edit state, request.id, request.text(), command),
