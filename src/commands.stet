@@ -1,5 +1,5 @@
 // Carries out the commands. Nothing here waits, so the tests need no fakes.
-import ./panel { Label }
+import ./panel { BlemishError, Label }
 import ./protocol { Command, RequestId }
 import ./replies
 import ./state { Receipt, Refusal, State }
@@ -38,12 +38,29 @@ pub fn answer_once(edit state: State, id: RequestId, request: Str, command: Comm
 }
 
 fn answer(edit state: State, id: RequestId, command: Command) -> Text {
-  body = run(edit state, command) catch refusal { return replies.refusal(id, refusal.name) }
+  body = run(edit state, command) catch e {
+    return replies.refusal(id, match e {
+      Refusal(refusal) => refusal.name
+      BlemishError(refusal) => refusal.name
+    })
+  }
+
   replies.ok(id, body)
 }
 
-fn run(edit state: State, command: Command) -> Text fails Refusal {
+fn run(edit state: State, command: Command) -> Text fails Refusal | BlemishError {
+  // A refusal is saved along with its receipt, so it mustn't leave any edit behind.
+  claim if fails { identical(state, old state) }
+
   match command {
     :add(panel) => replies.panel_lines(state.add_panel(panel), panel)
+    :mark(label, blemish) =>
+      replies.panel_lines(label, state.edit_panel(label, panel => panel.mark(blemish)))
+    :move(label, rack) =>
+      replies.panel_lines(label, state.edit_panel(label, panel => { panel.rack = rack }))
+    :drop(label) => {
+      state.remove_panel(label)
+      ""
+    }
   }
 }

@@ -5,12 +5,12 @@ import ./panel { BlemishError, Grain, Label, Material, Panel, Rack }
 // A terminal makes up a new id for each request, and repeats it when it retransmits.
 pub type RequestId = Text where panel.is_name(it)
 
-type Verb = show | add
+type Verb = show | add | mark | move | drop
 
 // Only a command changes the stock, so only a command needs a receipt.
 pub type Action = show(Label) | command(Command)
 
-pub type Command = add(Panel)
+pub type Command = add(Panel) | mark(Label, Rect) | move(Label, Rack) | drop(Label)
 
 // What's wrong with a request's arguments. The terminal gets the case's name.
 pub type Mistake =
@@ -50,9 +50,12 @@ pub fn Request.action(self) -> Action fails Mistake | BlemishError {
         rack: parse_rack(rack),
       }
 
-      for word in @arguments[4..] { panel.mark(parse_rect(word) else fail Mistake.bad_blemish) }
+      for word in @arguments[4..] { panel.mark(parse_blemish(word)) }
       :command(:add(panel))
     }
+    (:mark, [label, blemish]) => :command(:mark(parse_label(label), parse_blemish(blemish)))
+    (:move, [label, rack]) => :command(:move(parse_label(label), parse_rack(rack)))
+    (:drop, [label]) => :command(:drop(parse_label(label)))
     else => fail Mistake.bad_arguments
   }
 }
@@ -67,6 +70,8 @@ fn parse_material(word: Str) -> Material fails Mistake {
 }
 
 fn parse_rack(word: Str) -> Rack fails Mistake { Rack.of(word) else fail :bad_rack }
+
+fn parse_blemish(word: Str) -> Rect fails Mistake { parse_rect(word) else fail :bad_blemish }
 
 fn parse_grain(word: Str, word_for_none: Str) -> Grain? fails Mistake {
   name = word.lower_ascii()

@@ -1,7 +1,7 @@
 // The stored data, and the rules that every change to it has to follow.
 import server/saved_state
 import server/store
-import ./panel { Label, Panel }
+import ./panel { BlemishError, Label, Panel }
 import ./protocol { RequestId }
 
 const max_panels = 10_000
@@ -50,4 +50,21 @@ pub fn State.add_panel(edit self, take panel: Panel) -> Label fails Refusal {
   label = Label(@labels_issued)
   @panels.insert(label, panel)
   label
+}
+
+// Returns the panel as it is afterward.
+pub fn State.edit_panel(
+  edit self,
+  label: Label,
+  change: fn(edit Panel) fails BlemishError,
+) -> Panel {
+  var panel = @panel(label)
+  change(edit panel)
+  @panels.put(label, panel)
+  panel
+}
+
+pub fn State.remove_panel(edit self, label: Label) fails Refusal {
+  if not @panels.has(label) { fail :no_such_panel }
+  @panels.remove(label)
 }
