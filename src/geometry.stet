@@ -28,3 +28,10 @@ pub fn Rect.size(self) -> Dimensions {
 pub fn Rect.contains(self, other: Rect) -> Bool {
   @left <= other.left and other.right <= @right and @bottom <= other.bottom and other.top <= @top
 }
+
+pub fn Rect.area(self) -> Int { (@right - @left) * (@top - @bottom) }
+
+// Whether the square millimeter whose bottom left corner is (x, y) is in the rectangle.
+pub spec fn Rect.covers(self, x: Int, y: Int) -> Bool {
+  @left <= x < @right and @bottom <= y < @top
+}
