@@ -29,6 +29,23 @@ pub fn Rect.contains(self, other: Rect) -> Bool {
   @left <= other.left and other.right <= @right and @bottom <= other.bottom and other.top <= @top
 }
 
+// Rectangles that only touch don't overlap.
+pub fn Rect.overlaps(self, other: Rect) -> Bool {
+  @left < other.right and other.left < @right and @bottom < other.top and other.bottom < @top
+}
+
+pub fn Rect.intersection(self, other: Rect) -> Rect? {
+  if not @overlaps(other) { return none }
+  Rect {
+    left: max(@left, other.left),
+    bottom: max(@bottom, other.bottom),
+    right: min(@right, other.right),
+    top: min(@top, other.top),
+  }
+}
+
+pub fn Rect.shorter_side(self) -> Length { min(@right - @left, @top - @bottom) }
+
 pub fn Rect.area(self) -> Int { (@right - @left) * (@top - @bottom) }
 
 // Whether the square millimeter whose bottom left corner is (x, y) is in the rectangle.
