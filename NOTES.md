@@ -2,7 +2,7 @@
 
 ## Open questions about the spec
 - **What makes a remainder useful?** The spec doesn't say. Here a piece is worth its area times the
-  side of its largest blemish-free square, so one large, squat piece beats several strips.
+  area of its largest blemish-free rectangle, so one large piece beats several small ones.
 - **May a part that needs a grain come from a panel that has none?** Here it may not, since plywood
   that was entered without its grain would otherwise spoil a part. Ask for acrylic with grain `any`.
 - **Does the sawyer confirm a plan?** Here the reply is final: the panel leaves the stock and its

@@ -14,6 +14,8 @@ pub data Dimensions { length: Length, width: Length }
 pub data Rect { left: Offset, bottom: Offset, right: Offset, top: Offset }
   where left < right and bottom < top
 
+pub fn Dimensions.turned(self) -> Dimensions { Dimensions { length: @width, width: @length } }
+
 pub fn Dimensions.outline(self) -> Rect { Rect { left: 0, bottom: 0, right: @length, top: @width } }
 
 // Returns none if it would reach beyond the largest panel.

@@ -1,0 +1,39 @@
+const shelf = Dimensions { length: 600, width: 400 }
+
+fn oak(grain: Grain?, blemishes: List<Rect> = []) -> Panel {
+  Panel {
+    material: "oak",
+    size: Dimensions { length: 900, width: 500 },
+    grain,
+    rack: "A",
+    blemishes,
+  }
+}
+
+fn corners_of_spots(panel: Panel, grain: Grain?) -> List<(Int, Int)> {
+  spots = Part { material: "oak", size: shelf, grain }.spots(panel, clear_areas.of(panel))
+  spots.map(spot => (Int(spot.left), Int(spot.bottom)))
+}
+
+test "a part is turned only to follow the grain, or if it needs none" {
+  across = Part { material: "oak", size: shelf, grain: :width }
+  expect across.footprints(oak(:width)) == [shelf]
+  expect across.footprints(oak(:length)) == [shelf.turned()]
+  expect across.footprints(oak(none)).is_empty()
+  expect Part { ..across, grain: none }.footprints(oak(:length)) == [shelf, shelf.turned()]
+  expect Part { ..across, material: "ash" }.footprints(oak(:width)).is_empty()
+}
+
+test "a part is tried in each corner, unless it would only fit against its grain" {
+  expect corners_of_spots(oak(:length), :length) == [(0, 0), (300, 0), (0, 100), (300, 100)]
+  expect corners_of_spots(oak(:width), :length).is_empty()
+}
+
+test "a part may touch a blemish, but not cover any of it" {
+  cracks = [
+    Rect { left: 99, bottom: 0, right: 100, top: 500 },
+    Rect { left: 700, bottom: 0, right: 701, top: 500 },
+  ]
+  expect corners_of_spots(oak(none, cracks), none) == [(100, 0), (100, 100)]
+  expect corners_of_spots(oak(none, [cracks[0], Rect { ..cracks[1], left: 699 }]), none).is_empty()
+}
