@@ -1,0 +1,116 @@
+// Decides where to cut a part from, and in what order to make the cuts.
+import ./clear_areas
+import ./geometry { Length, Rect }
+import ./panel { Panel }
+import ./part { gives, Part }
+import ./sawing { Blade, Cut, cut_beside, Layout, Side }
+
+// A remainder is kept if it has a clear square whose side is `min_side`.
+pub data Shop { blade: Blade, min_side: Length }
+
+pub type Plan { pub readonly panel: Panel, pub readonly part: Part, pub readonly layout: Layout }
+  // The cuts start from the whole panel, and what they leave is the part.
+  claim @layout.whole == @panel.size.outline() and gives(@panel, @layout.rest, @part)
+
+// A piece is worth its area times the area of its largest clear rectangle. That grows faster than
+// the area does, so cutting into a large piece costs more than using up a small one.
+//
+// `areas` are the clear areas of the panel that the piece is in.
+fn worth(piece: Rect, areas: [Rect], min_side: Length) -> Int {
+  var largest = 0
+  for area in areas {
+    clear = area.intersection(piece) else continue
+    if clear.shorter_side() >= min_side { largest = max(largest, clear.area()) }
+  }
+
+  piece.area() * largest
+}
+
+pub fn Shop.keeps(self, remainder: Panel) -> Bool {
+  worth(remainder.size.outline(), clear_areas.of(remainder), @min_side) > 0
+}
+
+// An order of cuts. Only the first is recorded, since the rest are the best order for what it
+// leaves.
+data Order { first: Cut?, kept_worth: Int, cut_count: Int }
+
+// Tries every order of the cuts that free `spot` from `piece`. There are four cuts at most.
+fn Shop.best_order(self, piece: Rect, spot: Rect, areas: [Rect]) -> Order {
+  require piece.contains(spot)
+  claim if result.first is some(cut) {
+    cut.piece == piece and cut.rest.contains(spot)
+  } else {
+    piece == spot
+  }
+
+  var best = Order { first: none, kept_worth: 0, cut_count: 0 }
+  for side in Side.all {
+    cut = cut_beside(piece, spot, side, @blade) else continue
+    later = @best_order(cut.rest, spot, areas)
+    offcut_worth = if cut.offcut is some(offcut) { worth(offcut, areas, @min_side) } else { 0 }
+    kept_worth = offcut_worth + later.kept_worth
+    if best.first is none or kept_worth > best.kept_worth {
+      best = Order { first: cut, kept_worth, cut_count: later.cut_count + 1 }
+    }
+  }
+
+  best
+}
+
+// Less is better: first the worth that the racks lose, and then the number of cuts.
+data Cost { loss: Int, cut_count: Int }
+Cost is Ordered
+
+data Option { spot: Rect, cost: Cost }
+
+fn Shop.best_option(self, panel: Panel, part: Part) -> Option? {
+  claim if result is some(option) {
+    gives(panel, option.spot, part)
+  } else {
+    every spot: Rect { not gives(panel, spot, part) }
+  }
+
+  areas = clear_areas.of(panel)
+  outline = panel.size.outline()
+
+  // Even a panel that's too small to have been kept counts, so that the smallest such goes first.
+  panel_worth = worth(outline, areas, 1)
+  options = part.spots(panel, areas).map(spot => {
+    order = @best_order(outline, spot, areas)
+    Option { spot, cost: Cost { loss: panel_worth - order.kept_worth, cut_count: order.cut_count } }
+  })
+
+  options.min_by(option => option.cost)
+}
+
+fn Shop.plan_at(self, panel: Panel, spot: Rect, part: Part) -> Plan {
+  proved require gives(panel, spot, part)
+  claim result.panel == panel and result.part == part
+
+  areas = clear_areas.of(panel)
+  var layout = Layout(panel.size.outline())
+  while @best_order(layout.rest, spot, areas).first is some(cut) { layout.add(cut) }
+
+  Plan { panel, part, layout }
+}
+
+// Returns the best plan and its panel's position in the list. Of equals, the first wins.
+pub fn Shop.choose(self, panels: [Panel], part: Part) -> (Size, Plan)? {
+  claim if result is some((index, plan)) { panels.get(index) == plan.panel and plan.part == part }
+
+  // If any panel could give the part, there's a plan.
+  claim if result is none {
+    every panel in panels {
+      every spot: Rect { not gives(panel, spot, part) }
+    }
+  }
+
+  var best: (Size, Option)? = none
+  for index, panel in panels {
+    option = @best_option(panel, part) else continue
+    if best is not some((_, leader)) or option.cost < leader.cost { best = (index, option) }
+  }
+
+  (index, option) = try best
+  (index, @plan_at(panels[index], option.spot, part))
+}

@@ -1,0 +1,78 @@
+import ./geometry { Dimensions, Offset }
+
+const shop = Shop { blade: 3, min_side: 100 }
+
+fn rect(length: Length, width: Length, x: Offset, y: Offset) -> Rect {
+  Dimensions { length, width }.at(x, y) else panic("it's too large")
+}
+
+fn oak(length: Length, width: Length, blemishes: List<Rect> = []) -> Panel {
+  Panel {
+    material: "oak",
+    size: Dimensions { length, width },
+    grain: :length,
+    rack: "A",
+    blemishes,
+  }
+}
+
+const shelf = Part { material: "oak", size: Dimensions { length: 600, width: 400 }, grain: :length }
+
+fn chosen(panels: [Panel]) -> Size? { shop.choose(panels, shelf)?.0 }
+
+fn layout_on(panel: Panel, part: Part = shelf) -> Layout {
+  (_, plan) = shop.choose([panel], part) else panic("it doesn't fit")
+  plan.layout
+}
+
+fn offcuts(layout: Layout) -> List<Rect> { layout.cuts.filter_map(cut => cut.offcut) }
+
+test "an exact fit is used first, and needs no cuts" {
+  expect chosen([oak(2440, 1220), oak(601, 400), oak(600, 400), oak(900, 400)]) == 2
+  expect layout_on(oak(600, 400)).cuts.is_empty()
+}
+
+test "a near fit is used before a sheet or a long strip is cut into" {
+  expect chosen([oak(2440, 1220), oak(2440, 400), oak(650, 450)]) == 2
+}
+
+test "a slightly larger panel wins if it leaves a remainder in place of scrap" {
+  expect chosen([oak(699, 499), oak(900, 400)]) == 1
+}
+
+test "of two like panels the first is used, unless the other is blemished" {
+  expect chosen([oak(900, 400), oak(900, 400)]) == 0
+  expect chosen([oak(900, 400), oak(900, 400, [rect(20, 20, 850, 200)])]) == 1
+}
+
+test "there's no plan if every panel is too small, too blemished or has the wrong grain" {
+  expect chosen([]) is none
+  expect chosen([oak(599, 900), oak(400, 600), oak(900, 500, [rect(9, 9, 450, 250)])]) is none
+}
+
+test "the cuts are ordered to leave one large remainder" {
+  expect offcuts(layout_on(oak(2440, 1220))) == [rect(1837, 1220, 603, 0), rect(600, 817, 0, 403)]
+  expect offcuts(layout_on(oak(800, 2000))) == [rect(800, 1597, 0, 403), rect(197, 400, 603, 0)]
+}
+
+test "the part is cut where that puts a blemish in the scrap" {
+  layout = layout_on(oak(2000, 450, [rect(30, 30, 1700, 10)]))
+  expect layout.rest == rect(600, 400, 1400, 50)
+  expect offcuts(layout) == [rect(1397, 450, 0, 0), rect(600, 47, 1400, 0)]
+}
+
+test "a part can come from between four blemished edges" {
+  edges = [rect(50, 500, 0, 0), rect(50, 500, 650, 0), rect(700, 50, 0, 0), rect(700, 50, 0, 450)]
+  layout = layout_on(oak(700, 500, edges))
+  expect layout.rest == rect(600, 400, 50, 50) and layout.cuts.size == 4
+}
+
+test "a part that needs no grain is turned if that saves material" {
+  expect layout_on(oak(1500, 600), Part { ..shelf, grain: none }).rest == rect(400, 600, 0, 0)
+}
+
+test "a remainder is kept only if it has a clear square of the least size" {
+  expect shop.keeps(oak(100, 100)) and not shop.keeps(oak(2000, 99))
+  expect shop.keeps(oak(200, 100, [rect(1, 1, 99, 50)]))
+  expect not shop.keeps(oak(200, 100, [rect(2, 1, 99, 50)]))
+}
