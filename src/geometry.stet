@@ -46,6 +46,18 @@ pub fn Rect.intersection(self, other: Rect) -> Rect? {
   }
 }
 
+// The same rectangle, measured from the corner of another that contains it.
+pub fn Rect.relative_to(self, outer: Rect) -> Rect {
+  require outer.contains(self)
+
+  Rect {
+    left: @left - outer.left,
+    bottom: @bottom - outer.bottom,
+    right: @right - outer.left,
+    top: @top - outer.bottom,
+  }
+}
+
 pub fn Rect.shorter_side(self) -> Length { min(@right - @left, @top - @bottom) }
 
 pub fn Rect.area(self) -> Int { (@right - @left) * (@top - @bottom) }

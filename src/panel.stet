@@ -27,6 +27,25 @@ pub fn Panel.mark(edit self, blemish: Rect) fails BlemishError {
   @blemishes.push(blemish)
 }
 
+spec fn Panel.is_blemished_at(self, x: Int, y: Int) -> Bool {
+  any blemish in @blemishes { blemish.covers(x, y) }
+}
+
+// The panel that `rect` becomes once it's sawn out. It isn't turned, and goes back in the same
+// rack.
+pub fn Panel.piece(self, rect: Rect) -> Panel {
+  claim result.size == rect.size() and result.material == @material and result.grain == @grain
+
+  // It has just the blemishes that were on that part of the panel, each in the same place.
+  claim every x: Int, y: Int {
+    result.is_blemished_at(x - rect.left, y - rect.bottom)
+      == (rect.covers(x, y) and @is_blemished_at(x, y))
+  }
+
+  blemishes = @blemishes.filter_map(blemish => (try blemish.intersection(rect)).relative_to(rect))
+  Panel { ..self, size: rect.size(), blemishes }
+}
+
 pub fn is_name(text: Str) -> Bool {
   1 <= text.size <= 40
     and text.bytes.all(c => c is 'a'..='z' | 'A'..='Z' | '0'..='9' | '-' | '_' | '.' | '/')
