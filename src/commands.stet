@@ -1,5 +1,7 @@
 // Carries out the commands. Nothing here waits, so the tests need no fakes.
 import ./panel { BlemishError, Label }
+import ./part { Part }
+import ./planner { Shop }
 import ./protocol { Command, RequestId }
 import ./replies
 import ./state { Receipt, Refusal, State }
@@ -13,7 +15,13 @@ pub fn show(state: State, id: RequestId, label: Label) -> Text {
 //
 // A refusal gets a receipt too. Otherwise a late copy of a refused request could be carried out
 // after the terminal had been told that it wasn't.
-pub fn answer_once(edit state: State, id: RequestId, request: Str, command: Command) -> Text {
+pub fn answer_once(
+  edit state: State,
+  shop: Shop,
+  id: RequestId,
+  request: Str,
+  command: Command,
+) -> Text {
   spec earlier = (old state).receipts.row(id)
 
   // A retransmitted request gets the first reply, and changes nothing.
@@ -32,13 +40,13 @@ pub fn answer_once(edit state: State, id: RequestId, request: Str, command: Comm
     return if receipt.request == request { receipt.reply } else { replies.refusal(id, "id_reused") }
   }
 
-  reply = answer(edit state, id, command)
+  reply = answer(edit state, shop, id, command)
   state.receipts.insert(id, Receipt { request, reply })
   reply
 }
 
-fn answer(edit state: State, id: RequestId, command: Command) -> Text {
-  body = run(edit state, command) catch e {
+fn answer(edit state: State, shop: Shop, id: RequestId, command: Command) -> Text {
+  body = run(edit state, shop, command) catch e {
     return replies.refusal(id, match e {
       Refusal(refusal) => refusal.name
       BlemishError(refusal) => refusal.name
@@ -48,11 +56,12 @@ fn answer(edit state: State, id: RequestId, command: Command) -> Text {
   replies.ok(id, body)
 }
 
-fn run(edit state: State, command: Command) -> Text fails Refusal | BlemishError {
+fn run(edit state: State, shop: Shop, command: Command) -> Text fails Refusal | BlemishError {
   // A refusal is saved along with its receipt, so it mustn't leave any edit behind.
   claim if fails { identical(state, old state) }
 
   match command {
+    :cut(part) => cut_part(edit state, shop, part)
     :add(panel) => replies.panel_lines(state.add_panel(panel), panel)
     :mark(label, blemish) =>
       replies.panel_lines(label, state.edit_panel(label, panel => panel.mark(blemish)))
@@ -63,4 +72,12 @@ fn run(edit state: State, command: Command) -> Text fails Refusal | BlemishError
       ""
     }
   }
+}
+
+fn cut_part(edit state: State, shop: Shop, part: Part) -> Text fails Refusal {
+  // The panels are in the order of their numbers, so the oldest of equals is used.
+  (index, plan) = shop.choose(state.panels.all().values(), part) else fail :no_fit
+  label = state.panels.all().keys()[index]
+  new_labels = state.replace_panel(label, plan.layout.cuts.map(cut => shop.remainder(plan, cut)))
+  replies.plan_lines(label, plan, new_labels)
 }

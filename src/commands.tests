@@ -1,10 +1,12 @@
+const shop = Shop { blade: 3, min_side: 100 }
+
 // Handles a request as talk.stet does, but without a disk.
 fn send(edit state: State, line: Str) -> Text {
   request = protocol.read_request(line) else panic("it isn't a request")
   action = request.action() catch _ { panic("it's malformed") }
   match action {
     :show(label) => show(state, request.id, label)
-    :command(command) => answer_once(edit state, request.id, request.text(), command)
+    :command(command) => answer_once(edit state, shop, request.id, request.text(), command)
   }
 }
 
@@ -34,4 +36,58 @@ test "a late copy of a refused request is still refused" {
   _ = send(edit state, "ADD b oak 900x600 width B")
   expect send(edit state, "DROP a 1") == "ERR a no_such_panel\n"
   expect state.panels.size() == 1
+}
+
+test "a plan gives the rack, the cuts and the new labels, and the stock follows it" {
+  var state = State.new()
+  _ = send(edit state, "ADD a birch-18 1200x800 length A3 40x40@100,20 20x20@1170,700")
+  expect send(edit state, "CUT b birch-18 600x700 length") == """
+    OK b
+    take 1 birch-18 1200x800 length A3
+    part 600x700@0,100
+    cut right 3x800@600,0 leaves 600x800
+    keep 597x800@603,0
+    label 2 birch-18 597x800 length A3
+    cut bottom 600x3@0,97 leaves 600x700
+    scrap 600x97@0,0
+    area 960000 part 420000 keep 477600 scrap 58200 kerf 4200
+
+    """
+  expect send(edit state, "SHOW c 1") == "ERR c no_such_panel\n"
+  expect send(edit state, "SHOW c 2")
+    == "OK c\npanel 2 birch-18 597x800 length A3\nblemish 20x20@567,700\n"
+}
+
+test "a cut that only shaves an edge leaves no piece" {
+  var state = State.new()
+  _ = send(edit state, "ADD a acrylic 402x600 none B")
+  expect send(edit state, "CUT b acrylic 600x400 any") == """
+    OK b
+    take 1 acrylic 402x600 none B
+    part 400x600@0,0
+    cut right 2x600@400,0 leaves 400x600
+    area 241200 part 240000 keep 0 scrap 0 kerf 1200
+
+    """
+}
+
+test "a part isn't cut from the wrong material or against its grain" {
+  var state = State.new()
+  _ = send(edit state, "ADD a oak 900x500 width B")
+  expect send(edit state, each("CUT b ash 600x400 any", "CUT b oak 600x400 length"))
+    == "ERR b no_fit\n"
+  expect send(edit state, "CUT c oak 400x600 length").contains("\npart 600x400@0,0\n")
+}
+
+test "a full stock refuses whatever would add to it" {
+  var state = State.new()
+  _ = send(edit state, "ADD a oak 900x900 width B")
+  filler = state.panel(Label(1))
+  for _ in 1..10_000 {
+    _ = state.add_panel(panel.Panel { ..filler, material: "ash" })
+  }
+
+  expect send(edit state, "ADD b oak 900x900 width B") == "ERR b full\n"
+  expect send(edit state, "CUT c oak 400x400 any") == "ERR c full\n"
+  expect send(edit state, "CUT d oak 400x900 any").contains("\nlabel 10001 ")
 }

@@ -1,4 +1,4 @@
-// offcut --listen HOST:PORT [--data DIR]
+// offcut --listen HOST:PORT [--data DIR] [--blade MM] [--min-side MM]
 //
 // A UDP server that finds leftover panels for the parts that a shop needs. README.md describes it.
 import cli
@@ -9,22 +9,27 @@ import system
 import tasks
 import server/saved_state
 import server/saved_state_disk
+import ./geometry { Length }
+import ./planner { Shop }
+import ./sawing { Blade }
 import ./state { database }
 import ./talk
 
 // Finds the best leftover panel for a part, and labels what the cuts leave behind.
 data Options is cli.Cli {
-  listen: net.Address,  // where terminals send their requests, over UDP
-  data: cli.File?,      // the folder that holds the stock (data by default)
+  listen: net.Address,     // where terminals send their requests, over UDP
+  data: cli.File?,         // the folder that holds the stock (data by default)
+  blade: Blade = 3,        // the width of a saw cut, in millimeters
+  min_side: Length = 100,  // a remainder is kept if it has a clear square of this size
 }
 
-fn serve_until_stopped(address: net.Address) {
+fn serve_until_stopped(address: net.Address, shop: Shop) {
   _serving = serving.begin()
   socket = net.listen_udp(address.host, address.port)
   Console.line("listening on {address}")
   was_told_to_stop = tasks.cancel_when(
     () => {
-      talk.serve(socket)
+      talk.serve(socket, shop)
       tasks.is_canceled()
     },
     () => { _ = Signal.wait_for_term() },
@@ -38,7 +43,8 @@ fn main() {
   system.private_file_modes()
   options = cli.read<Options>("offcut")
   data: Path = options.data?.path() else "data"
+  shop = Shop { blade: options.blade, min_side: options.min_side }
   with saved_state.Store = saved_state_disk.open_in(database, data) {
-    database.upkeep().run(() => serve_until_stopped(options.listen))
+    database.upkeep().run(() => serve_until_stopped(options.listen, shop))
   }
 }

@@ -95,3 +95,14 @@ test "a panel is shown with its blemishes, which have to be on it" {
     expect send("saw", "SHOW s 2") == "ERR s no_such_panel\n"
   })
 }
+
+test "the options set the blade's width and the smallest remainder" {
+  scenarios.run(
+    main,
+    settings: ["--listen", "127.0.0.1:8090", "--blade", "5", "--min-side", "40"],
+    () => {
+      _ = send("saw", "ADD a oak 145x100 none B")
+      expect send("saw", "CUT b oak 100x100 any").contains("\nkeep 40x100@105,0\n")
+    },
+  )
+}

@@ -26,8 +26,14 @@ fn worth(piece: Rect, areas: [Rect], min_side: Length) -> Int {
   piece.area() * largest
 }
 
-pub fn Shop.keeps(self, remainder: Panel) -> Bool {
+fn Shop.keeps(self, remainder: Panel) -> Bool {
   worth(remainder.size.outline(), clear_areas.of(remainder), @min_side) > 0
+}
+
+// The panel that a cut leaves for the racks, if its offcut is worth keeping.
+pub fn Shop.remainder(self, plan: Plan, cut: Cut) -> Panel? {
+  piece = plan.panel.piece(try cut.offcut)
+  if @keeps(piece) { piece } else { none }
 }
 
 // An order of cuts. Only the first is recorded, since the rest are the best order for what it
@@ -37,6 +43,8 @@ data Order { first: Cut?, kept_worth: Int, cut_count: Int }
 // Tries every order of the cuts that free `spot` from `piece`. There are four cuts at most.
 fn Shop.best_order(self, piece: Rect, spot: Rect, areas: [Rect]) -> Order {
   require piece.contains(spot)
+  decreases piece.area()
+  claim terminates
   claim if result.first is some(cut) {
     cut.piece == piece and cut.rest.contains(spot)
   } else {
@@ -46,6 +54,8 @@ fn Shop.best_order(self, piece: Rect, spot: Rect, areas: [Rect]) -> Order {
   var best = Order { first: none, kept_worth: 0, cut_count: 0 }
   for side in Side.all {
     cut = cut_beside(piece, spot, side, @blade) else continue
+
+    // allow(deep-input): each side is cut once at most.
     later = @best_order(cut.rest, spot, areas)
     offcut_worth = if cut.offcut is some(offcut) { worth(offcut, areas, @min_side) } else { 0 }
     kept_worth = offcut_worth + later.kept_worth

@@ -1,16 +1,17 @@
 // Reads a datagram into a request. README.md describes the protocol.
 import ./geometry { Dimensions, Length, Offset, Rect }
 import ./panel { BlemishError, Grain, Label, Material, Panel, Rack }
+import ./part { Part }
 
 // A terminal makes up a new id for each request, and repeats it when it retransmits.
 pub type RequestId = Text where panel.is_name(it)
 
-type Verb = show | add | mark | move | drop
+type Verb = show | cut | add | mark | move | drop
 
 // Only a command changes the stock, so only a command needs a receipt.
 pub type Action = show(Label) | command(Command)
 
-pub type Command = add(Panel) | mark(Label, Rect) | move(Label, Rack) | drop(Label)
+pub type Command = cut(Part) | add(Panel) | mark(Label, Rect) | move(Label, Rack) | drop(Label)
 
 // What's wrong with a request's arguments. The terminal gets the case's name.
 pub type Mistake =
@@ -42,6 +43,11 @@ pub fn Request.text(self) -> Text { "{@verb.name} {@arguments.join(" ")}" }
 pub fn Request.action(self) -> Action fails Mistake | BlemishError {
   match (@verb, @arguments[..]) {
     (:show, [label]) => :show(parse_label(label))
+    (:cut, [material, size, grain]) => :command(:cut(Part {
+      material: parse_material(material),
+      size: parse_size(size) else fail Mistake.bad_size,
+      grain: parse_grain(grain, word_for_none: "any"),
+    }))
     (:add, [material, size, grain, rack, ..]) => {
       var panel = Panel {
         material: parse_material(material),

@@ -1,7 +1,9 @@
 // The text of each reply. README.md describes the protocol.
 import ./geometry { Dimensions, Rect }
 import ./panel { Label, Panel }
+import ./planner { Plan }
 import ./protocol { RequestId }
+import ./sawing { Layout }
 
 // Each line of `body` ends with a newline.
 pub fn ok(id: RequestId, body: Str) -> Text { "OK {id}\n{body}" }
@@ -13,6 +15,49 @@ pub fn panel_lines(label: Label, panel: Panel) -> Text {
   var lines = "panel {label_text(label, panel)}\n"
   for blemish in panel.blemishes { lines.add("blemish {rect_text(blemish)}\n") }
   lines
+}
+
+// `new_labels` has an item for each cut, which is none unless its offcut is kept.
+pub fn plan_lines(label: Label, plan: Plan, new_labels: [Label?]) -> Text {
+  layout = plan.layout
+  var lines = "take {label_text(label, plan.panel)}\npart {rect_text(layout.rest)}\n"
+  for index, cut in layout.cuts {
+    lines.add("cut {cut.side.name} {rect_text(cut.kerf)} leaves {size_text(cut.rest.size())}\n")
+    offcut = cut.offcut else continue
+    if new_labels[index] is some(new_label) {
+      lines.add(
+        "keep {rect_text(offcut)}\nlabel {label_text(new_label, plan.panel.piece(offcut))}\n"
+      )
+    } else {
+      lines.add("scrap {rect_text(offcut)}\n")
+    }
+  }
+
+  Areas { panel, part, kept, scrap, kerf } = areas_of(layout, new_labels)
+  "{lines}area {panel} part {part} keep {kept} scrap {scrap} kerf {kerf}\n"
+}
+
+data Areas { panel: Int, part: Int, kept: Int = 0, scrap: Int = 0, kerf: Int = 0 }
+
+fn areas_of(layout: Layout, new_labels: [Label?]) -> Areas {
+  claim result.panel == layout.whole.area() and result.part == layout.rest.area()
+  claim result.part + result.kept + result.scrap + result.kerf == result.panel
+
+  var areas = Areas { panel: layout.whole.area(), part: layout.rest.area() }
+  for index, cut in layout.cuts {
+    invariant areas.kept + areas.scrap + areas.kerf
+      == layout.cuts[..index].sum(done => done.removed_area())
+
+    areas.kerf += cut.kerf.area()
+    offcut = cut.offcut else continue
+    if new_labels[index] is none {
+      areas.scrap += offcut.area()
+    } else {
+      areas.kept += offcut.area()
+    }
+  }
+
+  areas
 }
 
 // What to write on a panel's label.

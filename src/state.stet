@@ -7,7 +7,7 @@ import ./protocol { RequestId }
 const max_panels = 10_000
 
 // Why a well-formed request wasn't carried out. The terminal gets the case's name.
-pub type Refusal = full | no_such_panel
+pub type Refusal = no_fit | no_such_panel | full
 
 // The reply is kept as it was sent, so a repeat doesn't depend on the stock, the options or the
 // build.
@@ -45,7 +45,30 @@ pub fn State.panel(self, label: Label) -> Panel fails Refusal {
 }
 
 pub fn State.add_panel(edit self, take panel: Panel) -> Label fails Refusal {
-  if @panels.size() >= max_panels { fail :full }
+  @check_room_for(1)
+  @insert_panel(panel)
+}
+
+// Takes a panel out of the stock, and puts in what each cut leaves. Returns their labels.
+pub fn State.replace_panel(edit self, label: Label, remainders: [Panel?]) -> List<Label?>
+    fails Refusal {
+  claim if fails { identical(self, old self) }
+
+  @check_room_for(remainders.count(remainder => remainder is not none) - 1)
+  @remove_panel(label)
+  var labels = List<Label?>()
+  for remainder in remainders {
+    labels.push(if remainder is some(panel) { @insert_panel(panel) } else { none })
+  }
+
+  labels
+}
+
+fn State.check_room_for(self, count: Int) fails Refusal {
+  if @panels.size() + count > max_panels { fail :full }
+}
+
+fn State.insert_panel(edit self, take panel: Panel) -> Label {
   @labels_issued += 1
   label = Label(@labels_issued)
   @panels.insert(label, panel)

@@ -4,6 +4,7 @@ import tasks
 import server/rules
 import ./commands
 import ./panel { BlemishError }
+import ./planner { Shop }
 import ./protocol { Command, Mistake, Request }
 import ./replies
 import ./state { database }
@@ -20,12 +21,12 @@ const time_limit = 5s
 data Datagram { sender: net.Peer, bytes: List<u8> }
 
 // Runs until it's canceled or the socket fails.
-pub fn serve(socket: net.Socket) {
+pub fn serve(socket: net.Socket, shop: Shop) {
   tasks.workers<Datagram>(
     max_tasks: max_requests_at_once,
     limits: tasks.request_limits,
     () => next_datagram(socket),
-    datagram => handle_datagram(socket, datagram),
+    datagram => handle_datagram(socket, shop, datagram),
   )
 }
 
@@ -38,15 +39,15 @@ fn next_datagram(socket: net.Socket) -> tasks.Next<Datagram> {
   }
 }
 
-fn handle_datagram(socket: net.Socket, datagram: Datagram) {
+fn handle_datagram(socket: net.Socket, shop: Shop, datagram: Datagram) {
   request = protocol.read_request(datagram.bytes) else return
-  reply = tasks.uncanceled(time_limit, () => respond(request))
+  reply = tasks.uncanceled(time_limit, () => respond(shop, request))
 
   // If this is lost, the terminal asks again.
   _ = tasks.uncanceled(1s, () => Udp.reply(socket, datagram.sender, reply))
 }
 
-fn respond(request: Request) -> Text {
+fn respond(shop: Shop, request: Request) -> Text {
   action = request.action() catch e {
     return replies.refusal(request.id, match e {
       Mistake(mistake) => mistake.name
@@ -56,14 +57,14 @@ fn respond(request: Request) -> Text {
 
   match action {
     :show(label) => commands.show(database.state(), request.id, label)
-    :command(command) => save_and_answer(request, command)
+    :command(command) => save_and_answer(shop, request, command)
   }
 }
 
-fn save_and_answer(request: Request, command: Command) -> Text {
+fn save_and_answer(shop: Shop, request: Request, command: Command) -> Text {
   database.change(
     rules.no_caller(),
-    (state, _) => commands.answer_once(edit state, request.id, request.text(), command),
+    (state, _) => commands.answer_once(edit state, shop, request.id, request.text(), command),
   ) catch e {
     Log.line("can't save a change: {e}")
     replies.refusal(request.id, "try_again")
