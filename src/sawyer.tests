@@ -1,0 +1,261 @@
+// A slow model: a sawyer who follows the text of each reply on tiny panels, and who also finds the
+// best plan by trying every position. It shares no geometry with the server.
+import random
+import ./commands
+import ./planner { Shop }
+import ./protocol
+import ./state { State }
+import ./panel
+
+const blade = 2
+const min_side = 2
+
+data Region { x: Int, y: Int, length: Int, width: Int }
+
+// Each knot covers one square millimeter.
+data Board { material: Text, outline: Region, grain: Text, rack: Text, knots: List<Region> }
+
+data Need { material: Text, length: Int, width: Int, grain: Text }
+
+fn Region.area(self) -> Int { @length * @width }
+
+fn Region.has(self, inner: Region) -> Bool {
+  inner.x >= @x
+    and inner.y >= @y
+    and inner.x + inner.length <= @x + @length
+    and inner.y + inner.width <= @y + @width
+}
+
+fn Region.text(self) -> Text { "{@length}x{@width}@{@x},{@y}" }
+
+fn Region.shifted(self, x: Int, y: Int) -> Region { Region { ..self, x: @x + x, y: @y + y } }
+
+fn region_of(text: Str) -> Region {
+  n = text.split_in(ascii_set("x@,")).map(word => word.to_int() else panic("not a number"))
+  Region { length: n[0], width: n[1], x: n[2], y: n[3] }
+}
+
+fn Board.text(self) -> Text {
+  "{@material} {@outline.length}x{@outline.width} {@grain} {@rack}"
+}
+
+fn Board.is_clear(self, region: Region) -> Bool {
+  @outline.has(region) and not @knots.any(knot => region.has(knot))
+}
+
+fn Board.piece(self, region: Region) -> Board {
+  knots = @knots.filter(knot => region.has(knot)).map(knot => knot.shifted(-region.x, -region.y))
+  Board { ..self, outline: Region { ..region, x: 0, y: 0 }, knots }
+}
+
+fn Board.worth(self, least_side: Int) -> Int {
+  var largest = 0
+  for length in least_side..=@outline.length {
+    for width in least_side..=@outline.width {
+      if length * width > largest and not @clear_places(length, width).is_empty() {
+        largest = length * width
+      }
+    }
+  }
+
+  @outline.area() * largest
+}
+
+fn Board.clear_places(self, length: Int, width: Int) -> List<Region> {
+  var places = List<Region>()
+  for x in 0..=@outline.length - length {
+    for y in 0..=@outline.width - width { places.push(Region { x, y, length, width }) }
+  }
+
+  places.filter(place => @is_clear(place))
+}
+
+fn Board.places_for(self, need: Need) -> List<Region> {
+  var places = List<Region>()
+  if need.material != @material { return places }
+  if need.grain == "any" or need.grain == @grain {
+    places += @clear_places(need.length, need.width)
+  }
+
+  if need.grain == "any" or (need.grain != @grain and @grain != "none") {
+    places += @clear_places(need.width, need.length)
+  }
+
+  places
+}
+
+// Whether a part there has been slid against an edge or a knot, both along and across.
+fn Board.is_wedged(self, place: Region) -> Bool {
+  [-1, 1].any(x => not @is_clear(place.shifted(x, 0)))
+    and [-1, 1].any(y => not @is_clear(place.shifted(0, y)))
+}
+
+// What's left in hand after a cut along one side of the part, and the offcut, which may be empty.
+fn saw(piece: Region, part: Region, side: Str) -> (Region, Region) {
+  (left, bottom) = (part.x - piece.x, part.y - piece.y)
+  (right, top) = (piece.length - left - part.length, piece.width - bottom - part.width)
+  match side {
+    "left" => (
+      Region { ..piece, x: part.x, length: piece.length - left },
+      Region { ..piece, length: max(left - blade, 0) },
+    )
+    "bottom" => (
+      Region { ..piece, y: part.y, width: piece.width - bottom },
+      Region { ..piece, width: max(bottom - blade, 0) },
+    )
+    "right" => (
+      Region { ..piece, length: piece.length - right },
+      Region { ..piece, x: part.x + part.length + blade, length: max(right - blade, 0) },
+    )
+    "top" => (
+      Region { ..piece, width: piece.width - top },
+      Region { ..piece, y: part.y + part.width + blade, width: max(top - blade, 0) },
+    )
+    else => panic("not a side")
+  }
+}
+
+fn Board.most_kept(self, piece: Region, part: Region) -> Int {
+  var most = 0
+  for side in ["left", "right", "bottom", "top"] {
+    (rest, offcut) = saw(piece, part, side)
+    if rest != piece {
+      most = max(most, @piece(offcut).worth(min_side) + @most_kept(rest, part))
+    }
+  }
+
+  most
+}
+
+// On a board with knots, the server only promises to beat the places where the part is wedged.
+fn Board.least_loss(self, need: Need) -> Int? {
+  places = @places_for(need).filter(place => @knots.is_empty() or @is_wedged(place))
+  @worth(1) - try places.map(place => @most_kept(@outline, place)).max()
+}
+
+type Sawyer {
+  server: State = State.new(),
+  boards: Map<Int, Board> = Map(),
+  labels: Int = 0,
+  requests: Int = 0,
+}
+
+// Sends every request twice, as if the first reply had been lost. Returns it without its id.
+fn Sawyer.send(edit self, verb: Str, arguments: Str) -> Text {
+  @requests += 1
+  request = protocol.read_request("{verb} {@requests} {arguments}") else panic("not a request")
+  :command(command) = (request.action() catch _ { panic("malformed") }) else panic("not a command")
+  shop = Shop { blade, min_side }
+  reply = commands.answer_once(edit @server, shop, request.id, request.text(), command)
+  expect commands.answer_once(edit @server, shop, request.id, request.text(), command) == reply
+  reply.replace("OK {@requests}\n", "").replace("ERR {@requests} ", "")
+}
+
+fn Sawyer.shelve(edit self, take board: Board) {
+  @labels += 1
+  @boards[@labels] = board
+}
+
+fn Sawyer.add(edit self, board: Board) {
+  _ = @send("ADD", "{board.text()} {board.knots.map(knot => knot.text()).join(" ")}")
+  @shelve(board)
+}
+
+fn Sawyer.cut(edit self, need: Need) {
+  reply = @send("CUT", "{need.material} {need.length}x{need.width} {need.grain}")
+  least_loss = @boards.filter_map((_, board) => board.least_loss(need)).min()
+  if least_loss is some(least) {
+    expect @follow(reply, need) <= least
+  } else {
+    expect reply == "no_fit\n"
+  }
+}
+
+// Makes the plan's cuts, checks each of its lines, and returns the worth that was lost.
+fn Sawyer.follow(edit self, reply: Str, need: Need) -> Int {
+  lines = reply.lines().map(line => line.words().list())
+  label = lines[0][1].to_int() else panic("no label")
+  board = @boards.swap_remove(label) else panic("it isn't in the racks")
+  part = region_of(lines[1][1])
+  expect board.places_for(need).has(part)
+
+  var expected = "take {label} {board.text()}\npart {part.text()}\n"
+  var in_hand = board.outline, loss = board.worth(1), kept = 0, scrap = 0, dust = 0
+  for line in lines.filter(line => line[0] == "cut") {
+    (rest, offcut) = saw(in_hand, part, line[1])
+    kerf = region_of(line[2])
+    expect in_hand.has(kerf) and kerf.area() == in_hand.area() - rest.area() - offcut.area()
+    expected.add("cut {line[1]} {kerf.text()} leaves {rest.length}x{rest.width}\n")
+    in_hand = rest
+    dust += kerf.area()
+
+    piece = board.piece(offcut)
+    if piece.worth(min_side) > 0 {
+      @shelve(piece)
+      expected.add("keep {offcut.text()}\nlabel {@labels} {piece.text()}\n")
+      kept += offcut.area()
+      loss -= piece.worth(min_side)
+    } else if offcut.area() > 0 {
+      expected.add("scrap {offcut.text()}\n")
+      scrap += offcut.area()
+    }
+  }
+
+  expect in_hand == part
+  expect reply
+    == "{expected}area {board.outline.area()} part {part.area()} keep {kept} scrap {scrap} kerf {dust}\n"
+  loss
+}
+
+fn Sawyer.check_stock(self) {
+  for label in 1..=@labels {
+    var expected = "ERR s no_such_panel\n"
+    if @boards.get(label) is some(board) {
+      expected = "OK s\npanel {label} {board.text()}\n"
+      for knot in board.knots { expected.add("blemish {knot.text()}\n") }
+    }
+
+    expect commands.show(@server, "s", panel.Label(label)) == expected
+  }
+}
+
+fn random_material(edit rng: random.Rng) -> Text {
+  if rng.below(5) == 0 { "ash" } else { "oak" }
+}
+
+fn random_board(edit rng: random.Rng) -> Board {
+  outline = Region { x: 0, y: 0, length: 1 + rng.below(14), width: 1 + rng.below(12) }
+  var knots = List<Region>()
+  for _ in 0..rng.below(6) {
+    knots.push(Region {
+      x: rng.below(outline.length),
+      y: rng.below(outline.width),
+      length: 1,
+      width: 1,
+    })
+  }
+
+  grain = ["length", "width", "none"][rng.below(3)]
+  Board { material: random_material(edit rng), outline, grain, rack: "R{rng.below(9)}", knots }
+}
+
+fn random_need(edit rng: random.Rng) -> Need {
+  grain = ["length", "width", "any"][rng.below(3)]
+  Need {
+    material: random_material(edit rng),
+    length: 1 + rng.below(6),
+    width: 1 + rng.below(6),
+    grain,
+  }
+}
+
+test "each plan can be followed, loses the least, and leaves the stock as the racks are" (
+  seed: u32,
+) {
+  set_time_limit(120s)
+  var sawyer = Sawyer {}, rng = random.new(seed)
+  for _ in 0..3 { sawyer.add(random_board(edit rng)) }
+  for _ in 0..6 { sawyer.cut(random_need(edit rng)) }
+
+  sawyer.check_stock()
+}
