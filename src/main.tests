@@ -106,3 +106,92 @@ test "the options set the blade's width and the smallest remainder" {
     },
   )
 }
+
+const cut_shelf = "CUT c oak 600x400 length"
+
+// Either of these could give the shelf.
+fn add_two_panels() {
+  for id in ["a", "b"] {
+    expect send("office", "ADD {id} oak 900x400 length A").starts_with("OK ")
+  }
+}
+
+const shelf_plan = """
+  OK c
+  take 1 oak 900x400 length A
+  part 600x400@0,0
+  cut right 3x400@600,0 leaves 600x400
+  keep 297x400@603,0
+  label 3 oak 297x400 length A
+  area 360000 part 240000 keep 118800 scrap 0 kerf 1200
+
+  """
+
+fn labels_in_stock() -> List<Int> {
+  [1, 2, 3, 4].filter(label => send("office", "SHOW s {label}").starts_with("OK "))
+}
+
+test "copies of a request that arrive together use one panel" {
+  with_server(() => {
+    add_two_panels()
+    replies = simulate(only: [], () => tasks.map_index(3, i => send("saw-{i}", cut_shelf)))
+    expect replies.all(reply => reply == shelf_plan)
+    expect labels_in_stock() == [2, 3]
+  })
+}
+
+test "saws that ask at once are never sent to the same panel" {
+  with_server(() => {
+    add_two_panels()
+    replies = simulate(
+      only: [],
+      () => tasks.map_index(3, i => send("saw-{i}", "CUT {i} oak 600x400 length")),
+    )
+    expect replies.count(reply => reply.contains("\ntake 1 ")) == 1
+    expect replies.count(reply => reply.contains("\ntake 2 ")) == 1
+    expect replies.count(reply => reply.ends_with(" no_fit\n")) == 1
+    expect labels_in_stock() == [3, 4]
+  })
+}
+
+test "a copy of a request isn't answered before the first is on disk" {
+  with_server(() => {
+    add_two_panels()
+    set_disk_fault(:slow(3s))
+    udp_connect_to("saw", 8090)
+    for _ in 0..2 {
+      expect write_bytes("saw", cut_shelf, 500ms).bytes().is_empty()
+    }
+
+    expect send("saw", "") == shelf_plan
+  })
+}
+
+test "a plan is repeated as it was, even if the blade has been changed since" {
+  with_server(() => {
+    add_two_panels()
+    expect send("saw", cut_shelf) == shelf_plan
+    send_sigterm()
+    start(["--listen", "127.0.0.1:8090", "--blade", "5"])
+    expect send("saw", cut_shelf) == shelf_plan
+    expect send("saw", "CUT d oak 600x400 length").contains("\ncut right 5x400@600,0 ")
+  })
+}
+
+// This runs many times, with a crash, a power loss or a disk fault at each write in turn.
+test "whatever fails, a plan that was sent is kept, and asking again uses one panel" {
+  with_server(() => {
+    add_two_panels()
+    reply = simulate(() => send("saw", cut_shelf))
+    expect reply == shelf_plan or reply == "" or reply == "ERR c try_again\n"
+
+    stock = labels_in_stock()
+    expect stock == [2, 3] or (stock == [1, 2] and reply != shelf_plan)
+    expect send("saw", cut_shelf) == shelf_plan
+
+    power_loss()
+    start([])
+    expect labels_in_stock() == [2, 3]
+    expect send("saw", cut_shelf) == shelf_plan
+  })
+}
