@@ -22,3 +22,5 @@
 
 ## Other rules
 - A refusal is remembered like any other reply, so asking afresh takes a new id.
+- Of plans that lose the same worth, the one with fewer cuts wins, then the smaller panel, then the
+  lower number.

@@ -16,6 +16,10 @@ pub data Rect { left: Offset, bottom: Offset, right: Offset, top: Offset }
 
 pub fn Dimensions.turned(self) -> Dimensions { Dimensions { length: @width, width: @length } }
 
+pub fn Dimensions.fits_in(self, other: Dimensions) -> Bool {
+  @length <= other.length and @width <= other.width
+}
+
 pub fn Dimensions.outline(self) -> Rect { Rect { left: 0, bottom: 0, right: @length, top: @width } }
 
 // Returns none if it would reach beyond the largest panel.

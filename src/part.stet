@@ -61,7 +61,7 @@ pub fn Part.spots(self, panel: Panel, areas: [Rect]) -> List<Rect> {
 
 fn corners(area: Rect, size: Dimensions) -> List<Rect> {
   claim every spot in result { area.contains(spot) and spot.size() == size }
-  claim result.is_empty() == (size.length > area.size().length or size.width > area.size().width)
+  claim result.is_empty() == not size.fits_in(area.size())
 
   last_left = area.right - size.length
   last_bottom = area.top - size.width

@@ -5,6 +5,10 @@ import ./panel { Panel }
 import ./part { gives, Part }
 import ./sawing { Blade, Cut, cut_beside, Layout, Side }
 
+// Other requests wait for a search. This much takes about a second, and is enough for a full stock
+// unless most of its panels have many blemishes.
+const usual_effort_limit = 5_000_000
+
 // A remainder is kept if it has a clear square whose side is `min_side`.
 pub data Shop { blade: Blade, min_side: Length }
 
@@ -73,19 +77,25 @@ Cost is Ordered
 
 data Option { spot: Rect, cost: Cost }
 
-fn Shop.best_option(self, panel: Panel, part: Part) -> Option? {
+// Adds the work that it takes to `effort`.
+fn Shop.best_option(self, panel: Panel, part: Part, edit effort: Int) -> Option? {
   claim if result is some(option) {
     gives(panel, option.spot, part)
   } else {
     every spot: Rect { not gives(panel, spot, part) }
   }
 
+  // This spares most panels the search for clear areas.
+  if not part.footprints(panel).any(size => size.fits_in(panel.size)) { return none }
+
   areas = clear_areas.of(panel)
+  spots = part.spots(panel, areas)
+  effort += spots.size * areas.size
   outline = panel.size.outline()
 
   // Even a panel that's too small to have been kept counts, so that the smallest such goes first.
   panel_worth = worth(outline, areas, 1)
-  options = part.spots(panel, areas).map(spot => {
+  options = spots.map(spot => {
     order = @best_order(outline, spot, areas)
     Option { spot, cost: Cost { loss: panel_worth - order.kept_worth, cut_count: order.cut_count } }
   })
@@ -104,8 +114,14 @@ fn Shop.plan_at(self, panel: Panel, spot: Rect, part: Part) -> Plan {
   Plan { panel, part, layout }
 }
 
-// Returns the best plan and its panel's position in the list. Of equals, the first wins.
-pub fn Shop.choose(self, panels: [Panel], part: Part) -> (Size, Plan)? {
+// Returns the best plan and its panel's position in the list. Of equals, the smallest panel wins,
+// and then the first. Past `effort_limit`, it settles for the best of the smaller panels.
+pub fn Shop.choose(
+  self,
+  panels: [Panel],
+  part: Part,
+  effort_limit: Int = usual_effort_limit,
+) -> (Size, Plan)? {
   claim if result is some((index, plan)) { panels.get(index) == plan.panel and plan.part == part }
 
   // If any panel could give the part, there's a plan.
@@ -115,10 +131,20 @@ pub fn Shop.choose(self, panels: [Panel], part: Part) -> (Size, Plan)? {
     }
   }
 
-  var best: (Size, Option)? = none
-  for index, panel in panels {
-    option = @best_option(panel, part) else continue
+  var best: (Size, Option)? = none, effort = 0
+  smallest_first =
+    List.filled_by(panels.size, i => i).sorted_by(i => panels[i].size.outline().area())
+  prove every i in 0..panels.size { smallest_first.has(i) }
+  for done, index in smallest_first {
+    invariant if best is none {
+      every i in smallest_first[..done] {
+        every spot: Rect { not gives(panels[i], spot, part) }
+      }
+    }
+
+    option = @best_option(panels[index], part, edit effort) else continue
     if best is not some((_, leader)) or option.cost < leader.cost { best = (index, option) }
+    if effort > effort_limit { break }
   }
 
   (index, option) = try best

@@ -76,3 +76,9 @@ test "a remainder is kept only if it has a clear square of the least size" {
   expect shop.keeps(oak(200, 100, [rect(1, 1, 99, 50)]))
   expect not shop.keeps(oak(200, 100, [rect(2, 1, 99, 50)]))
 }
+
+test "a search that runs out of effort settles for the smallest panel that fits" {
+  panels = [oak(900, 400), oak(500, 500), oak(699, 499), oak(650, 450, [rect(9, 9, 300, 200)])]
+  expect shop.choose(panels, shelf, effort_limit: 0)?.0 == 2
+  expect chosen(panels) == 0
+}

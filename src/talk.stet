@@ -15,8 +15,8 @@ const max_datagram_size = 1_400
 // Further datagrams wait in the socket's buffer, and are lost if that fills.
 const max_requests_at_once = 64
 
-// How long a request may wait for the disk. A shutdown waits for it too.
-const time_limit = 5s
+// How long a request may take to get its turn, search and save. A shutdown waits for it too.
+const time_limit = 10s
 
 data Datagram { sender: net.Peer, bytes: List<u8> }
 
