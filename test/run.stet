@@ -1,0 +1,83 @@
+// Runs the built server on real sockets, with a full stock of the panels that are slowest to
+// search.
+import exec
+import net
+import settings
+import tasks
+
+const batch_size = 25
+
+fn start_server(port: net.Port) -> exec.Child {
+  program = Env.get("PROGRAM") else panic("PROGRAM isn't set")
+  command = exec.any_program(program, ["--listen", "127.0.0.1:{port}"])
+  :started(server) = exec.start(command, exec.Start { output: :pipe, error: :inherit })
+    else panic("the server didn't start")
+  if Exec.stream(server, :output)?.next() is none { panic("the server didn't start") }
+  server
+}
+
+// Sends the requests together, and returns the replies in the order that they came.
+fn ask_all(socket: net.Socket, requests: [Text]) -> List<Text> {
+  for request in requests {
+    if Udp.write(socket, request) is not :sent { panic("a request wasn't sent") }
+  }
+
+  var replies = List<Text>()
+  for _ in requests {
+    // A reply that wouldn't fit in an Ethernet frame is dropped here.
+    var bytes = List<u8>()
+    if tasks.limit_waits(30s, () => Udp.receive(socket, edit bytes, 1_400)) is not :ok(_, _) {
+      panic("no reply came")
+    }
+
+    replies.push(bytes.utf8_lossy())
+  }
+
+  replies
+}
+
+fn ask(socket: net.Socket, request: Text, expected_start: Str) -> Text {
+  reply = ask_all(socket, [request])[0]
+  if not reply.starts_with(expected_start) { panic("unexpected reply: {reply}") }
+  reply
+}
+
+// The longest names, and a part in the middle of the largest panel, which leaves four remainders.
+fn check_longest_reply(socket: net.Socket) {
+  name = "n".repeat(40)
+  knots = "1x1@1999,5000 1x1@8000,5000 1x1@5000,1999 1x1@5000,8000"
+  _ = ask(socket, "ADD a {name} 10000x10000 length {name} {knots}", "OK ")
+  plan = ask(socket, "CUT {name} {name} 6000x6000 length", "OK ")
+  if plan.count("\nlabel ") != 4 { panic("there should be four remainders: {plan}") }
+}
+
+// Two parallel diagonals of blemishes leave the most clear areas.
+fn add_hard_panels(socket: net.Socket, count: Int) {
+  knots = List.filled_by(
+    8,
+    i => "9x9@{500 + i * 500},{5500 + i * 500} 9x9@{5500 + i * 500},{500 + i * 500}",
+  )
+  panel = "oak 10000x10000 none A {knots.join(" ")}"
+  for first in 0..count by batch_size {
+    replies = ask_all(socket, List.filled_by(batch_size, i => "ADD a{first + i} {panel}"))
+    if not replies.all(reply => reply.starts_with("OK ")) { panic("a panel wasn't added") }
+  }
+}
+
+fn main() {
+  port = settings.port("PORT") else panic("PORT isn't set")
+  server = start_server(port)
+  :ok(socket) = Udp.connect("127.0.0.1", port) else panic("no socket")
+
+  check_longest_reply(socket)
+  add_hard_panels(socket, 9_975)
+  _ = ask(socket, "CUT large oak 9000x9000 any", "ERR large no_fit\n")
+  plan = ask(socket, "CUT small oak 100x90 any", "OK small\ntake 6 ")
+
+  _ = exec.stop(server, :kill, 10s)
+  restarted = start_server(port)
+  _ = ask(socket, "CUT small oak 100x90 any", plan)
+  _ = ask(socket, "SHOW s 6", "ERR s no_such_panel\n")
+  _ = ask(socket, "SHOW s 7", "OK s\n")
+  if exec.stop(restarted, :term, 20s) is not :exited(0) { panic("the server didn't stop cleanly") }
+}
