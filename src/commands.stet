@@ -1,7 +1,8 @@
 // Carries out the commands. Nothing here waits, so the tests need no fakes.
+import ./geometry { Rect }
 import ./panel { BlemishError, Label }
-import ./part { Part }
-import ./planner { Shop }
+import ./part { gives, Part }
+import ./planner { Plan, Shop }
 import ./protocol { Command, RequestId }
 import ./replies
 import ./state { Receipt, Refusal, State }
@@ -61,7 +62,10 @@ fn run(edit state: State, shop: Shop, command: Command) -> Text fails Refusal | 
   claim if fails { identical(state, old state) }
 
   match command {
-    :cut(part) => cut_part(edit state, shop, part)
+    :cut(part) => {
+      Job { label, plan, new_labels } = cut_part(edit state, shop, part)
+      replies.plan_lines(label, plan, new_labels)
+    }
     :add(panel) => replies.panel_lines(state.add_panel(panel), panel)
     :mark(label, blemish) =>
       replies.panel_lines(label, state.edit_panel(label, panel => panel.mark(blemish)))
@@ -74,10 +78,39 @@ fn run(edit state: State, shop: Shop, command: Command) -> Text fails Refusal | 
   }
 }
 
-fn cut_part(edit state: State, shop: Shop, part: Part) -> Text fails Refusal {
-  // The panels are in the order of their numbers, so the oldest of equals is used.
-  (index, plan) = shop.choose(state.panels.all().values(), part) else fail :no_fit
-  label = state.panels.all().keys()[index]
+// `label` is the panel to cut, and `new_labels` has an item for each of the plan's cuts.
+data Job { label: Label, plan: Plan, new_labels: List<Label?> }
+
+fn cut_part(edit state: State, shop: Shop, part: Part) -> Job fails Refusal {
+  // The plan is for this part, from a panel that was in stock and no longer is.
+  claim if succeeds {
+    result.plan.part == part
+      and (old state).panels.row(result.label) == result.plan.panel
+      and state.panels.row(result.label) is none
+  }
+
+  // Each new label is in stock, as the piece that its cut leaves.
+  claim if succeeds {
+    every i, cut in result.plan.layout.cuts {
+      if result.new_labels[i] is some(label) {
+        cut.offcut is some(offcut) and state.panels.row(label) == result.plan.panel.piece(offcut)
+      }
+    }
+  }
+
+  // It's never said that nothing fits while something does.
+  claim if fails :no_fit {
+    every label: Label {
+      if (old state).panels.row(label) is some(panel) {
+        every spot: Rect { not gives(panel, spot, part) }
+      }
+    }
+  }
+
+  // The rows are in the order of their numbers, so the oldest of equals is used.
+  stock = state.panels.all().to_list()
+  (index, plan) = shop.choose(stock.map(((_, panel)) => panel), part) else fail :no_fit
+  (label, _) = stock[index]
   new_labels = state.replace_panel(label, plan.layout.cuts.map(cut => shop.remainder(plan, cut)))
-  replies.plan_lines(label, plan, new_labels)
+  Job { label, plan, new_labels }
 }

@@ -14,7 +14,7 @@ pub type Refusal = no_fit | no_such_panel | full
 pub data Receipt { request: Text, reply: Text }
 
 pub type State {
-  pub readonly panels: store.Table<Label, Panel> = store.Table(max_rows: max_panels),
+  pub readonly panels: store.Table<Label, Panel> = store.Table(),
   labels_issued: Int = 0,
   pub receipts: store.Table<RequestId, Receipt, store.OnDisk> = store.Table(),
 }
@@ -52,16 +52,46 @@ pub fn State.add_panel(edit self, take panel: Panel) -> Label fails Refusal {
 // Takes a panel out of the stock, and puts in what each cut leaves. Returns their labels.
 pub fn State.replace_panel(edit self, label: Label, remainders: [Panel?]) -> List<Label?>
     fails Refusal {
-  claim if fails { identical(self, old self) }
+  require @panels.has(label)
+  claim if fails { fails :full and identical(self, old self) }
+  claim if succeeds {
+    @panels.row(label) is none and result.size == remainders.size
+  }
+
+  claim if succeeds {
+    every i in 0..result.size { @stocks(result[i], remainders[i]) }
+  }
+
+  // No other panel is touched.
+  claim if succeeds {
+    every other: Label {
+      if other != label and not result.has(other) { @panels.row(other) == (old @panels).row(other) }
+    }
+  }
 
   @check_room_for(remainders.count(remainder => remainder is not none) - 1)
-  @remove_panel(label)
   var labels = List<Label?>()
-  for remainder in remainders {
+  for done, remainder in remainders {
+    invariant labels.size == done and @panels.row(label) is not none and not labels.has(label)
+    invariant every i in 0..done { @stocks(labels[i], remainders[i]) }
+    invariant every other: Label {
+      if not labels.has(other) { @panels.row(other) == (old @panels).row(other) }
+    }
+
     labels.push(if remainder is some(panel) { @insert_panel(panel) } else { none })
   }
 
+  @panels.remove(label)
   labels
+}
+
+// Whether the panel is in stock under the label, or else there's neither.
+pub spec fn State.stocks(self, label: Label?, panel: Panel?) -> Bool {
+  if label is some(number) {
+    panel is not none and @panels.row(number) == panel
+  } else {
+    panel is none
+  }
 }
 
 fn State.check_room_for(self, count: Int) fails Refusal {
