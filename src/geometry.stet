@@ -37,6 +37,12 @@ pub fn Rect.contains(self, other: Rect) -> Bool {
 
 // Rectangles that only touch don't overlap.
 pub fn Rect.overlaps(self, other: Rect) -> Bool {
+  claim result == any x: Int, y: Int { @covers(x, y) and other.covers(x, y) }
+
+  spec x = max(@left, other.left)
+  spec y = max(@bottom, other.bottom)
+  prove (@covers(x, y) and other.covers(x, y))
+    == (x < min(@right, other.right) and y < min(@top, other.top))
   @left < other.right and other.left < @right and @bottom < other.top and other.bottom < @top
 }
 

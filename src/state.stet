@@ -33,10 +33,14 @@ pub State is saved_state.Stored {
         earlier is not none or before.labels_issued < Int(label) <= after.labels_issued
       })
 
-    tx.guard_rule("a new panel gets a number that was never issued", labels_are_new)
+    kept_labels_are_new =
+      tx.keeps_rule("a new panel gets a number that was never issued", labels_are_new)
+    proved require kept_labels_are_new
 
     receipts_are_fixed = after.receipts.all_old_rows(before.receipts, _ => false)
-    tx.guard_rule("a receipt is never changed or removed", receipts_are_fixed)
+    kept_receipts_are_fixed =
+      tx.keeps_rule("a receipt is never changed or removed", receipts_are_fixed)
+    proved require kept_receipts_are_fixed
   }
 }
 
