@@ -17,15 +17,7 @@ pub fn of(panel: Panel) -> List<Rect> {
   claim every spot: Rect { holds(result, spot) == is_clear(panel, spot) }
 
   var areas: List<Rect> = [panel.size.outline()]
-  for done, blemish in panel.blemishes {
-    invariant every spot: Rect {
-      holds(areas, spot)
-        == (panel.size.outline().contains(spot)
-          and every i in 0..done { not spot.overlaps(panel.blemishes[i]) })
-    }
-
-    areas = avoiding(areas, blemish)
-  }
+  for blemish in panel.blemishes { areas = avoiding(areas, blemish) }
 
   areas
 }

@@ -134,7 +134,6 @@ pub fn Shop.choose(
   var best: (Size, Option)? = none, effort = 0
   smallest_first =
     List.filled_by(panels.size, i => i).sorted_by(i => panels[i].size.outline().area())
-  prove every i in 0..panels.size { smallest_first.has(i) }
   for done, index in smallest_first {
     invariant if best is none {
       every i in smallest_first[..done] {

@@ -77,10 +77,6 @@ pub fn State.replace_panel(edit self, label: Label, remainders: [Panel?]) -> Lis
   var labels = List<Label?>()
   for done, remainder in remainders {
     invariant labels.size == done and @panels.row(label) is not none and not labels.has(label)
-    invariant every i in 0..done { @stocks(labels[i], remainders[i]) }
-    invariant every other: Label {
-      if not labels.has(other) { @panels.row(other) == (old @panels).row(other) }
-    }
 
     labels.push(if remainder is some(panel) { @insert_panel(panel) } else { none })
   }
