@@ -24,3 +24,9 @@
 - A refusal is remembered like any other reply, so asking afresh takes a new id.
 - Of plans that lose the same worth, the one with fewer cuts wins, then the smaller panel, then the
   lower number.
+- A malformed request and `try_again` aren't remembered, so their id can still be used.
+- A remainder goes back in the rack that its panel came from, until it's moved.
+- Verbs, grains and materials ignore case, but ids and racks don't. A retransmission has to have the
+  same arguments, letter for letter.
+- A panel that's smaller than `--min-side` can still be added, and is used like any other.
+- A CUT gets `full` if its best plan would overfill the stock. No lesser plan is tried.
