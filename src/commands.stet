@@ -82,9 +82,10 @@ fn run(edit state: State, shop: Shop, command: Command) -> Text fails Refusal | 
 data Job { label: Label, plan: Plan, new_labels: List<Label?> }
 
 fn cut_part(edit state: State, shop: Shop, part: Part) -> Job fails Refusal {
-  // The plan is for this part, from a panel that was in stock and no longer is.
+  // The plan is for this part and this blade, from a panel that was in stock and no longer is.
   claim if succeeds {
     result.plan.part == part
+      and result.plan.layout.is_made_by(shop.blade)
       and (old state).panels.row(result.label) == result.plan.panel
       and state.panels.row(result.label) is none
   }

@@ -50,7 +50,7 @@ fn Shop.best_order(self, piece: Rect, spot: Rect, areas: [Rect]) -> Order {
   decreases piece.area()
   claim terminates
   claim if result.first is some(cut) {
-    cut.piece == piece and cut.rest.contains(spot)
+    cut.piece == piece and cut.rest.contains(spot) and cut.is_made_by(@blade)
   } else {
     piece == spot
   }
@@ -105,7 +105,7 @@ fn Shop.best_option(self, panel: Panel, part: Part, edit effort: Int) -> Option?
 
 fn Shop.plan_at(self, panel: Panel, spot: Rect, part: Part) -> Plan {
   proved require gives(panel, spot, part)
-  claim result.panel == panel and result.part == part
+  claim result.panel == panel and result.part == part and result.layout.is_made_by(@blade)
 
   areas = clear_areas.of(panel)
   var layout = Layout(panel.size.outline())
@@ -122,7 +122,9 @@ pub fn Shop.choose(
   part: Part,
   effort_limit: Int = usual_effort_limit,
 ) -> (Size, Plan)? {
-  claim if result is some((index, plan)) { panels.get(index) == plan.panel and plan.part == part }
+  claim if result is some((index, plan)) {
+    panels.get(index) == plan.panel and plan.part == part and plan.layout.is_made_by(@blade)
+  }
 
   // If any panel could give the part, there's a plan.
   claim if result is none {

@@ -24,6 +24,22 @@ pub type Cut {
     :bottom | :top => @kerf.left == @piece.left and @kerf.right == @piece.right
   }
 
+  // On the side that's named, the kerf comes first and then the offcut.
+  claim adjoins(@rest, @side, @kerf)
+  claim if @offcut is some(offcut) { adjoins(@kerf, @side, offcut) }
+
+// Whether `next` lies right against that side of `rect`, along the whole of it.
+spec fn adjoins(rect: Rect, side: Side, next: Rect) -> Bool {
+  is_level = next.bottom == rect.bottom and next.top == rect.top
+  is_plumb = next.left == rect.left and next.right == rect.right
+  match side {
+    :left => is_level and next.right == rect.left
+    :right => is_level and next.left == rect.right
+    :bottom => is_plumb and next.top == rect.bottom
+    :top => is_plumb and next.bottom == rect.top
+  }
+}
+
 spec fn layers(rect: Rect, x: Int, y: Int) -> Int {
   if rect.covers(x, y) { 1 } else { 0 }
 }
@@ -38,6 +54,16 @@ spec fn Cut.thickness(self) -> Int {
   if @side is :left | :right { @kerf.right - @kerf.left } else { @kerf.top - @kerf.bottom }
 }
 
+// The kerf is as wide as the blade, unless some of the blade is past the piece's edge.
+pub spec fn Cut.is_made_by(self, blade: Blade) -> Bool {
+  @thickness() == blade or (@thickness() < blade and @offcut is none)
+}
+
+// The width of the widest straight strip that fits between two rectangles.
+spec fn gap(a: Rect, b: Rect) -> Int {
+  max(max(a.left - b.right, b.left - a.right), max(a.bottom - b.top, b.bottom - a.top))
+}
+
 // Returns none if that side of the part is already at the piece's edge.
 pub fn cut_beside(piece: Rect, part: Rect, side: Side, blade: Blade) -> Cut? {
   require piece.contains(part)
@@ -45,10 +71,10 @@ pub fn cut_beside(piece: Rect, part: Rect, side: Side, blade: Blade) -> Cut? {
     cut.piece == piece and cut.side == side and cut.rest.contains(part)
   }
 
-  // The kerf is as wide as the blade, unless some of the blade is past the piece's edge.
-  claim if result is some(cut) {
-    cut.thickness() == blade or (cut.thickness() < blade and cut.offcut is none)
-  }
+  claim if result is some(cut) { cut.is_made_by(blade) }
+
+  // The blade can pass between the part and the offcut without eating into either.
+  claim if result is some(cut) and cut.offcut is some(offcut) { gap(part, offcut) >= blade }
 
   match side {
     :left if piece.left < part.left => {
@@ -94,6 +120,10 @@ pub type Layout { pub readonly whole: Rect, pub readonly cuts: List<Cut>, pub re
     cut.piece == if i == 0 { @whole } else { @cuts[i - 1].rest }
   }
   claim @rest == (@cuts.last()?.rest else @whole)
+
+pub spec fn Layout.is_made_by(self, blade: Blade) -> Bool {
+  every cut in @cuts { cut.is_made_by(blade) }
+}
 
 pub fn Layout.new(whole: Rect) -> Layout { Layout { whole, cuts: [], rest: whole } }
 

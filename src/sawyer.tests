@@ -115,6 +115,19 @@ fn saw(piece: Region, part: Region, side: Str) -> (Region, Region) {
   }
 }
 
+// The strip of `piece` that's missing once it has been sawn into `rest` and `offcut`.
+fn kerf_between(rest: Region, offcut: Region, piece: Region, side: Str) -> Region {
+  (length, width) =
+    (piece.length - rest.length - offcut.length, piece.width - rest.width - offcut.width)
+  match side {
+    "left" => Region { ..piece, x: rest.x - length, length }
+    "bottom" => Region { ..piece, y: rest.y - width, width }
+    "right" => Region { ..piece, x: rest.x + rest.length, length }
+    "top" => Region { ..piece, y: rest.y + rest.width, width }
+    else => panic("not a side")
+  }
+}
+
 fn Board.most_kept(self, piece: Region, part: Region) -> Int {
   var most = 0
   for side in ["left", "right", "bottom", "top"] {
@@ -183,8 +196,7 @@ fn Sawyer.follow(edit self, reply: Str, need: Need) -> Int {
   var in_hand = board.outline, loss = board.worth(1), kept = 0, scrap = 0, dust = 0
   for line in lines.filter(line => line[0] == "cut") {
     (rest, offcut) = saw(in_hand, part, line[1])
-    kerf = region_of(line[2])
-    expect in_hand.has(kerf) and kerf.area() == in_hand.area() - rest.area() - offcut.area()
+    kerf = kerf_between(rest, offcut, in_hand, line[1])
     expected.add("cut {line[1]} {kerf.text()} leaves {rest.length}x{rest.width}\n")
     in_hand = rest
     dust += kerf.area()
