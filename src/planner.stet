@@ -1,13 +1,15 @@
 // Decides where to cut a part from, and in what order to make the cuts.
 import ./clear_areas
-import ./geometry { Length, Rect }
+import ./geometry { Length, max_side, Rect }
 import ./panel { Panel }
 import ./part { gives, Part }
-import ./sawing { Blade, Cut, cut_beside, Layout, Side }
+import ./sawing { Blade, Cut, cut_beside, Layout, Side, uncut_sides }
 
 // Other requests wait for a search. This much takes about a second, and is enough for a full stock
 // unless most of its panels have many blemishes.
 const usual_effort_limit = 5_000_000
+
+const max_area = max_side * max_side
 
 // A remainder is kept if it has a clear square whose side is `min_side`.
 pub data Shop { blade: Blade, min_side: Length }
@@ -16,11 +18,16 @@ pub type Plan { pub readonly panel: Panel, pub readonly part: Part, pub readonly
   // The cuts start from the whole panel, and what they leave is the part.
   claim @layout.whole == @panel.size.outline() and gives(@panel, @layout.rest, @part)
 
+  // No cut is needless. There's just one for each side of the part that isn't at the panel's edge.
+  claim @layout.cuts.size == uncut_sides(@layout.whole, @layout.rest)
+
 // A piece is worth its area times the area of its largest clear rectangle. That grows faster than
 // the area does, so cutting into a large piece costs more than using up a small one.
 //
 // `areas` are the clear areas of the panel that the piece is in.
 fn worth(piece: Rect, areas: [Rect], min_side: Length) -> Int {
+  claim 0 <= result <= piece.area() * max_area
+
   var largest = 0
   for area in areas {
     clear = area.intersection(piece) else continue
@@ -49,8 +56,13 @@ fn Shop.best_order(self, piece: Rect, spot: Rect, areas: [Rect]) -> Order {
   require piece.contains(spot)
   decreases piece.area()
   claim terminates
+  claim 0 <= result.kept_worth <= piece.area() * max_area
+    and 0 <= result.cut_count <= uncut_sides(piece, spot)
   claim if result.first is some(cut) {
-    cut.piece == piece and cut.rest.contains(spot) and cut.is_made_by(@blade)
+    cut.piece == piece
+      and cut.rest.contains(spot)
+      and cut.is_made_by(@blade)
+      and uncut_sides(cut.rest, spot) == uncut_sides(piece, spot) - 1
   } else {
     piece == spot
   }
@@ -90,7 +102,7 @@ fn Shop.best_option(self, panel: Panel, part: Part, edit effort: Int) -> Option?
 
   areas = clear_areas.of(panel)
   spots = part.spots(panel, areas)
-  effort += spots.size * areas.size
+  add_effort(edit effort, spots, areas)
   outline = panel.size.outline()
 
   // Even a panel that's too small to have been kept counts, so that the smallest such goes first.
@@ -103,13 +115,22 @@ fn Shop.best_option(self, panel: Panel, part: Part, edit effort: Int) -> Option?
   options.min_by(option => option.cost)
 }
 
+// This stands apart so that it's the only sum that isn't proved to fit. A panel has few clear
+// areas, and a search stops once it's past its limit.
+fn add_effort(edit effort: Int, spots: [Rect], areas: [Rect]) { effort += spots.size * areas.size }
+
 fn Shop.plan_at(self, panel: Panel, spot: Rect, part: Part) -> Plan {
   proved require gives(panel, spot, part)
   claim result.panel == panel and result.part == part and result.layout.is_made_by(@blade)
 
   areas = clear_areas.of(panel)
   var layout = Layout(panel.size.outline())
-  while @best_order(layout.rest, spot, areas).first is some(cut) { layout.add(cut) }
+  while @best_order(layout.rest, spot, areas).first is some(cut) {
+    invariant layout.cuts.size + uncut_sides(layout.rest, spot) == uncut_sides(layout.whole, spot)
+    decreases uncut_sides(layout.rest, spot)
+
+    layout.add(cut)
+  }
 
   Plan { panel, part, layout }
 }
@@ -122,6 +143,10 @@ pub fn Shop.choose(
   part: Part,
   effort_limit: Int = usual_effort_limit,
 ) -> (Size, Plan)? {
+  // Every search ends with an answer. `best_order` recurses just once for each side of the part.
+  claim terminates
+  claim never panics except ["deep recursion", add_effort]
+
   claim if result is some((index, plan)) {
     panels.get(index) == plan.panel and plan.part == part and plan.layout.is_made_by(@blade)
   }

@@ -64,6 +64,14 @@ spec fn gap(a: Rect, b: Rect) -> Int {
   max(max(a.left - b.right, b.left - a.right), max(a.bottom - b.top, b.bottom - a.top))
 }
 
+// How many sides of the part aren't yet at the edge of the piece that holds it.
+pub spec fn uncut_sides(piece: Rect, part: Rect) -> Int {
+  (if piece.left < part.left { 1 } else { 0 })
+    + (if part.right < piece.right { 1 } else { 0 })
+    + (if piece.bottom < part.bottom { 1 } else { 0 })
+    + (if part.top < piece.top { 1 } else { 0 })
+}
+
 // Returns none if that side of the part is already at the piece's edge.
 pub fn cut_beside(piece: Rect, part: Rect, side: Side, blade: Blade) -> Cut? {
   require piece.contains(part)
@@ -71,7 +79,9 @@ pub fn cut_beside(piece: Rect, part: Rect, side: Side, blade: Blade) -> Cut? {
     cut.piece == piece and cut.side == side and cut.rest.contains(part)
   }
 
-  claim if result is some(cut) { cut.is_made_by(blade) }
+  claim if result is some(cut) {
+    cut.is_made_by(blade) and uncut_sides(cut.rest, part) == uncut_sides(piece, part) - 1
+  }
 
   // The blade can pass between the part and the offcut without eating into either.
   claim if result is some(cut) and cut.offcut is some(offcut) { gap(part, offcut) >= blade }
