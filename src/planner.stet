@@ -27,6 +27,9 @@ pub type Plan { pub readonly panel: Panel, pub readonly part: Part, pub readonly
 // `areas` are the clear areas of the panel that the piece is in.
 fn worth(piece: Rect, areas: [Rect], min_side: Length) -> Int {
   claim 0 <= result <= piece.area() * max_area
+  claim (result > 0) == any area in areas {
+    area.intersection(piece) is some(clear) and clear.shorter_side() >= min_side
+  }
 
   var largest = 0
   for area in areas {
@@ -37,12 +40,31 @@ fn worth(piece: Rect, areas: [Rect], min_side: Length) -> Int {
   piece.area() * largest
 }
 
+// Whether a clear square of the shop's least size could be sawn from the panel.
+pub spec fn Shop.is_usable(self, panel: Panel) -> Bool {
+  any spot: Rect {
+    spot.size().length >= @min_side
+      and spot.size().width >= @min_side
+      and clear_areas.is_clear(panel, spot)
+  }
+}
+
 fn Shop.keeps(self, remainder: Panel) -> Bool {
-  worth(remainder.size.outline(), clear_areas.of(remainder), @min_side) > 0
+  claim result == @is_usable(remainder)
+
+  areas = clear_areas.of(remainder)
+  prove every area in areas { clear_areas.is_clear(remainder, area) }
+  worth(remainder.size.outline(), areas, @min_side) > 0
 }
 
 // The panel that a cut leaves for the racks, if its offcut is worth keeping.
 pub fn Shop.remainder(self, plan: Plan, cut: Cut) -> Panel? {
+  claim if cut.offcut is some(offcut) and @is_usable(plan.panel.piece(offcut)) {
+    result == plan.panel.piece(offcut)
+  } else {
+    result is none
+  }
+
   piece = plan.panel.piece(try cut.offcut)
   if @keeps(piece) { piece } else { none }
 }

@@ -3,7 +3,7 @@ import ./geometry { Dimensions, Rect }
 import ./panel { Label, Panel }
 import ./planner { Plan }
 import ./protocol { RequestId }
-import ./sawing { Layout }
+import ./sawing { Cut, Layout }
 
 // Each line of `body` ends with a newline.
 pub fn ok(id: RequestId, body: Str) -> Text { "OK {id}\n{body}" }
@@ -43,6 +43,11 @@ fn areas_of(layout: Layout, new_labels: [Label?]) -> Areas {
   claim result.panel == layout.whole.area() and result.part == layout.rest.area()
   claim result.part + result.kept + result.scrap + result.kerf == result.panel
 
+  // The sum would hold even if an offcut were counted under the wrong word.
+  claim result.kerf == layout.cuts.sum(cut => cut.kerf.area())
+  claim result.kept == range_list(0, layout.cuts.size)
+    .sum(i => labeled_area(layout.cuts[i], new_labels.get(i) else none))
+
   var areas = Areas { panel: layout.whole.area(), part: layout.rest.area() }
   for index, cut in layout.cuts {
     invariant areas.kept + areas.scrap + areas.kerf
@@ -58,6 +63,10 @@ fn areas_of(layout: Layout, new_labels: [Label?]) -> Areas {
   }
 
   areas
+}
+
+spec fn labeled_area(cut: Cut, label: Label?) -> Int {
+  if label is not none and cut.offcut is some(offcut) { offcut.area() } else { 0 }
 }
 
 // What to write on a panel's label.
