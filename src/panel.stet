@@ -22,9 +22,27 @@ pub data Panel {
 pub type BlemishError = too_many_blemishes | blemish_outside
 
 pub fn Panel.mark(edit self, blemish: Rect) fails BlemishError {
+  claim if succeeds { @is_marked(old self, blemish) } else { self == old self }
+  claim if fails reason { @may_refuse(blemish, reason) }
+
   if not @size.outline().contains(blemish) { fail :blemish_outside }
   if @blemishes.size >= max_blemishes { fail :too_many_blemishes }
   @blemishes.push(blemish)
+}
+
+// Whether this is `earlier` with one more blemish, and no other change.
+pub spec fn Panel.is_marked(self, earlier: Panel, blemish: Rect) -> Bool {
+  earlier.size.outline().contains(blemish)
+    and @blemishes == earlier.blemishes + [blemish]
+    and self == Panel { ..earlier, blemishes: @blemishes }
+}
+
+// The limit is README.md's, and is written out so that a slip in the code's can't change it.
+pub spec fn Panel.may_refuse(self, blemish: Rect, reason: BlemishError) -> Bool {
+  match reason {
+    :blemish_outside => not @size.outline().contains(blemish)
+    :too_many_blemishes => @blemishes.size == 16
+  }
 }
 
 spec fn Panel.is_blemished_at(self, x: Int, y: Int) -> Bool {
@@ -34,7 +52,7 @@ spec fn Panel.is_blemished_at(self, x: Int, y: Int) -> Bool {
 // The panel that `rect` becomes once it's sawn out. It isn't turned, and goes back in the same
 // rack.
 pub fn Panel.piece(self, rect: Rect) -> Panel {
-  claim result.size == rect.size() and result.material == @material and result.grain == @grain
+  claim result == Panel { ..self, size: rect.size(), blemishes: result.blemishes }
 
   // It has just the blemishes that were on that part of the panel, each in the same place.
   claim every x: Int, y: Int {

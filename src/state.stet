@@ -37,6 +37,25 @@ pub State is saved_state.Stored {
       tx.keeps_rule("a new panel gets a number that was never issued", labels_are_new)
     proved require kept_labels_are_new
 
+    pieces_are_fixed = after.panels.all_changes(before.panels, (_, earlier, later) => {
+      earlier is not some(was)
+        or later is not some(now)
+        or (now.material == was.material and now.size == was.size and now.grain == was.grain)
+    })
+
+    kept_pieces_are_fixed =
+      tx.keeps_rule("a number's material, size and grain never change", pieces_are_fixed)
+    proved require kept_pieces_are_fixed
+
+    blemishes_stay = after.panels.all_changes(before.panels, (_, earlier, later) => {
+      earlier is not some(was)
+        or later is not some(now)
+        or was.blemishes.all(blemish => now.blemishes.has(blemish))
+    })
+
+    kept_blemishes_stay = tx.keeps_rule("a panel never loses a blemish", blemishes_stay)
+    proved require kept_blemishes_stay
+
     receipts_are_fixed = after.receipts.all_old_rows(before.receipts, _ => false)
     kept_receipts_are_fixed =
       tx.keeps_rule("a receipt is never changed or removed", receipts_are_fixed)

@@ -1,14 +1,23 @@
 // These tests break each rule in `State.rules` on purpose, which the commands never do.
-import ./geometry { Dimensions }
+import ./geometry { Dimensions, Rect }
+
+const knot = Rect { left: 1, bottom: 1, right: 3, top: 3 }
 
 fn sample() -> Panel {
-  Panel { material: "oak", size: Dimensions { length: 9, width: 9 }, grain: none, rack: "A" }
+  Panel {
+    material: "oak",
+    size: Dimensions { length: 9, width: 8 },
+    grain: :length,
+    rack: "A",
+    blemishes: [knot],
+  }
 }
 
-// Returns whether the rules allow this edit, after panel 1 was added and then removed.
+// Returns whether the rules allow this edit, after panel 1 was removed and panel 2 was added.
 fn is_allowed(make_edit: fn(edit State) fails Refusal) -> Bool {
   var before = State.new()
   before.remove_panel(before.add_panel(sample()))
+  _ = before.add_panel(sample())
   before.receipts.insert("a", Receipt { request: "drop 1", reply: "OK a\n" })
 
   var after = copy before, tx = saved_state.fake_tx("", Moment.epoch())
@@ -19,8 +28,26 @@ fn is_allowed(make_edit: fn(edit State) fails Refusal) -> Bool {
 
 test "a number can't be used twice" {
   expect is_allowed(state => { _ = state.add_panel(sample()) })
-  expect not is_allowed(state => state.panels.insert(Label(each(1, 2)), sample()))
+  expect not is_allowed(state => state.panels.insert(Label(each(1, 3)), sample()))
   expect not is_allowed(state => { state.labels_issued = 0 })
+}
+
+fn can_become(panel: Panel) -> Bool { is_allowed(state => state.panels.put(Label(2), panel)) }
+
+test "a panel can be moved or removed, but can't become a different piece" {
+  expect can_become(Panel { ..sample(), rack: "B" })
+  expect is_allowed(state => state.remove_panel(Label(2)))
+  expect not can_become(Panel { ..sample(), material: "ash" })
+  expect not can_become(Panel { ..sample(), size: sample().size.turned() })
+  expect not can_become(Panel { ..sample(), grain: :width })
+  expect not can_become(Panel { ..sample(), grain: none })
+}
+
+test "a panel can gain a blemish, but can't lose one or have one shrink" {
+  smaller = Rect { ..knot, right: 2 }
+  expect can_become(Panel { ..sample(), blemishes: [knot, smaller] })
+  expect not can_become(Panel { ..sample(), blemishes: [] })
+  expect not can_become(Panel { ..sample(), blemishes: [smaller] })
 }
 
 test "a receipt can't be changed or removed" {
