@@ -1,8 +1,8 @@
 // Carries out the commands. Nothing here waits, so the tests need no fakes.
-import ./geometry { Rect }
+import ./outcome { Job, nothing_gives }
 import ./panel { BlemishError, Label }
-import ./part { gives, Part }
-import ./planner { Plan, Shop }
+import ./part { Part }
+import ./planner { Shop }
 import ./protocol { Command, RequestId }
 import ./replies
 import ./state { Receipt, Refusal, State }
@@ -78,35 +78,9 @@ fn run(edit state: State, shop: Shop, command: Command) -> Text fails Refusal | 
   }
 }
 
-// `label` is the panel to cut, and `new_labels` has an item for each of the plan's cuts.
-data Job { label: Label, plan: Plan, new_labels: List<Label?> }
-
 fn cut_part(edit state: State, shop: Shop, part: Part) -> Job fails Refusal {
-  // The plan is for this part and this blade, from a panel that was in stock and no longer is.
-  claim if succeeds {
-    result.plan.part == part
-      and result.plan.layout.is_made_by(shop.blade)
-      and (old state).panels.row(result.label) == result.plan.panel
-      and state.panels.row(result.label) is none
-  }
-
-  // Each new label is in stock, as the piece that its cut leaves.
-  claim if succeeds {
-    every i, cut in result.plan.layout.cuts {
-      if result.new_labels[i] is some(label) {
-        cut.offcut is some(offcut) and state.panels.row(label) == result.plan.panel.piece(offcut)
-      }
-    }
-  }
-
-  // It's never said that nothing fits while something does.
-  claim if fails :no_fit {
-    every label: Label {
-      if (old state).panels.row(label) is some(panel) {
-        every spot: Rect { not gives(panel, spot, part) }
-      }
-    }
-  }
+  claim if succeeds { result.is_right(part, shop, old state.panels, state.panels) }
+  claim if fails :no_fit { nothing_gives(old state.panels, part) }
 
   // The rows are in the order of their numbers, so the oldest of equals is used.
   stock = state.panels.all().to_list()

@@ -85,6 +85,15 @@ pub fn State.replace_panel(edit self, label: Label, remainders: [Panel?]) -> Lis
     every i in 0..result.size { @stocks(result[i], remainders[i]) }
   }
 
+  // Each new label differs from the others, and from every one that was in stock.
+  claim if succeeds {
+    every i in 0..result.size {
+      if result[i] is some(new_label) {
+        (old @panels).row(new_label) is none and every j in 0..i { result[j] != new_label }
+      }
+    }
+  }
+
   // No other panel is touched.
   claim if succeeds {
     every other: Label {
