@@ -1,5 +1,5 @@
 // Carries out the commands. Nothing here waits, so the tests need no fakes.
-import ./outcome { Job, nothing_gives }
+import ./outcome { Job, may_refuse, Outcome }
 import ./panel { BlemishError, Label }
 import ./part { Part }
 import ./planner { Shop }
@@ -27,7 +27,9 @@ pub fn answer_once(
 
   // A retransmitted request gets the first reply, and changes nothing.
   claim if earlier is some(receipt) {
-    identical(state, old state) and (receipt.request != request or result == receipt.reply)
+    identical(state, old state)
+      and result
+        == if receipt.request == request { receipt.reply } else { replies.refusal(id, "id_reused") }
   }
 
   // Any other leaves a receipt for just what it was told.
@@ -37,55 +39,60 @@ pub fn answer_once(
       and receipt.reply == result
   }
 
+  // It's carried out, or refused for a true reason, and its reply is written from what happened.
+  claim if earlier is none {
+    any outcome: Outcome {
+      outcome.is_right(command, shop, old state.panels, state.panels)
+        and result == replies.to_command(id, outcome)
+    }
+  }
+
   if state.receipts.get(id) is some(receipt) {
     return if receipt.request == request { receipt.reply } else { replies.refusal(id, "id_reused") }
   }
 
-  reply = answer(edit state, shop, id, command)
+  outcome = carry_out(edit state, shop, command)
+  reply = replies.to_command(id, outcome)
   state.receipts.insert(id, Receipt { request, reply })
   reply
 }
 
-fn answer(edit state: State, shop: Shop, id: RequestId, command: Command) -> Text {
-  body = run(edit state, shop, command) catch e {
-    return replies.refusal(id, match e {
-      Refusal(refusal) => refusal.name
-      BlemishError(refusal) => refusal.name
-    })
-  }
+fn carry_out(edit state: State, shop: Shop, command: Command) -> Outcome {
+  claim result.is_right(command, shop, old state.panels, state.panels)
 
-  replies.ok(id, body)
+  run(edit state, shop, command) catch e {
+    match e {
+      Refusal(reason) => :refused(reason)
+      BlemishError(reason) => :not_marked(reason)
+    }
+  }
 }
 
-fn run(edit state: State, shop: Shop, command: Command) -> Text fails Refusal | BlemishError {
+fn run(edit state: State, shop: Shop, command: Command) -> Outcome fails Refusal | BlemishError {
   // A refusal is saved along with its receipt, so it mustn't leave any edit behind.
   claim if fails { identical(state, old state) }
 
   match command {
-    :cut(part) => {
-      Job { label, plan, new_labels } = cut_part(edit state, shop, part)
-      replies.plan_lines(label, plan, new_labels)
-    }
-    :add(panel) => replies.panel_lines(state.add_panel(panel), panel)
-    :mark(label, blemish) =>
-      replies.panel_lines(label, state.edit_panel(label, panel => panel.mark(blemish)))
-    :move(label, rack) =>
-      replies.panel_lines(label, state.edit_panel(label, panel => { panel.rack = rack }))
+    :cut(part) => :planned(cut_part(edit state, shop, part))
+    :add(panel) => :stocked(state.add_panel(panel), panel)
+    :mark(label, blemish) => :stocked(label, state.edit_panel(label, panel => panel.mark(blemish)))
+    :move(label, rack) => :stocked(label, state.edit_panel(label, panel => { panel.rack = rack }))
     :drop(label) => {
       state.remove_panel(label)
-      ""
+      :dropped
     }
   }
 }
 
 fn cut_part(edit state: State, shop: Shop, part: Part) -> Job fails Refusal {
   claim if succeeds { result.is_right(part, shop, old state.panels, state.panels) }
-  claim if fails :no_fit { nothing_gives(old state.panels, part) }
+  claim if fails reason { may_refuse(:cut(part), reason, old state.panels) }
 
   // The rows are in the order of their numbers, so the oldest of equals is used.
   stock = state.panels.all().to_list()
   (index, plan) = shop.choose(stock.map(((_, panel)) => panel), part) else fail :no_fit
   (label, _) = stock[index]
+  prove plan.layout.cuts.size <= 4
   new_labels = state.replace_panel(label, plan.layout.cuts.map(cut => shop.remainder(plan, cut)))
   Job { label, plan, new_labels }
 }

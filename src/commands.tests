@@ -21,6 +21,18 @@ test "a panel can be marked and moved" {
   expect send(edit state, "SHOW e 1") == "OK e\npanel 1 oak 900x600 width C2\nblemish 9x9@0,591\n"
 }
 
+test "a panel keeps each of its marks, and has room for sixteen" {
+  var state = State.new(), lines = "panel 1 oak 900x600 width B\n"
+  _ = send(edit state, "ADD a oak 900x600 width B")
+  for i in 0..16 {
+    lines.add("blemish 1x1@{i},0\n")
+    expect send(edit state, "MARK m{i} 1 1x1@{i},0") == "OK m{i}\n{lines}"
+  }
+
+  expect send(edit state, "MARK b 1 1x1@16,0") == "ERR b too_many_blemishes\n"
+  expect send(edit state, "SHOW c 1") == "OK c\n{lines}"
+}
+
 test "a dropped panel is gone, and its number isn't issued again" {
   var state = State.new()
   _ = send(edit state, "ADD a oak 900x600 width B")

@@ -2,14 +2,76 @@
 // is promised, and commands.stet is proved to keep to them.
 import server/store
 import ./geometry { Rect }
-import ./panel { Label, Panel }
+import ./panel { BlemishError, Label, Panel }
 import ./part { gives, Part }
 import ./planner { Plan, Shop }
+import ./protocol { Command }
+import ./state { Refusal }
 
 pub type Stock = store.Table<Label, Panel>
 
-// `label` is the panel to cut, and `new_labels` has an item for each of the plan's cuts.
+// `label` is the panel to cut, and `new_labels` has an item for each of the plan's cuts, which is
+// none unless its offcut is kept.
 pub data Job { label: Label, plan: Plan, new_labels: List<Label?> }
+
+pub type Outcome =
+  | planned(Job)
+  | stocked(Label, Panel)  // This is the panel as an ADD, a MARK or a MOVE left it.
+  | dropped
+  | refused(Refusal)
+  | not_marked(BlemishError)
+
+// Whether the command may end like this, and take the stock from `before` to `after`.
+pub spec fn Outcome.is_right(
+  self,
+  command: Command,
+  shop: Shop,
+  before: Stock,
+  after: Stock,
+) -> Bool {
+  opaque
+
+  match self {
+    :planned(job) => command is :cut(part) and job.is_right(part, shop, before, after)
+    :stocked(label, panel) => asks_for(command, label, before.row(label), panel)
+      and after.row(label) == panel
+      and after.differs_only_at(before, label)
+    :dropped => command is :drop(label)
+      and before.row(label) is not none
+      and after.row(label) is none
+      and after.differs_only_at(before, label)
+    :refused(reason) => may_refuse(command, reason, before) and identical(after, before)
+    :not_marked(reason) => command is :mark(label, blemish)
+      and before.row(label) is some(panel)
+      and panel.may_refuse(blemish, reason)
+      and identical(after, before)
+  }
+}
+
+// Whether the command asks for `panel` to be under this label, in place of `earlier`.
+spec fn asks_for(command: Command, label: Label, earlier: Panel?, panel: Panel) -> Bool {
+  match command {
+    :add(added) => earlier is none and panel == added
+    :mark(number, blemish) =>
+      number == label and earlier is some(was) and panel.is_marked(was, blemish)
+    :move(number, rack) => number == label
+      and earlier is some(was)
+      and panel == Panel { ..was, rack }
+    :cut(_) | :drop(_) => false
+  }
+}
+
+// The limit is README.md's, and is written out so that a slip in the code's can't change it. A CUT
+// takes one panel out and puts in four at most.
+pub spec fn may_refuse(command: Command, reason: Refusal, stock: Stock) -> Bool {
+  match (reason, command) {
+    (:no_fit, :cut(part)) => nothing_gives(stock, part)
+    (:full, :cut(_)) => stock.size() + 3 > 10_000
+    (:full, :add(_)) => stock.size() + 1 > 10_000
+    (:no_such_panel, :mark(label, _) | :move(label, _) | :drop(label)) => stock.row(label) is none
+    else => false
+  }
+}
 
 // Whether the job gives the part, and the stock has changed just as the racks will.
 pub spec fn Job.is_right(self, part: Part, shop: Shop, before: Stock, after: Stock) -> Bool {
@@ -46,7 +108,7 @@ spec fn Job.leaves_others_alone(self, before: Stock, after: Stock) -> Bool {
   }
 }
 
-pub spec fn nothing_gives(stock: Stock, part: Part) -> Bool {
+spec fn nothing_gives(stock: Stock, part: Part) -> Bool {
   every label: Label {
     if stock.row(label) is some(panel) {
       every spot: Rect { not gives(panel, spot, part) }

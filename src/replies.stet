@@ -1,7 +1,7 @@
 // The text of each reply. README.md describes the protocol.
 import ./geometry { Dimensions, Rect }
+import ./outcome { Job, Outcome }
 import ./panel { Label, Panel }
-import ./planner { Plan }
 import ./protocol { RequestId }
 import ./sawing { Cut, Layout }
 
@@ -11,14 +11,24 @@ pub fn ok(id: RequestId, body: Str) -> Text { "OK {id}\n{body}" }
 // `reason` is the name of a case.
 pub fn refusal(id: RequestId, reason: Str) -> Text { "ERR {id} {reason}\n" }
 
+pub fn to_command(id: RequestId, outcome: Outcome) -> Text {
+  match outcome {
+    :planned(job) => ok(id, plan_lines(job))
+    :stocked(label, panel) => ok(id, panel_lines(label, panel))
+    :dropped => ok(id, "")
+    :refused(reason) => refusal(id, reason.name)
+    :not_marked(reason) => refusal(id, reason.name)
+  }
+}
+
 pub fn panel_lines(label: Label, panel: Panel) -> Text {
   var lines = "panel {label_text(label, panel)}\n"
   for blemish in panel.blemishes { lines.add("blemish {rect_text(blemish)}\n") }
   lines
 }
 
-// `new_labels` has an item for each cut, which is none unless its offcut is kept.
-pub fn plan_lines(label: Label, plan: Plan, new_labels: [Label?]) -> Text {
+fn plan_lines(job: Job) -> Text {
+  Job { label, plan, new_labels } = job
   layout = plan.layout
   var lines = "take {label_text(label, plan.panel)}\npart {rect_text(layout.rest)}\n"
   for index, cut in layout.cuts {

@@ -77,6 +77,7 @@ pub fn State.replace_panel(edit self, label: Label, remainders: [Panel?]) -> Lis
     fails Refusal {
   require @panels.has(label)
   claim if fails { fails :full and identical(self, old self) }
+  claim if fails { @panels.size() + remainders.size - 1 > max_panels }
   claim if succeeds {
     @panels.row(label) is none and result.size == remainders.size
   }
