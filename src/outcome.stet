@@ -13,6 +13,7 @@ pub type Stock = store.Table<Label, Panel>
 // `label` is the panel to cut, and `new_labels` has an item for each of the plan's cuts, which is
 // none unless its offcut is kept.
 pub data Job { label: Label, plan: Plan, new_labels: List<Label?> }
+  where new_labels.size == plan.layout.cuts.size
 
 pub type Outcome =
   | planned(Job)

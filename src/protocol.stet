@@ -28,6 +28,8 @@ pub type Request { pub readonly id: RequestId, verb: Verb, arguments: List<Text>
 // Returns none unless the datagram begins with a verb and an id. No reply does, so two servers
 // can't be tricked into answering each other forever.
 pub fn read_request(datagram: [u8]) -> Request? {
+  claim never panics
+
   words = datagram.utf8_lossy().words().map(word => Text(word))
   [verb, id, ..] = words[..] else return none
   Request {
@@ -41,6 +43,8 @@ pub fn read_request(datagram: [u8]) -> Request? {
 pub fn Request.text(self) -> Text { "{@verb.name} {@arguments.join(" ")}" }
 
 pub fn Request.action(self) -> Action fails Mistake | BlemishError {
+  claim never panics
+
   match (@verb, @arguments[..]) {
     (:show, [label]) => :show(parse_label(label))
     (:cut, [material, size, grain]) => :command(:cut(Part {

@@ -12,6 +12,8 @@ pub fn ok(id: RequestId, body: Str) -> Text { "OK {id}\n{body}" }
 pub fn refusal(id: RequestId, reason: Str) -> Text { "ERR {id} {reason}\n" }
 
 pub fn to_command(id: RequestId, outcome: Outcome) -> Text {
+  claim never panics
+
   match outcome {
     :planned(job) => ok(id, plan_lines(job))
     :stocked(label, panel) => ok(id, panel_lines(label, panel))
