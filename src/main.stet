@@ -15,6 +15,10 @@ import ./sawing { Blade }
 import ./state { database }
 import ./talk
 
+// The stock only changes where a repeat is caught, and replies are only sent from one place.
+claim never uses saved_state.Database.change except [talk.save_and_answer]
+claim never uses Udp.reply except [talk.handle_datagram]
+
 // Finds the best leftover panel for a part, and labels what the cuts leave behind.
 data Options is cli.Cli {
   listen: net.Address,     // where terminals send their requests, over UDP

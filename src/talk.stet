@@ -2,12 +2,13 @@
 import net
 import tasks
 import server/rules
+import server/saved_state { Database }
 import ./commands
 import ./panel { BlemishError }
 import ./planner { Shop }
 import ./protocol { Command, Mistake, Request }
 import ./replies
-import ./state { database }
+import ./state { database, State }
 
 // This fits in one Ethernet frame. A longer datagram is dropped.
 const max_datagram_size = 1_400
@@ -40,6 +41,12 @@ fn next_datagram(socket: net.Socket) -> tasks.Next<Datagram> {
 }
 
 fn handle_datagram(socket: net.Socket, shop: Shop, datagram: Datagram) {
+  // Only the sender is answered, and only once.
+  claim Udp.reply.calls.size <= 1
+  claim before Udp.reply(_, receiver, bytes) {
+    receiver == datagram.sender and any respond(_, _) returned text { bytes == text.bytes }
+  }
+
   request = protocol.read_request(datagram.bytes) else return
   reply = tasks.uncanceled(time_limit, () => respond(shop, request))
 
@@ -48,6 +55,13 @@ fn handle_datagram(socket: net.Socket, shop: Shop, datagram: Datagram) {
 }
 
 fn respond(shop: Shop, request: Request) -> Text {
+  // Every well-formed command is passed on as it was read.
+  claim if request.action() returns :command(command) {
+    any save_and_answer(used_shop, saved, asked) returned reply {
+      used_shop == shop and saved == request and asked == command and reply == result
+    }
+  }
+
   action = request.action() catch e {
     return replies.refusal(request.id, match e {
       Mistake(mistake) => mistake.name
@@ -62,6 +76,15 @@ fn respond(shop: Shop, request: Request) -> Text {
 }
 
 fn save_and_answer(shop: Shop, request: Request, command: Command) -> Text {
+  // The reply is the one that was saved, or else it promises nothing.
+  claim result == replies.refusal(request.id, "try_again")
+    or any Database<State>.change<Text>(_, _) returned saved { saved == result }
+
+  // A repeat is known by this request's own id and words.
+  claim before commands.answer_once(_, used_shop, id, text, asked) {
+    used_shop == shop and id == request.id and text == request.text() and asked == command
+  }
+
   database.change(
     rules.no_caller(),
     (state, _) => commands.answer_once(edit state, shop, request.id, request.text(), command),
