@@ -1,6 +1,7 @@
+fn request_in(line: Str) -> Request { read_request(line) else panic("it isn't a request") }
+
 fn mistake_in(line: Str) -> Mistake? {
-  request = read_request(line) else panic("it isn't a request")
-  _ = request.action() catch Mistake(mistake) { return mistake }
+  _ = request_in(line).action() catch Mistake(mistake) { return mistake }
   none
 }
 
@@ -28,4 +29,50 @@ test "no datagram causes a panic" (verb: Verb, rest: List<u8>) {
   _ = read_request(rest)
   request = read_request(concat(["{verb.name} 1 ", rest])) else panic("it begins as a request")
   _ = request.action() catch _ { return }
+}
+
+// The proofs start from the Command, so it's up to these tests that it's the one that was meant.
+fn command_in(line: Str) -> Command? {
+  if request_in(line).action() is :command(command) { command } else { none }
+}
+
+fn size_word(size: Dimensions) -> Text { "{size.length}x{size.width}" }
+
+fn grain_word(grain: Grain?, word_for_none: Str) -> Text {
+  match grain {
+    some(:length) => "length"
+    some(:width) => "width"
+    none => word_for_none
+  }
+}
+
+fn blemish_word(rect: Rect) -> Text {
+  "{rect.right - rect.left}x{rect.top - rect.bottom}@{rect.left},{rect.bottom}"
+}
+
+test "a CUT is read as it was written" (size: Dimensions, grain: Grain?) {
+  expect command_in("CUT c Birch-18 {size_word(size)} {grain_word(grain, "any")}")
+    == :cut(Part { material: "birch-18", size, grain })
+}
+
+test "an ADD is read with every blemish" (size: Dimensions, grain: Grain?, rects: [Rect; 16]) {
+  blemishes = rects.filter_map(rect => rect.intersection(size.outline()))
+  marks = blemishes.map(blemish_word).join(" ")
+  expect command_in("ADD a oak {size_word(size)} {grain_word(grain, "none")} Top.a {marks}")
+    == :add(Panel { material: "oak", size, grain, rack: "Top.a", blemishes })
+}
+
+test "a MARK, a MOVE and a DROP are read as they were written" (number: u32, blemish: Rect) {
+  label = Label(number)
+  expect command_in("MARK m {number} {blemish_word(blemish)}") == :mark(label, blemish)
+  expect command_in("MOVE m {number} Top.a") == :move(label, "Top.a")
+  expect command_in("DROP d {number}") == :drop(label)
+}
+
+// Receipts hold this text for good, so if it changed, a late repeat would get `id_reused`.
+test "a request's text ignores its spacing and the case of its verb, and nothing else" {
+  request = request_in(each("move Saw-1 1 1a", " MOVE\tSaw-1  1 1a\r\n"))
+  expect request.id == "Saw-1" and request.text() == "move 1 1a"
+  expect request_in(each("MOVE Saw-1 11 a", "MOVE Saw-1 1 1A", "MARK Saw-1 1 1a")).text()
+    != request.text()
 }
