@@ -9,10 +9,10 @@ import ./panel
 
 const blade = 2
 const min_side = 2
+const sides = ["left", "right", "bottom", "top"]
 
 data Region { x: Int, y: Int, length: Int, width: Int }
 
-// Each knot covers one square millimeter.
 data Board { material: Text, outline: Region, grain: Text, rack: Text, knots: List<Region> }
 
 data Need { material: Text, length: Int, width: Int, grain: Text }
@@ -24,6 +24,14 @@ fn Region.has(self, inner: Region) -> Bool {
     and inner.y >= @y
     and inner.x + inner.length <= @x + @length
     and inner.y + inner.width <= @y + @width
+}
+
+// What the two have in common, which may be empty.
+fn Region.shared_with(self, other: Region) -> Region {
+  (x, y) = (max(@x, other.x), max(@y, other.y))
+  length = max(min(@x + @length, other.x + other.length) - x, 0)
+  width = max(min(@y + @width, other.y + other.width) - y, 0)
+  Region { x, y, length, width }
 }
 
 fn Region.text(self) -> Text { "{@length}x{@width}@{@x},{@y}" }
@@ -39,12 +47,17 @@ fn Board.text(self) -> Text {
   "{@material} {@outline.length}x{@outline.width} {@grain} {@rack}"
 }
 
+fn Board.lines(self, label: Int) -> Text {
+  "panel {label} {@text()}\n{@knots.map(knot => "blemish {knot.text()}\n").join("")}"
+}
+
 fn Board.is_clear(self, region: Region) -> Bool {
-  @outline.has(region) and not @knots.any(knot => region.has(knot))
+  @outline.has(region) and @knots.all(knot => knot.shared_with(region).area() == 0)
 }
 
 fn Board.piece(self, region: Region) -> Board {
-  knots = @knots.filter(knot => region.has(knot)).map(knot => knot.shifted(-region.x, -region.y))
+  shares = @knots.map(knot => knot.shared_with(region).shifted(-region.x, -region.y))
+  knots = shares.filter(share => share.area() > 0)
   Board { ..self, outline: Region { ..region, x: 0, y: 0 }, knots }
 }
 
@@ -130,7 +143,7 @@ fn kerf_between(rest: Region, offcut: Region, piece: Region, side: Str) -> Regio
 
 fn Board.most_kept(self, piece: Region, part: Region) -> Int {
   var most = 0
-  for side in ["left", "right", "bottom", "top"] {
+  for side in sides {
     (rest, offcut) = saw(piece, part, side)
     if rest != piece {
       most = max(most, @piece(offcut).worth(min_side) + @most_kept(rest, part))
@@ -140,28 +153,52 @@ fn Board.most_kept(self, piece: Region, part: Region) -> Int {
   most
 }
 
+// Less is better, and each field settles a tie in the one before it.
+data Rank { loss: Int, cuts: Int, area: Int, label: Int }
+Rank is Ordered
+
 // On a board with knots, the server only promises to beat the places where the part is wedged.
-fn Board.least_loss(self, need: Need) -> Int? {
+fn Board.best_rank(self, label: Int, need: Need) -> Rank? {
+  worth = @worth(1)
   places = @places_for(need).filter(place => @knots.is_empty() or @is_wedged(place))
-  @worth(1) - try places.map(place => @most_kept(@outline, place)).max()
+  ranks = places.map(place => Rank {
+    loss: worth - @most_kept(@outline, place),
+    cuts: sides.count(side => saw(@outline, place, side).0 != @outline),
+    area: @outline.area(),
+    label,
+  })
+
+  ranks.min()
 }
+
+data Exchange { request: Text, reply: Text }
 
 type Sawyer {
   server: State = State.new(),
   boards: Map<Int, Board> = Map(),
   labels: Int = 0,
-  requests: Int = 0,
+  history: List<Exchange> = [],
+}
+
+fn ask(edit server: State, line: Str) -> Text {
+  request = protocol.read_request(line) else panic("not a request")
+  :command(command) = (request.action() catch _ { panic("malformed") }) else panic("not a command")
+  commands.answer_once(edit server, Shop { blade, min_side }, request.id, request.text(), command)
 }
 
 // Sends every request twice, as if the first reply had been lost. Returns it without its id.
 fn Sawyer.send(edit self, verb: Str, arguments: Str) -> Text {
-  @requests += 1
-  request = protocol.read_request("{verb} {@requests} {arguments}") else panic("not a request")
-  :command(command) = (request.action() catch _ { panic("malformed") }) else panic("not a command")
-  shop = Shop { blade, min_side }
-  reply = commands.answer_once(edit @server, shop, request.id, request.text(), command)
-  expect commands.answer_once(edit @server, shop, request.id, request.text(), command) == reply
-  reply.replace("OK {@requests}\n", "").replace("ERR {@requests} ", "")
+  id = @history.size
+  request = "{verb} {id} {arguments}"
+  reply = ask(edit @server, request)
+  expect ask(edit @server, request) == reply
+  @history.push(Exchange { request, reply })
+  (reply.strip_prefix("OK {id}\n") else reply.strip_prefix("ERR {id} ")) else panic("the wrong id")
+}
+
+// A copy of each request arrives again, long after the stock has moved on.
+fn Sawyer.repeat_all(edit self) {
+  for exchange in @history { expect ask(edit @server, exchange.request) == exchange.reply }
 }
 
 fn Sawyer.shelve(edit self, take board: Board) {
@@ -170,22 +207,51 @@ fn Sawyer.shelve(edit self, take board: Board) {
 }
 
 fn Sawyer.add(edit self, board: Board) {
-  _ = @send("ADD", "{board.text()} {board.knots.map(knot => knot.text()).join(" ")}")
+  reply = @send("ADD", "{board.text()} {board.knots.map(knot => knot.text()).join(" ")}")
   @shelve(board)
+  expect reply == board.lines(@labels)
+}
+
+fn Sawyer.mark(edit self, label: Int, knot: Region) {
+  reply = @send("MARK", "{label} {knot.text()}")
+  if edit @boards.get(label) is some(board) {
+    if board.outline.has(knot) {
+      board.knots.push(knot)
+      expect reply == board.lines(label)
+    } else {
+      expect reply == "blemish_outside\n"
+    }
+  } else {
+    expect reply == "no_such_panel\n"
+  }
+}
+
+fn Sawyer.move(edit self, label: Int, rack: Str) {
+  reply = @send("MOVE", "{label} {rack}")
+  if edit @boards.get(label) is some(board) {
+    board.rack = rack
+    expect reply == board.lines(label)
+  } else {
+    expect reply == "no_such_panel\n"
+  }
+}
+
+fn Sawyer.drop(edit self, label: Int) {
+  was_there = @boards.swap_remove(label) is not none
+  expect @send("DROP", "{label}") == if was_there { "" } else { "no_such_panel\n" }
 }
 
 fn Sawyer.cut(edit self, need: Need) {
   reply = @send("CUT", "{need.material} {need.length}x{need.width} {need.grain}")
-  least_loss = @boards.filter_map((_, board) => board.least_loss(need)).min()
-  if least_loss is some(least) {
-    expect @follow(reply, need) <= least
+  if @boards.filter_map((label, board) => board.best_rank(label, need)).min() is some(best) {
+    expect @follow(reply, need) <= best
   } else {
     expect reply == "no_fit\n"
   }
 }
 
-// Makes the plan's cuts, checks each of its lines, and returns the worth that was lost.
-fn Sawyer.follow(edit self, reply: Str, need: Need) -> Int {
+// Makes the plan's cuts, checks each of its lines, and returns how good it was.
+fn Sawyer.follow(edit self, reply: Str, need: Need) -> Rank {
   lines = reply.lines().map(line => line.words().list())
   label = lines[0][1].to_int() else panic("no label")
   board = @boards.swap_remove(label) else panic("it isn't in the racks")
@@ -194,7 +260,8 @@ fn Sawyer.follow(edit self, reply: Str, need: Need) -> Int {
 
   var expected = "take {label} {board.text()}\npart {part.text()}\n"
   var in_hand = board.outline, loss = board.worth(1), kept = 0, scrap = 0, dust = 0
-  for line in lines.filter(line => line[0] == "cut") {
+  cuts = lines.filter(line => line[0] == "cut")
+  for line in cuts {
     (rest, offcut) = saw(in_hand, part, line[1])
     kerf = kerf_between(rest, offcut, in_hand, line[1])
     expected.add("cut {line[1]} {kerf.text()} leaves {rest.length}x{rest.width}\n")
@@ -216,17 +283,13 @@ fn Sawyer.follow(edit self, reply: Str, need: Need) -> Int {
   expect in_hand == part
   expect reply
     == "{expected}area {board.outline.area()} part {part.area()} keep {kept} scrap {scrap} kerf {dust}\n"
-  loss
+  Rank { loss, cuts: cuts.size, area: board.outline.area(), label }
 }
 
 fn Sawyer.check_stock(self) {
   for label in 1..=@labels {
-    var expected = "ERR s no_such_panel\n"
-    if @boards.get(label) is some(board) {
-      expected = "OK s\npanel {label} {board.text()}\n"
-      for knot in board.knots { expected.add("blemish {knot.text()}\n") }
-    }
-
+    expected =
+      @boards.get(label).map(board => "OK s\n{board.lines(label)}") else "ERR s no_such_panel\n"
     expect commands.show(@server, "s", panel.Label(label)) == expected
   }
 }
@@ -251,6 +314,11 @@ fn random_board(edit rng: random.Rng) -> Board {
   Board { material: random_material(edit rng), outline, grain, rack: "R{rng.below(9)}", knots }
 }
 
+// This is large enough for a cut to pass through, and may not fit on the board that it's meant for.
+fn random_knot(edit rng: random.Rng) -> Region {
+  Region { x: rng.below(6), y: rng.below(6), length: 1 + rng.below(6), width: 1 + rng.below(6) }
+}
+
 fn random_need(edit rng: random.Rng) -> Need {
   grain = ["length", "width", "any"][rng.below(3)]
   Need {
@@ -269,5 +337,31 @@ test "each plan can be followed, loses the least, and leaves the stock as the ra
   for _ in 0..3 { sawyer.add(random_board(edit rng)) }
   for _ in 0..6 { sawyer.cut(random_need(edit rng)) }
 
+  sawyer.check_stock()
+}
+
+test "the stock follows a mix of every command, and late repeats change nothing" (seed: u32) {
+  set_time_limit(120s)
+  var sawyer = Sawyer {}, rng = random.new(seed)
+
+  // Two boards that are alike make for ties.
+  twin = random_board(edit rng)
+  for _ in 0..2 { sawyer.add(twin) }
+
+  // Ten steps can't take a board of five knots past the limit of sixteen.
+  for _ in 0..10 {
+    label = 1 + rng.below(sawyer.labels + 1)
+    match rng.below(10) {
+      0 => sawyer.add(random_board(edit rng))
+      1 => sawyer.drop(label)
+      2 => sawyer.move(label, "M{rng.below(9)}")
+      3..=5 => sawyer.mark(label, random_knot(edit rng))
+      else => sawyer.cut(random_need(edit rng))
+    }
+
+    sawyer.check_stock()
+  }
+
+  sawyer.repeat_all()
   sawyer.check_stock()
 }
