@@ -38,6 +38,13 @@ test "a malformed request is told why, and anything else gets no reply" {
   })
 }
 
+test "a malformed request doesn't use up its id" {
+  with_server(() => {
+    expect send("saw", "ADD a oak 5x0 none B") == "ERR a bad_size\n"
+    expect send("saw", "ADD a oak 5x5 none B") == "OK a\npanel 1 oak 5x5 none B\n"
+  })
+}
+
 test "a shutdown answers a request that has begun" {
   with_server(() => {
     since = checkpoint()
@@ -154,6 +161,35 @@ test "saws that ask at once are never sent to the same panel" {
   })
 }
 
+test "a MARK that races a CUT is either refused, or kept off the part" {
+  with_server(() => {
+    _ = send("office", "ADD a oak 900x400 length A")
+    (plan, mark) = simulate(
+      only: [],
+      () => tasks.all(() => send("saw", cut_shelf), () => send("office", "MARK m 1 9x9@10,10")),
+    )
+
+    remainder = send("office", "SHOW s 2")
+    if mark == "ERR m no_such_panel\n" {
+      expect plan.contains("\npart 600x400@0,0\n")
+      expect remainder == "OK s\npanel 2 oak 297x400 length A\n"
+    } else {
+      expect mark == "OK m\npanel 1 oak 900x400 length A\nblemish 9x9@10,10\n"
+      expect plan.contains("\npart 600x400@300,0\n")
+      expect remainder == "OK s\npanel 2 oak 297x400 length A\nblemish 9x9@10,10\n"
+    }
+  })
+}
+
+test "of different requests that race with one id, just one is carried out" {
+  with_server(() => {
+    add_two_panels()
+    replies = simulate(only: [], () => tasks.map_index(2, i => send("saw-{i}", "DROP d {i + 1}")))
+    expect replies.sorted() == ["ERR d id_reused\n", "OK d\n"]
+    expect labels_in_stock() == [if replies[0] == "OK d\n" { 2 } else { 1 }]
+  })
+}
+
 test "a copy of a request isn't answered before the first is on disk" {
   with_server(() => {
     add_two_panels()
@@ -193,5 +229,20 @@ test "whatever fails, a plan that was sent is kept, and asking again uses one pa
     start([])
     expect labels_in_stock() == [2, 3]
     expect send("saw", cut_shelf) == shelf_plan
+  })
+}
+
+test "whatever fails, a blemish that was acknowledged is kept, and is recorded once" {
+  with_server(() => {
+    _ = send("office", "ADD a oak 900x400 length A")
+    (mark, marked) = ("MARK m 1 9x9@10,10", "panel 1 oak 900x400 length A\nblemish 9x9@10,10\n")
+    reply = simulate(() => send("office", mark))
+    expect reply == "OK m\n{marked}" or reply == "" or reply == "ERR m try_again\n"
+
+    power_loss()
+    start([])
+    if reply.starts_with("OK ") { expect send("office", "SHOW s 1") == "OK s\n{marked}" }
+    expect send("office", mark) == "OK m\n{marked}"
+    expect send("office", "SHOW s 1") == "OK s\n{marked}"
   })
 }
