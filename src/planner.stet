@@ -52,9 +52,7 @@ pub spec fn Shop.is_usable(self, panel: Panel) -> Bool {
 fn Shop.keeps(self, remainder: Panel) -> Bool {
   claim result == @is_usable(remainder)
 
-  areas = clear_areas.of(remainder)
-  prove every area in areas { clear_areas.is_clear(remainder, area) }
-  worth(remainder.size.outline(), areas, @min_side) > 0
+  worth(remainder.size.outline(), clear_areas.of(remainder), @min_side) > 0
 }
 
 // The panel that a cut leaves for the racks, if its offcut is worth keeping.
