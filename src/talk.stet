@@ -78,7 +78,9 @@ fn respond(shop: Shop, request: Request) -> Text {
 fn save_and_answer(shop: Shop, request: Request, command: Command) -> Text {
   // The reply is the one that was saved, or else it promises nothing.
   claim result == replies.refusal(request.id, "try_again")
-    or any Database<State>.change<Text>(_, _) returned saved { saved == result }
+    or any Database<State>.change<Text>(_, _) returned saved {
+      saved == result and any commands.answer_once(_, _, _, _, _) returned reply { reply == result }
+    }
 
   // A repeat is known by this request's own id and words.
   claim before commands.answer_once(_, used_shop, id, text, asked) {
