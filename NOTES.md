@@ -13,12 +13,13 @@
 ## Rules that must always hold
 1. The part, the remainders, the scrap and the saw cuts add up exactly to the panel that was cut.
 2. I get the size and material that I asked for, never turned against its required grain.
-3. My part never has a recorded blemish on it, and a remainder never forgets one.
+3. My part never has a recorded blemish on it, and no panel or remainder ever forgets one.
 4. If my terminal sends a request again, I get the same reply and no second panel is used up, even
    after a power cut.
 5. Every cut is one that a saw can make: straight, and right across the piece in hand.
 6. I'm never told that nothing fits while a panel in the racks could give my part.
-7. A label's number never means two different pieces.
+7. A label's number never means two different pieces. Its material, size and grain never change.
+8. A request changes only the panels that it's about, and a refusal changes none and is true.
 
 ## Other rules
 - A refusal is remembered like any other reply, so asking afresh takes a new id.
@@ -28,5 +29,6 @@
 - A remainder goes back in the rack that its panel came from, until it's moved.
 - Verbs, grains and materials ignore case, but ids and racks don't. A retransmission has to have the
   same arguments, letter for letter.
+- A blemish can't be unmarked, nor a size corrected. DROP the panel and ADD it again.
 - A panel that's smaller than `--min-side` can still be added, and is used like any other.
 - A CUT gets `full` if its best plan would overfill the stock. No lesser plan is tried.

@@ -81,20 +81,49 @@ smallest ones that fit, which keeps a search to a few seconds.
 
 ## What's proved
 
-- The part, the offcuts and the saw cuts cover the panel exactly, with no gap or overlap, and the
-  totals for the `area` line add up.
+The proofs begin with a request that has been read, and end with the values that its reply is
+written from. src/outcome.stet says what each command may do.
+
+**A plan**
+- The part, the offcuts and the saw cuts cover the panel exactly, with no gap or overlap. Each total
+  for the `area` line counts what it names, and they add up.
 - The part has the size and material that were asked for, follows its grain, and has no recorded
-  blemish on it. A remainder has just the blemishes that were on that part of the panel.
-- Each cut runs right across the piece that the last one left, and is as wide as the blade unless it
-  only shaves an edge.
-- `no_fit` is only said if no panel in stock could give the part.
-- After a CUT its panel is out of the stock, and each new label is in it, as that cut's offcut.
-- A repeat of any request but SHOW gets its saved reply and changes nothing more. No
-  command alters a saved reply, or gives a new panel a number that has been issued.
+  blemish on it.
+- Each cut runs right across the piece that the last one left, between the offcut and the piece that
+  holds the part. It's as wide as the shop's blade, unless it only shaves an edge. There's just one
+  cut for each side of the part that isn't at the panel's edge.
+- An offcut is kept if and only if it has a clear square of the shop's least size. It has its panel's
+  material, grain and rack, and just the blemishes that were on that part of the panel.
 
-The proofs take the store's word for how its tables work, and don't rule out a panic, which would
-leave that request unanswered and unsaved.
+**The stock**
+- A CUT takes out its panel, and puts in each kept offcut under a new number of its own. ADD, MARK,
+  MOVE and DROP do just what they were asked. No command touches any other panel.
+- A refusal leaves the stock alone, and its reason is true. So `no_fit` is only said if no panel in
+  stock could give the part. For a CUT's `full`, the proof only shows that the stock is within two
+  panels of its limit.
+- No change gives a new panel a number that has been issued, alters a panel's material, size or grain,
+  takes a blemish off a panel, or alters a saved reply. These are also checked on every save.
 
-These are only tested: reading requests, the text of replies, which plan is best and which offcuts
-are kept (against a slow model), saws that ask at once, and that a reply that was sent survives a
-crash, a power cut or a failing disk.
+**Repeats**
+- A repeat of a command whose reply was saved changes nothing, and gets that reply. A different
+  command with its id changes nothing, and gets `id_reused`.
+- A reply goes only to the request's sender. For a well-formed command, it's the one that was saved,
+  or else `try_again`.
+
+**Panics**
+- Reading a datagram and writing a command's reply never panic. The search always ends, and could only
+  panic if its count of effort overflowed, or if it had no stack for its four levels of recursion.
+
+The proofs take the store's word for how its tables work and that it saves a change, and suppose that
+memory and time don't run out. They don't rule out a panic elsewhere, which would leave that request
+unanswered and unsaved.
+
+## What's only tested
+
+- That the options and a request's words are read as they were meant, and which requests are malformed.
+- The text of each reply, and all of SHOW. A slow model follows the replies to random mixes of commands.
+- Which plan is best, and how ties are settled, against that model.
+- That the stock stops at 10,000 panels, that a full stock is searched in time, and that a plan fits
+  in one datagram.
+- That requests are answered at all, that terminals can ask at once, and that a reply that was sent
+  survives a crash, a power cut or a failing disk.
