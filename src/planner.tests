@@ -45,6 +45,12 @@ test "of two like panels the first is used, unless the other is blemished" {
   expect chosen([oak(900, 400), oak(900, 400, [rect(20, 20, 850, 200)])]) == 1
 }
 
+test "a knotty strip is used before a clean one, though its largest clear rectangle is narrow" {
+  block = Part { ..shelf, size: Dimensions { length: 100, width: 150 } }
+  strips = [oak(2400, 150), oak(2400, 150, [rect(40, 40, 1200, 95)])]
+  expect shop.choose(strips, block)?.0 == 1
+}
+
 test "there's no plan if every panel is too small, too blemished or has the wrong grain" {
   expect chosen([]) is none
   expect chosen([oak(599, 900), oak(400, 600), oak(900, 500, [rect(9, 9, 450, 250)])]) is none
