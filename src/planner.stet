@@ -31,6 +31,18 @@ fn worth(piece: Rect, areas: [Rect], min_side: Length) -> Int {
     area.intersection(piece) is some(clear) and clear.shorter_side() >= min_side
   }
 
+  // Unless it's scrap, no clear rectangle is overlooked, whatever its shape.
+  claim every spot: Rect {
+    if result > 0 and piece.contains(spot) and clear_areas.holds(areas, spot) {
+      piece.area() * spot.area() <= result
+    }
+  }
+
+  // Nor is one made up.
+  claim result == 0 or any spot: Rect {
+    piece.contains(spot) and clear_areas.holds(areas, spot) and piece.area() * spot.area() == result
+  }
+
   var largest = 0
   for area in areas {
     clear = area.intersection(piece) else continue

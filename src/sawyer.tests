@@ -61,10 +61,13 @@ fn Board.piece(self, region: Region) -> Board {
   Board { ..self, outline: Region { ..region, x: 0, y: 0 }, knots }
 }
 
-fn Board.worth(self, least_side: Int) -> Int {
+fn Board.is_usable(self) -> Bool { not @clear_places(min_side, min_side).is_empty() }
+
+// There's one measure, whether the board is in a rack or has just come off the saw.
+fn Board.worth(self) -> Int {
   var largest = 0
-  for length in least_side..=@outline.length {
-    for width in least_side..=@outline.width {
+  for length in 1..=@outline.length {
+    for width in 1..=@outline.width {
       if length * width > largest and not @clear_places(length, width).is_empty() {
         largest = length * width
       }
@@ -146,7 +149,9 @@ fn Board.most_kept(self, piece: Region, part: Region) -> Int {
   for side in sides {
     (rest, offcut) = saw(piece, part, side)
     if rest != piece {
-      most = max(most, @piece(offcut).worth(min_side) + @most_kept(rest, part))
+      board = @piece(offcut)
+      kept = if board.is_usable() { board.worth() } else { 0 }
+      most = max(most, kept + @most_kept(rest, part))
     }
   }
 
@@ -159,7 +164,7 @@ Rank is Ordered
 
 // On a board with knots, the server only promises to beat the places where the part is wedged.
 fn Board.best_rank(self, label: Int, need: Need) -> Rank? {
-  worth = @worth(1)
+  worth = @worth()
   places = @places_for(need).filter(place => @knots.is_empty() or @is_wedged(place))
   ranks = places.map(place => Rank {
     loss: worth - @most_kept(@outline, place),
@@ -259,7 +264,7 @@ fn Sawyer.follow(edit self, reply: Str, need: Need) -> Rank {
   expect board.places_for(need).has(part)
 
   var expected = "take {label} {board.text()}\npart {part.text()}\n"
-  var in_hand = board.outline, loss = board.worth(1), kept = 0, scrap = 0, dust = 0
+  var in_hand = board.outline, loss = board.worth(), kept = 0, scrap = 0, dust = 0
   cuts = lines.filter(line => line[0] == "cut")
   for line in cuts {
     (rest, offcut) = saw(in_hand, part, line[1])
@@ -269,11 +274,11 @@ fn Sawyer.follow(edit self, reply: Str, need: Need) -> Rank {
     dust += kerf.area()
 
     piece = board.piece(offcut)
-    if piece.worth(min_side) > 0 {
+    if piece.is_usable() {
       @shelve(piece)
       expected.add("keep {offcut.text()}\nlabel {@labels} {piece.text()}\n")
       kept += offcut.area()
-      loss -= piece.worth(min_side)
+      loss -= piece.worth()
     } else if offcut.area() > 0 {
       expected.add("scrap {offcut.text()}\n")
       scrap += offcut.area()
@@ -298,8 +303,8 @@ fn random_material(edit rng: random.Rng) -> Text {
   if rng.below(5) == 0 { "ash" } else { "oak" }
 }
 
-fn random_board(edit rng: random.Rng) -> Board {
-  outline = Region { x: 0, y: 0, length: 1 + rng.below(14), width: 1 + rng.below(12) }
+fn random_board(edit rng: random.Rng, max_width: Int = 12) -> Board {
+  outline = Region { x: 0, y: 0, length: 1 + rng.below(14), width: 1 + rng.below(max_width) }
   var knots = List<Region>()
   for _ in 0..rng.below(6) {
     knots.push(Region {
@@ -336,6 +341,16 @@ test "each plan can be followed, loses the least, and leaves the stock as the ra
   var sawyer = Sawyer {}, rng = random.new(seed)
   for _ in 0..3 { sawyer.add(random_board(edit rng)) }
   for _ in 0..6 { sawyer.cut(random_need(edit rng)) }
+
+  sawyer.check_stock()
+}
+
+// A strip's largest clear rectangle is often narrower than the least remainder.
+test "each plan for a stock of narrow strips loses the least" (seed: u32) {
+  set_time_limit(120s)
+  var sawyer = Sawyer {}, rng = random.new(seed)
+  for _ in 0..6 { sawyer.add(random_board(edit rng, max_width: 3)) }
+  for _ in 0..12 { sawyer.cut(random_need(edit rng)) }
 
   sawyer.check_stock()
 }
