@@ -25,15 +25,12 @@ pub type Plan { pub readonly panel: Panel, pub readonly part: Part, pub readonly
 // the area does, so cutting into a large piece costs more than using up a small one.
 //
 // `areas` are the clear areas of the panel that the piece is in.
-fn worth(piece: Rect, areas: [Rect], min_side: Length) -> Int {
+fn worth(piece: Rect, areas: [Rect]) -> Int {
   claim 0 <= result <= piece.area() * max_area
-  claim (result > 0) == any area in areas {
-    area.intersection(piece) is some(clear) and clear.shorter_side() >= min_side
-  }
 
-  // Unless it's scrap, no clear rectangle is overlooked, whatever its shape.
+  // No clear rectangle is overlooked, whatever its shape.
   claim every spot: Rect {
-    if result > 0 and piece.contains(spot) and clear_areas.holds(areas, spot) {
+    if piece.contains(spot) and clear_areas.holds(areas, spot) {
       piece.area() * spot.area() <= result
     }
   }
@@ -44,12 +41,23 @@ fn worth(piece: Rect, areas: [Rect], min_side: Length) -> Int {
   }
 
   var largest = 0
-  for area in areas {
+  for done, area in areas {
+    invariant every earlier in areas[..done] {
+      every spot: Rect {
+        if piece.contains(spot) and earlier.contains(spot) { spot.area() <= largest }
+      }
+    }
+
     clear = area.intersection(piece) else continue
-    if clear.shorter_side() >= min_side { largest = max(largest, clear.area()) }
+    largest = max(largest, clear.area())
   }
 
   piece.area() * largest
+}
+
+// An offcut without one is scrap.
+fn Shop.has_clear_square(self, piece: Rect, areas: [Rect]) -> Bool {
+  areas.any(area => area.intersection(piece) is some(clear) and clear.shorter_side() >= @min_side)
 }
 
 // Whether a clear square of the shop's least size could be sawn from the panel.
@@ -64,7 +72,7 @@ pub spec fn Shop.is_usable(self, panel: Panel) -> Bool {
 fn Shop.keeps(self, remainder: Panel) -> Bool {
   claim result == @is_usable(remainder)
 
-  worth(remainder.size.outline(), clear_areas.of(remainder), @min_side) > 0
+  @has_clear_square(remainder.size.outline(), clear_areas.of(remainder))
 }
 
 // The panel that a cut leaves for the racks, if its offcut is worth keeping.
@@ -105,7 +113,12 @@ fn Shop.best_order(self, piece: Rect, spot: Rect, areas: [Rect]) -> Order {
 
     // allow(deep-input): each side is cut once at most.
     later = @best_order(cut.rest, spot, areas)
-    offcut_worth = if cut.offcut is some(offcut) { worth(offcut, areas, @min_side) } else { 0 }
+    offcut_worth = if cut.offcut is some(offcut) and @has_clear_square(offcut, areas) {
+      worth(offcut, areas)
+    } else {
+      0
+    }
+
     kept_worth = offcut_worth + later.kept_worth
     if best.first is none or kept_worth > best.kept_worth {
       best = Order { first: cut, kept_worth, cut_count: later.cut_count + 1 }
@@ -138,7 +151,7 @@ fn Shop.best_option(self, panel: Panel, part: Part, edit effort: Int) -> Option?
   outline = panel.size.outline()
 
   // Even a panel that's too small to have been kept counts, so that the smallest such goes first.
-  panel_worth = worth(outline, areas, 1)
+  panel_worth = worth(outline, areas)
   options = spots.map(spot => {
     order = @best_order(outline, spot, areas)
     Option { spot, cost: Cost { loss: panel_worth - order.kept_worth, cut_count: order.cut_count } }
