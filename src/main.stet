@@ -17,6 +17,8 @@ import ./talk
 
 // The stock only changes where a repeat is caught, and replies are only sent from one place.
 claim never uses saved_state.Database.change except [talk.save_and_answer]
+claim never uses talk.save_and_answer except [talk.respond]
+claim never uses talk.respond except [talk.handle_datagram]
 claim never uses Udp.reply except [talk.handle_datagram]
 
 // Finds the best leftover panel for a part, and labels what the cuts leave behind.

@@ -47,6 +47,15 @@ fn handle_datagram(socket: net.Socket, shop: Shop, datagram: Datagram) {
     receiver == datagram.sender and any respond(_, _) returned text { bytes == text.bytes }
   }
 
+  // What's answered is this datagram's request, for this shop.
+  claim respond.calls.size <= 1
+  claim before respond(used_shop, request) {
+    used_shop == shop and protocol.read_request(datagram.bytes) == request
+  }
+
+  // No request is passed over.
+  claim if protocol.read_request(datagram.bytes) is not none { Udp.reply called }
+
   request = protocol.read_request(datagram.bytes) else return
   reply = tasks.uncanceled(time_limit, () => respond(shop, request))
 
@@ -60,6 +69,14 @@ fn respond(shop: Shop, request: Request) -> Text {
     any save_and_answer(used_shop, saved, asked) returned reply {
       used_shop == shop and saved == request and asked == command and reply == result
     }
+  }
+
+  // Nothing else is, so a SHOW or a malformed request changes nothing.
+  claim before save_and_answer(used_shop, saved, asked) {
+    used_shop == shop
+      and saved == request
+      and request.action() returns :command(command)
+      and asked == command
   }
 
   action = request.action() catch e {
@@ -87,10 +104,17 @@ fn save_and_answer(shop: Shop, request: Request, command: Command) -> Text {
     used_shop == shop and id == request.id and text == request.text() and asked == command
   }
 
-  database.change(
-    rules.no_caller(),
-    (state, _) => commands.answer_once(edit state, shop, request.id, request.text(), command),
-  ) catch e {
+  claim Database<State>.change.calls.size == 1
+
+  database.change(rules.no_caller(), (state, _) => {
+    // The change is just what `answer_once` does to the stored state, with no edit before or after.
+    claim before commands.answer_once(given, _, _, _, _) { identical(given, old state) }
+    claim any commands.answer_once(left, _, _, _, _) returned reply {
+      identical(left, state) and reply == result
+    }
+
+    commands.answer_once(edit state, shop, request.id, request.text(), command)
+  }) catch e {
     Log.line("can't save a change: {e}")
     replies.refusal(request.id, "try_again")
   }
