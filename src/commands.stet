@@ -47,6 +47,9 @@ pub fn answer_once(
     }
   }
 
+  // The stock never grows past README.md's limit.
+  claim state.panels.size() <= max((old state.panels).size(), 10_000)
+
   if state.receipts.get(id) is some(receipt) {
     return if receipt.request == request { receipt.reply } else { replies.refusal(id, "id_reused") }
   }
@@ -86,7 +89,8 @@ fn run(edit state: State, shop: Shop, command: Command) -> Outcome fails Refusal
 
 fn cut_part(edit state: State, shop: Shop, part: Part) -> Job fails Refusal {
   claim if succeeds { result.is_right(part, shop, old state.panels, state.panels) }
-  claim if fails reason { may_refuse(:cut(part), reason, old state.panels) }
+  claim if fails reason { may_refuse(:cut(part), reason, shop, old state.panels) }
+  claim if succeeds { state.panels.size() <= 10_000 }
 
   // The rows are in the order of their numbers, so the oldest of equals is used.
   stock = state.panels.all().to_list()

@@ -41,7 +41,7 @@ pub spec fn Outcome.is_right(
       and before.row(label) is not none
       and after.row(label) is none
       and after.differs_only_at(before, label)
-    :refused(reason) => may_refuse(command, reason, before) and identical(after, before)
+    :refused(reason) => may_refuse(command, reason, shop, before) and identical(after, before)
     :not_marked(reason) => command is :mark(label, blemish)
       and before.row(label) is some(panel)
       and panel.may_refuse(blemish, reason)
@@ -62,12 +62,17 @@ spec fn asks_for(command: Command, label: Label, earlier: Panel?, panel: Panel) 
   }
 }
 
-// The limit is README.md's, and is written out so that a slip in the code's can't change it. A CUT
-// takes one panel out and puts in four at most.
-pub spec fn may_refuse(command: Command, reason: Refusal, stock: Stock) -> Bool {
+// The limit is README.md's, and is written out so that a slip in the code's can't change it.
+pub spec fn may_refuse(command: Command, reason: Refusal, shop: Shop, stock: Stock) -> Bool {
   match (reason, command) {
     (:no_fit, :cut(part)) => nothing_gives(stock, part)
-    (:full, :cut(_)) => stock.size() + 3 > 10_000
+    (:full, :cut(part)) => any label: Label, plan: Plan {
+      stock.row(label) == plan.panel
+        and plan.part == part
+        and plan.layout.is_made_by(shop.blade)
+        and stock.size() - 1 + plan.layout.cuts.count(cut => shop.remainder(plan, cut) is not none)
+          > 10_000
+    }
     (:full, :add(_)) => stock.size() + 1 > 10_000
     (:no_such_panel, :mark(label, _) | :move(label, _) | :drop(label)) => stock.row(label) is none
     else => false

@@ -77,7 +77,9 @@ pub fn State.replace_panel(edit self, label: Label, remainders: [Panel?]) -> Lis
     fails Refusal {
   require @panels.has(label)
   claim if fails { fails :full and identical(self, old self) }
-  claim if fails { @panels.size() + remainders.size - 1 > max_panels }
+  spec new_size = (old @panels).size() - 1 + remainders.count(remainder => remainder is not none)
+  claim fails == (new_size > max_panels)
+  claim if succeeds { @panels.size() == new_size }
   claim if succeeds {
     @panels.row(label) is none and result.size == remainders.size
   }
@@ -106,6 +108,8 @@ pub fn State.replace_panel(edit self, label: Label, remainders: [Panel?]) -> Lis
   var labels = List<Label?>()
   for done, remainder in remainders {
     invariant labels.size == done and @panels.row(label) is not none and not labels.has(label)
+    invariant @panels.size()
+      == (old @panels).size() + remainders[..done].count(earlier => earlier is not none)
 
     labels.push(if remainder is some(panel) { @insert_panel(panel) } else { none })
   }
