@@ -8,6 +8,12 @@ import ./replies
 import ./state { Receipt, Refusal, State }
 
 pub fn show(state: State, id: RequestId, label: Label) -> Text {
+  claim if state.panels.row(label) is some(stocked) {
+    result == replies.ok(id, replies.panel_lines(label, stocked))
+  } else {
+    result == replies.refusal(id, Refusal.no_such_panel.name)
+  }
+
   panel = state.panel(label) catch refusal { return replies.refusal(id, refusal.name) }
   replies.ok(id, replies.panel_lines(label, panel))
 }

@@ -79,6 +79,13 @@ fn respond(shop: Shop, request: Request) -> Text {
       and asked == command
   }
 
+  // A SHOW is answered for the number that it names.
+  claim if request.action() returns :show(label) {
+    any commands.show(_, id, shown) returned reply {
+      id == request.id and shown == label and reply == result
+    }
+  }
+
   action = request.action() catch e {
     return replies.refusal(request.id, match e {
       Mistake(mistake) => mistake.name
