@@ -88,3 +88,13 @@ test "a search that runs out of effort settles for the smallest panel that fits"
   expect shop.choose(panels, shelf, effort_limit: 0)?.0 == 2
   expect chosen(panels) == 0
 }
+
+test "the usual effort finds the best panel behind a hundred that have sixteen knots each" {
+  set_time_limit(120s)
+  knots = List.filled_by(16, i => rect(20, 20, Offset(50 + i * 70), Offset(30 + i * 7 % 16 * 47)))
+  block = Part { ..shelf, size: Dimensions { length: 10, width: 10 } }
+
+  // This is the largest, so it's searched last, and the block is all that it's good for.
+  ruined = oak(1300, 800, [rect(1290, 800, 10, 0), rect(10, 790, 0, 10)])
+  expect shop.choose(List.filled(100, oak(1200, 800, knots)) + [ruined], block)?.0 == 100
+}
