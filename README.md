@@ -13,6 +13,9 @@ replies with the rack, the cuts and new labels for the pieces that are worth kee
 remainder is kept if it has a blemish-free square of `--min-side MM` (100). There's no sign-in, and
 replies are larger than requests, so listen only on a network that you trust.
 
+After the first start, set `DATA_THERE=1` in the server's environment. Without it, a wrong or missing
+data folder starts an empty stock, whose numbers begin again at 1.
+
 In another bash:
 
     $ ask() { { echo "$*" >&3; timeout 15 dd bs=1400 count=1 status=none <&3; } 3<>/dev/udp/127.0.0.1/7400; }
@@ -67,7 +70,7 @@ The reply begins with `OK id`, or is `ERR id reason`:
 | `id_reused` | A different request had this id. |
 | `no_such_panel` | That number isn't in stock. |
 | `full` | The stock would have over 10,000 panels. |
-| `too_many_blemishes` | A panel has 16 at most, so draw one rectangle around those that are close. |
+| `too_many_blemishes` | A panel has 16 at most. ADD it with one rectangle around those that are close. If it's in stock, DROP it first, or a part may be cut from the blemish that was refused. |
 | `blemish_outside` | The blemish isn't wholly on the panel. |
 | `bad_arguments`, `bad_material`, `bad_size`, `bad_grain`, `bad_rack`, `bad_label`, `bad_blemish` | The request is malformed. |
 
@@ -76,8 +79,11 @@ The reply begins with `OK id`, or is `ERR id reason`:
 A piece is worth its area times the area of its largest blemish-free rectangle, and scrap is worth
 nothing. The server tries the part in each corner of each clear area of each panel, with every order
 of cuts, and takes the plan that loses the least worth. So it uses up small panels before it cuts
-into large ones. If thousands of panels are heavily blemished, it settles for the best of the
-smallest ones that fit, which keeps a search to a few seconds.
+into large ones. On a blemished panel, a place between the corners is occasionally a little better.
+
+To keep a search to a few seconds, it goes from the smallest panel up, and may settle for the best so
+far. That happens after roughly 100 panels that could give the part if each has 16 blemishes, 500 if
+each has 8, or 2,500 if each has 4. With an awkward pattern of 16, it can be after 40.
 
 ## What's proved
 
@@ -92,6 +98,8 @@ written from. src/outcome.stet says what each command may do.
 - Each cut runs right across the piece that the last one left, between the offcut and the piece that
   holds the part. It's as wide as the shop's blade, unless it only shaves an edge. There's just one
   cut for each side of the part that isn't at the panel's edge.
+- A piece's worth is its area times that of its largest clear rectangle. That the search then compares
+  the right worths is only tested.
 - An offcut is kept if and only if it has a clear square of the shop's least size. It has its panel's
   material, grain and rack, and just the blemishes that were on that part of the panel.
 
@@ -99,16 +107,19 @@ written from. src/outcome.stet says what each command may do.
 - A CUT takes out its panel, and puts in each kept offcut under a new number of its own. ADD, MARK,
   MOVE and DROP do just what they were asked. No command touches any other panel.
 - A refusal leaves the stock alone, and its reason is true. So `no_fit` is only said if no panel in
-  stock could give the part. For a CUT's `full`, the proof only shows that the stock is within two
-  panels of its limit.
+  stock could give the part. A CUT only gets `full` if there's a plan for its part whose remainders
+  wouldn't fit, though another plan's might.
+- The stock never grows past 10,000 panels.
+- What's saved is just what the command did, along with its reply. A malformed request changes nothing.
+  Nor does a SHOW, which describes the panel that it names.
 - No change gives a new panel a number that has been issued, alters a panel's material, size or grain,
   takes a blemish off a panel, or alters a saved reply. These are also checked on every save.
 
 **Repeats**
 - A repeat of a command whose reply was saved changes nothing, and gets that reply. A different
   command with its id changes nothing, and gets `id_reused`.
-- A reply goes only to the request's sender. For a well-formed command, it's the one that was saved,
-  or else `try_again`.
+- If the server finishes with a request, it has tried to send one reply, to the request's sender. For
+  a well-formed command, it's the one that was saved, or else `try_again`.
 
 **Panics**
 - Reading a datagram and writing a command's reply never panic. The search always ends, and could only
@@ -121,9 +132,9 @@ unanswered and unsaved.
 ## What's only tested
 
 - That the options and a request's words are read as they were meant, and which requests are malformed.
-- The text of each reply, and all of SHOW. A slow model follows the replies to random mixes of commands.
+- The text of each reply. A slow model follows the replies to random mixes of commands.
 - Which plan is best, and how ties are settled, against that model.
-- That the stock stops at 10,000 panels, that a full stock is searched in time, and that a plan fits
-  in one datagram.
+- How far a search gets before it settles, that a full stock is searched in time, and that a plan
+  fits in one datagram.
 - That requests are answered at all, that terminals can ask at once, and that a reply that was sent
   survives a crash, a power cut or a failing disk.

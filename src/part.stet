@@ -45,7 +45,7 @@ pub fn Part.footprints(self, panel: Panel) -> List<Dimensions> {
 }
 
 // The places worth trying, which are the corners of the panel's clear areas. Anywhere else, the
-// part would split good material in two.
+// part would split good material in two, which is seldom better.
 pub fn Part.spots(self, panel: Panel, areas: [Rect]) -> List<Rect> {
   proved require every spot: Rect {
     clear_areas.holds(areas, spot) == clear_areas.is_clear(panel, spot)

@@ -5,8 +5,8 @@ import ./panel { Panel }
 import ./part { gives, Part }
 import ./sawing { Blade, Cut, cut_beside, Layout, Side, uncut_sides }
 
-// Other requests wait for a search. This much takes about a second, and is enough for a full stock
-// unless most of its panels have many blemishes.
+// Other requests wait for a search. This much takes under a second, and is enough for a full stock
+// with one blemish on each panel, but only for about a hundred panels with sixteen.
 const usual_effort_limit = 5_000_000
 
 const max_area = max_side * max_side
