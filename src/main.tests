@@ -214,11 +214,12 @@ test "a plan is repeated as it was, even if the blade has been changed since" {
   })
 }
 
-// This runs many times, with a crash, a power loss or a disk fault at each write in turn.
+// This runs many times, with a crash, a power loss or a disk fault at each write in turn. The
+// network may repeat a datagram too, which leaves a spare reply, so that terminal isn't used again.
 test "whatever fails, a plan that was sent is kept, and asking again uses one panel" {
   with_server(() => {
     add_two_panels()
-    reply = simulate(() => send("saw", cut_shelf))
+    reply = simulate(() => send("unlucky", cut_shelf))
     expect reply == shelf_plan or reply == "" or reply == "ERR c try_again\n"
 
     stock = labels_in_stock()
@@ -236,13 +237,29 @@ test "whatever fails, a blemish that was acknowledged is kept, and is recorded o
   with_server(() => {
     _ = send("office", "ADD a oak 900x400 length A")
     (mark, marked) = ("MARK m 1 9x9@10,10", "panel 1 oak 900x400 length A\nblemish 9x9@10,10\n")
-    reply = simulate(() => send("office", mark))
+    reply = simulate(() => send("unlucky", mark))
     expect reply == "OK m\n{marked}" or reply == "" or reply == "ERR m try_again\n"
 
     power_loss()
     start([])
     if reply.starts_with("OK ") { expect send("office", "SHOW s 1") == "OK s\n{marked}" }
     expect send("office", mark) == "OK m\n{marked}"
+    expect send("office", "SHOW s 1") == "OK s\n{marked}"
+  })
+}
+
+test "a MARK that the network repeats during a short write is answered twice and recorded once" {
+  with_server(() => {
+    _ = send("office", "ADD a oak 900x400 length A")
+    marked = "panel 1 oak 900x400 length A\nblemish 9x9@10,10\n"
+    reply = simulate(
+      replay: "cut_short(file_write, 1), repeated(datagram, 1)",
+      () => send("unlucky", "MARK m 1 9x9@10,10"),
+    )
+    expect reply == "OK m\n{marked}" and send("unlucky", "") == reply
+
+    power_loss()
+    start([])
     expect send("office", "SHOW s 1") == "OK s\n{marked}"
   })
 }
