@@ -111,6 +111,7 @@ fn save_and_answer(shop: Shop, request: Request, command: Command) -> Text {
     used_shop == shop and id == request.id and text == request.text() and asked == command
   }
 
+  // No second change can do what the command didn't ask for.
   claim Database<State>.change.calls.size == 1
 
   database.change(rules.no_caller(), (state, _) => {
