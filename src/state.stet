@@ -111,17 +111,13 @@ pub fn State.replace_panel(edit self, label: Label, remainders: [Panel?]) -> Lis
     invariant @panels.size()
       == (old @panels).size() + remainders[..done].count(earlier => earlier is not none)
 
-    // These show why each label is new. The proof is slow without them.
+    // This shows why each label is new. The proof is slow without it.
     invariant every other: Label {
       if labels.has(other) {
         (old @panels).row(other) is none and @panels.row(other) is not none
       } else {
         @panels.row(other) == (old @panels).row(other)
       }
-    }
-
-    invariant every i in 0..labels.size {
-      every j in 0..i { labels[i] is none or labels[j] != labels[i] }
     }
 
     labels.push(if remainder is some(panel) { @insert_panel(panel) } else { none })
