@@ -5,21 +5,9 @@
   area of its largest blemish-free rectangle, so one large piece beats several small ones. Damaged
   area counts too. So a 600x400 part comes from a clean 1200x800 panel, and not from a 2440x1220 sheet
   that's ruined except for just that much. Counting only clear area would use up the ruined sheet.
-- **Does "best" have to be exact?** Here the search is limited, since other requests wait for it
-  (README.md, How it chooses). Among some hundreds of knotty panels of like size, it can miss the best.
-  It also tries only corners, which with three knots misses a better place about once in 100, by up to
-  a few percent of the worth that's kept. Searching all of a full, knotty stock would take most of a minute.
-- **May a part that needs a grain come from a panel that has none?** Here it may not, since plywood
-  that was entered without its grain would otherwise spoil a part. Ask for acrylic with grain `any`.
-- **Does the sawyer confirm a plan?** Here the reply is final: the panel leaves the stock and its
-  remainders enter it. After a miscut, DROP the labels and ADD what's really left.
-- **Who may send requests?** The spec has no sign-in, so anyone who can reach the port may.
-- **How late can a retransmission be?** Here replies are saved for good, so the data folder grows with
-  every command, even one that's refused. With a time limit, old ones could be deleted.
 - **What should happen after a restore from a backup?** Here the numbers carry on from the backup's
   last, so those that were issued since then are issued again, against rule 7. A way to skip ahead
   would prevent that.
-- **Are whole millimeters fine enough?** They're the only unit. Round the blade's width up.
 
 ## Rules that must always hold
 1. The part, the remainders, the scrap and the saw cuts add up exactly to the panel that was cut.
@@ -33,6 +21,12 @@
 8. A request changes only the panels that it's about, and a refusal changes none and is true.
 
 ## Other rules
+- "Best" needn't be exact. The search tries only corners, and its effort is limited.
+- A part that needs a grain never comes from a panel that has none. Ask for acrylic with grain `any`.
+- A CUT's reply is final, with no confirmation. After a miscut, DROP the labels and ADD what's left.
+- There's no sign-in, so anyone who can reach the port may send requests.
+- Replies are saved for good, so the data folder grows with every command, even one that's refused.
+- Whole millimeters are the only unit. Round the blade's width up.
 - A refusal is remembered like any other reply, so asking afresh takes a new id.
 - Of plans that lose the same worth, the one with fewer cuts wins, then the smaller panel, then the
   lower number.
