@@ -103,3 +103,40 @@ test "a full stock refuses whatever would add to it" {
   expect send(edit state, "CUT c oak 400x400 any") == "ERR c full\n"
   expect send(edit state, "CUT d oak 400x900 any").contains("\nlabel 10001 ")
 }
+
+const ruined_sheet = "oak 2440x1220 length B 1840x1220@600,0 600x820@0,400"
+
+test "a sheet that's ruined except for the part is used before a good panel" {
+  var state = State.new()
+  _ = send(edit state, "ADD a oak 1200x800 length A")
+  _ = send(edit state, "ADD b {ruined_sheet}")
+  plan = send(edit state, "CUT c oak 600x400 length")
+  expect plan.starts_with("OK c\ntake 2 oak 2440x1220 length B\npart 600x400@0,0\n")
+  expect plan.count("\ncut ") == 2 and plan.count("\nlabel ") == 0
+  expect send(edit state, "SHOW s 1") == "OK s\npanel 1 oak 1200x800 length A\n"
+}
+
+test "an exact fit loses as much as the ruined sheet, and wins because it needs no cut" {
+  var state = State.new()
+  _ = send(edit state, "ADD a {ruined_sheet}")
+  _ = send(edit state, "ADD b oak 600x400 length A")
+  expect send(edit state, "CUT c oak 600x400 length").starts_with("OK c\ntake 2 ")
+}
+
+test "the same damage is worth the same, whether or not its blemishes overlap" {
+  var state = State.new()
+  (whole, overlapping) = ("100x400@600,0", "70x400@600,0 70x400@630,0")
+  (first, second) = each((whole, overlapping), (overlapping, whole))
+  _ = send(edit state, "ADD a oak 1000x400 length A {first}")
+  _ = send(edit state, "ADD b oak 1000x400 length A {second}")
+  expect send(edit state, "CUT c oak 600x400 length").starts_with("OK c\ntake 1 ")
+}
+
+test "the cuts aren't ordered to keep a large piece that's mostly damage" {
+  var state = State.new()
+  _ = send(edit state, "ADD a oak 2440x800 length A 1440x800@1000,0")
+  plan = send(edit state, "CUT b oak 700x500 length")
+  expect plan.count("\ncut ") == 2
+  expect plan.lines().filter(line => line.starts_with("label "))
+    == ["label 2 oak 2440x297 length A", "label 3 oak 1737x500 length A"]
+}
