@@ -74,7 +74,8 @@ fn Board.worth(self) -> Int {
     }
   }
 
-  @outline.area() * largest
+  sound_area = @clear_places(1, 1).size
+  sound_area * largest
 }
 
 fn Board.clear_places(self, length: Int, width: Int) -> List<Region> {
@@ -324,6 +325,17 @@ fn random_knot(edit rng: random.Rng) -> Region {
   Region { x: rng.below(6), y: rng.below(6), length: 1 + rng.below(6), width: 1 + rng.below(6) }
 }
 
+// Its patches of damage often overlap, and some are recorded twice.
+fn random_damaged_board(edit rng: random.Rng) -> Board {
+  var board = random_board(edit rng)
+  for _ in 0..rng.below(6) {
+    patch = random_knot(edit rng).shared_with(board.outline)
+    if patch.area() > 0 { board.knots.grow_by(1 + rng.below(2), patch) }
+  }
+
+  board
+}
+
 fn random_need(edit rng: random.Rng) -> Need {
   grain = ["length", "width", "any"][rng.below(3)]
   Need {
@@ -351,6 +363,15 @@ test "each plan for a stock of narrow strips loses the least" (seed: u32) {
   var sawyer = Sawyer {}, rng = random.new(seed)
   for _ in 0..6 { sawyer.add(random_board(edit rng, max_width: 3)) }
   for _ in 0..12 { sawyer.cut(random_need(edit rng)) }
+
+  sawyer.check_stock()
+}
+
+test "each plan for a badly damaged stock loses the least" (seed: u32) {
+  set_time_limit(120s)
+  var sawyer = Sawyer {}, rng = random.new(seed)
+  for _ in 0..4 { sawyer.add(random_damaged_board(edit rng)) }
+  for _ in 0..6 { sawyer.cut(random_need(edit rng)) }
 
   sawyer.check_stock()
 }
