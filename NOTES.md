@@ -1,10 +1,6 @@
 # Notes
 
 ## Open questions about the spec
-- **What makes a remainder useful?** The spec doesn't say. Here a piece is worth its area times the
-  area of its largest blemish-free rectangle, so one large piece beats several small ones. Damaged
-  area counts too. So a 600x400 part comes from a clean 1200x800 panel, and not from a 2440x1220 sheet
-  that's ruined except for just that much. Counting only clear area would use up the ruined sheet.
 - **What should happen after a restore from a backup?** Here the numbers carry on from the backup's
   last, so those that were issued since then are issued again, against rule 7. A way to skip ahead
   would prevent that.
@@ -19,6 +15,7 @@
 6. I'm never told that nothing fits while a panel in the racks could give my part.
 7. A label's number never means two different pieces. Its material, size and grain never change.
 8. A request changes only the panels that it's about, and a refusal changes none and is true.
+9. Damaged area never adds to a piece's worth, and marking the same damage again changes no worth.
 
 ## Other rules
 - "Best" needn't be exact. The search tries only corners, and its effort is limited.
@@ -28,8 +25,8 @@
 - Replies are saved for good, so the data folder grows with every command, even one that's refused.
 - Whole millimeters are the only unit. Round the blade's width up.
 - A refusal is remembered like any other reply, so asking afresh takes a new id.
-- Of plans that lose the same worth, the one with fewer cuts wins, then the smaller panel, then the
-  lower number.
+- Of plans that lose the same worth, the one with fewer cuts wins, then the smaller panel by whole
+  area, then the lower number.
 - A malformed request and `try_again` aren't remembered, so their id can still be used.
 - A remainder goes back in the rack that its panel came from, until it's moved.
 - Verbs, grains and materials ignore case, but ids and racks don't. A retransmission has to have the

@@ -76,10 +76,13 @@ The reply begins with `OK id`, or is `ERR id reason`:
 
 ## How it chooses
 
-A piece is worth its area times the area of its largest blemish-free rectangle, and scrap is worth
-nothing. The server tries the part in each corner of each clear area of each panel, with every order
-of cuts, and takes the plan that loses the least worth. So it uses up small panels before it cuts
-into large ones. On a blemished panel, a place between the corners is occasionally a little better.
+A piece is worth its sound area times the area of its largest blemish-free rectangle, and scrap is
+worth nothing. Its sound area is what no blemish covers, so where blemishes overlap, that area comes
+off only once.
+
+The server tries the part in each corner of each clear area of each panel, with every order of cuts,
+and takes the plan that loses the least worth. So it uses up small and damaged panels before it cuts
+into large, clean ones. On a blemished panel, a place between the corners is occasionally better.
 
 To keep a search to a few seconds, it goes from the smallest panel up, and may settle for the best so
 far. That happens after roughly 100 panels that could give the part if each has 16 blemishes, 500 if
@@ -98,8 +101,8 @@ written from. src/outcome.stet says what each command may do.
 - Each cut runs right across the piece that the last one left, between the offcut and the piece that
   holds the part. It's as wide as the shop's blade, unless it only shaves an edge. There's just one
   cut for each side of the part that isn't at the panel's edge.
-- A piece's worth is its area times that of its largest clear rectangle. That the search then compares
-  the right worths is only tested.
+- A piece's worth is its sound area times that of its largest clear rectangle. That the search then
+  compares the right worths is only tested.
 - An offcut is kept if and only if it has a clear square of the shop's least size. It has its panel's
   material, grain and rack, and just the blemishes that were on that part of the panel.
 

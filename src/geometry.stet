@@ -104,3 +104,8 @@ pub spec fn Rect.covers(self, x: Int, y: Int) -> Bool {
 
 // The same, for a piece of this size whose corner is at (0, 0).
 spec fn Dimensions.covers(self, x: Int, y: Int) -> Bool { 0 <= x < @length and 0 <= y < @width }
+
+// Adds up an amount for each square millimeter of the rectangle.
+pub spec fn Rect.total(self, amount_at: fn(Int, Int) -> Int) -> Int {
+  range_list(@left, @right).sum(x => range_list(@bottom, @top).sum(y => amount_at(x, y)))
+}

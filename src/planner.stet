@@ -4,6 +4,7 @@ import ./geometry { Length, max_side, Rect }
 import ./panel { Panel }
 import ./part { gives, Part }
 import ./sawing { Blade, Cut, cut_beside, Layout, Side, uncut_sides }
+import ./surface { Surface }
 
 // Other requests wait for a search. This much takes under a second, and is enough for a full stock
 // with one blemish on each panel, but only for about a hundred panels with sixteen.
@@ -21,28 +22,30 @@ pub type Plan { pub readonly panel: Panel, pub readonly part: Part, pub readonly
   // No cut is needless. There's just one for each side of the part that isn't at the panel's edge.
   claim @layout.cuts.size == uncut_sides(@layout.whole, @layout.rest)
 
-// A piece is worth its area times the area of its largest clear rectangle. That grows faster than
-// the area does, so cutting into a large piece costs more than using up a small one.
+// A piece is worth its sound area times the area of its largest clear rectangle. That grows faster
+// than the area does, so cutting into a large piece costs more than using up a small one.
 //
-// `areas` are the clear areas of the panel that the piece is in.
-fn worth(piece: Rect, areas: [Rect]) -> Int {
+// `surface` is that of the panel that the piece is in.
+fn worth(piece: Rect, surface: Surface) -> Int {
   claim 0 <= result <= piece.area() * max_area
 
   // No clear rectangle is overlooked, whatever its shape.
   claim every spot: Rect {
-    if piece.contains(spot) and clear_areas.holds(areas, spot) {
-      piece.area() * spot.area() <= result
+    if piece.contains(spot) and clear_areas.holds(surface.areas, spot) {
+      surface.sound_area(piece) * spot.area() <= result
     }
   }
 
   // Nor is one made up.
   claim result == 0 or any spot: Rect {
-    piece.contains(spot) and clear_areas.holds(areas, spot) and piece.area() * spot.area() == result
+    piece.contains(spot)
+      and clear_areas.holds(surface.areas, spot)
+      and surface.sound_area(piece) * spot.area() == result
   }
 
   var largest = 0
-  for done, area in areas {
-    invariant every earlier in areas[..done] {
+  for done, area in surface.areas {
+    invariant every earlier in surface.areas[..done] {
       every spot: Rect {
         if piece.contains(spot) and earlier.contains(spot) { spot.area() <= largest }
       }
@@ -52,7 +55,7 @@ fn worth(piece: Rect, areas: [Rect]) -> Int {
     largest = max(largest, clear.area())
   }
 
-  piece.area() * largest
+  surface.sound_area(piece) * largest
 }
 
 // An offcut without one is scrap.
@@ -92,7 +95,7 @@ pub fn Shop.remainder(self, plan: Plan, cut: Cut) -> Panel? {
 data Order { first: Cut?, kept_worth: Int, cut_count: Int }
 
 // Tries every order of the cuts that free `spot` from `piece`. There are four cuts at most.
-fn Shop.best_order(self, piece: Rect, spot: Rect, areas: [Rect]) -> Order {
+fn Shop.best_order(self, piece: Rect, spot: Rect, surface: Surface) -> Order {
   require piece.contains(spot)
   decreases piece.area()
   claim terminates
@@ -112,9 +115,9 @@ fn Shop.best_order(self, piece: Rect, spot: Rect, areas: [Rect]) -> Order {
     cut = cut_beside(piece, spot, side, @blade) else continue
 
     // allow(deep-input): each side is cut once at most.
-    later = @best_order(cut.rest, spot, areas)
-    offcut_worth = if cut.offcut is some(offcut) and @has_clear_square(offcut, areas) {
-      worth(offcut, areas)
+    later = @best_order(cut.rest, spot, surface)
+    offcut_worth = if cut.offcut is some(offcut) and @has_clear_square(offcut, surface.areas) {
+      worth(offcut, surface)
     } else {
       0
     }
@@ -147,13 +150,16 @@ fn Shop.best_option(self, panel: Panel, part: Part, edit effort: Int) -> Option?
 
   areas = clear_areas.of(panel)
   spots = part.spots(panel, areas)
+  if spots.is_empty() { return none }
+
   add_effort(edit effort, spots, areas)
+  surface = Surface(areas)
   outline = panel.size.outline()
 
   // Even a panel that's too small to have been kept counts, so that the smallest such goes first.
-  panel_worth = worth(outline, areas)
+  panel_worth = worth(outline, surface)
   options = spots.map(spot => {
-    order = @best_order(outline, spot, areas)
+    order = @best_order(outline, spot, surface)
     Option { spot, cost: Cost { loss: panel_worth - order.kept_worth, cut_count: order.cut_count } }
   })
 
@@ -168,9 +174,9 @@ fn Shop.plan_at(self, panel: Panel, spot: Rect, part: Part) -> Plan {
   proved require gives(panel, spot, part)
   claim result.panel == panel and result.part == part and result.layout.is_made_by(@blade)
 
-  areas = clear_areas.of(panel)
+  surface = Surface(clear_areas.of(panel))
   var layout = Layout(panel.size.outline())
-  while @best_order(layout.rest, spot, areas).first is some(cut) {
+  while @best_order(layout.rest, spot, surface).first is some(cut) {
     invariant layout.cuts.size + uncut_sides(layout.rest, spot) == uncut_sides(layout.whole, spot)
     decreases uncut_sides(layout.rest, spot)
 
