@@ -101,8 +101,9 @@ written from. src/outcome.stet says what each command may do.
 - Each cut runs right across the piece that the last one left, between the offcut and the piece that
   holds the part. It's as wide as the shop's blade, unless it only shaves an edge. There's just one
   cut for each side of the part that isn't at the panel's edge.
-- A piece's worth is its sound area times that of its largest clear rectangle. That the search then
-  compares the right worths is only tested.
+- A piece's worth is its sound area times that of its largest clear rectangle. Damaged area never adds
+  to it, and marking the same damage again leaves it as it was. That the search then compares the
+  right worths is only tested.
 - An offcut is kept if and only if it has a clear square of the shop's least size. It has its panel's
   material, grain and rack, and just the blemishes that were on that part of the panel.
 

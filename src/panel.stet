@@ -49,6 +49,10 @@ spec fn Panel.is_blemished_at(self, x: Int, y: Int) -> Bool {
   any blemish in @blemishes { blemish.covers(x, y) }
 }
 
+pub spec fn Panel.is_sound_at(self, x: Int, y: Int) -> Bool {
+  @size.outline().covers(x, y) and not @is_blemished_at(x, y)
+}
+
 // The panel that `rect` becomes once it's sawn out. It isn't turned, and goes back in the same
 // rack.
 pub fn Panel.piece(self, rect: Rect) -> Panel {

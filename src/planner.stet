@@ -4,7 +4,9 @@ import ./geometry { Length, max_side, Rect }
 import ./panel { Panel }
 import ./part { gives, Part }
 import ./sawing { Blade, Cut, cut_beside, Layout, Side, uncut_sides }
-import ./surface { Surface }
+import ./surface { covers, covers_what_is_sound, Surface, total_grows }
+
+part proofs/planner
 
 // Other requests wait for a search. This much takes under a second, and is enough for a full stock
 // with one blemish on each panel, but only for about a hundred panels with sixteen.
@@ -32,7 +34,7 @@ fn worth(piece: Rect, surface: Surface) -> Int {
   // No clear rectangle is overlooked, whatever its shape.
   claim every spot: Rect {
     if piece.contains(spot) and clear_areas.holds(surface.areas, spot) {
-      surface.sound_area(piece) * spot.area() <= result
+      surface.sound_squares(piece) * spot.area() <= result
     }
   }
 
@@ -40,7 +42,7 @@ fn worth(piece: Rect, surface: Surface) -> Int {
   claim result == 0 or any spot: Rect {
     piece.contains(spot)
       and clear_areas.holds(surface.areas, spot)
-      and surface.sound_area(piece) * spot.area() == result
+      and surface.sound_squares(piece) * spot.area() == result
   }
 
   var largest = 0
@@ -56,6 +58,47 @@ fn worth(piece: Rect, surface: Surface) -> Int {
   }
 
   surface.sound_area(piece) * largest
+}
+
+// Damaged area never adds to a piece's worth. However large a piece is, it's worth no more than
+// another that has all of its sound square millimeters.
+pub proof fn damage_adds_no_worth(panel: Panel, piece: Rect, other_panel: Panel, other: Rect) {
+  require every x: Int, y: Int {
+    if piece.covers(x, y) and panel.is_sound_at(x, y) {
+      other.covers(x, y) and other_panel.is_sound_at(x, y)
+    }
+  }
+
+  claim worth(piece, Surface(clear_areas.of(panel)))
+    <= worth(other, Surface(clear_areas.of(other_panel)))
+
+  worth_follows_what_is_sound(
+    panel,
+    piece,
+    Surface(clear_areas.of(panel)),
+    other_panel,
+    other,
+    Surface(clear_areas.of(other_panel)),
+  )
+}
+
+// That goes for any blemish that the recorded ones already cover, and not just for a copy of one.
+pub proof fn marking_again_changes_no_worth(
+  panel: Panel,
+  blemish: Rect,
+  marked: Panel,
+  piece: Rect,
+) {
+  require marked.is_marked(panel, blemish)
+  require every x: Int, y: Int {
+    if blemish.covers(x, y) { not panel.is_sound_at(x, y) }
+  }
+
+  claim worth(piece, Surface(clear_areas.of(marked)))
+    == worth(piece, Surface(clear_areas.of(panel)))
+
+  damage_adds_no_worth(panel, piece, marked, piece)
+  damage_adds_no_worth(marked, piece, panel, piece)
 }
 
 // An offcut without one is scrap.

@@ -1,5 +1,7 @@
 // Measures how much of a piece no blemish covers.
-import ./geometry { Rect }
+import ./clear_areas
+import ./geometry { max_side, Rect }
+import ./panel { Panel }
 
 part proofs/surface
 
@@ -69,9 +71,13 @@ fn add_outside(edit tiles: List<Rect>, tile: Rect, area: Rect) {
   if hole.top < tile.top { tiles.push(Rect { ..middle, bottom: hole.top }) }
 }
 
+// Each sound square millimeter counts once, and no other counts at all.
+pub spec fn Surface.sound_squares(self, piece: Rect) -> Int {
+  piece.total((x, y) => Int(covers(@areas, x, y)))
+}
+
 pub fn Surface.sound_area(self, piece: Rect) -> Int {
-  // Each sound square millimeter counts once, and no other counts at all.
-  claim result == piece.total((x, y) => Int(covers(@areas, x, y)))
+  claim result == @sound_squares(piece)
   claim 0 <= result <= piece.area()
   claim never panics
 
@@ -84,3 +90,18 @@ pub fn Surface.sound_area(self, piece: Rect) -> Int {
 }
 
 fn shared_area(tile: Rect, piece: Rect) -> Int { tile.intersection(piece)?.area() else 0 }
+
+// A panel's clear areas cover just the square millimeters that no blemish does.
+pub proof fn covers_what_is_sound(panel: Panel, areas: [Rect]) {
+  require every spot: Rect {
+    clear_areas.holds(areas, spot) == clear_areas.is_clear(panel, spot)
+  }
+
+  claim every x: Int, y: Int { covers(areas, x, y) == panel.is_sound_at(x, y) } by {
+    if 0 <= x < max_side and 0 <= y < max_side {
+      square = Rect { left: x, bottom: y, right: x + 1, top: y + 1 }
+      prove clear_areas.holds(areas, square) == covers(areas, x, y)
+      prove clear_areas.is_clear(panel, square) == panel.is_sound_at(x, y)
+    }
+  }
+}

@@ -1,7 +1,7 @@
 // Why adding up the areas of tiles is the same as counting their square millimeters.
 part of surface
 
-pub proof fn total_le(piece: Rect, f: fn(Int, Int) -> Int, g: fn(Int, Int) -> Int) {
+proof fn total_le(piece: Rect, f: fn(Int, Int) -> Int, g: fn(Int, Int) -> Int) {
   require every x: Int, y: Int {
     if piece.covers(x, y) { f(x, y) <= g(x, y) }
   }
@@ -72,4 +72,74 @@ proof fn totals_add(
 ) {
   require every x: Int, y: Int { both(x, y) == f(x, y) + g(x, y) }
   claim piece.total(both) == piece.total(f) + piece.total(g)
+}
+
+pub proof fn total_grows(piece: Rect, f: fn(Int, Int) -> Int, other: Rect, g: fn(Int, Int) -> Int) {
+  require every x: Int, y: Int {
+    (if piece.covers(x, y) { f(x, y) } else { 0 }) <= if other.covers(x, y) { g(x, y) } else { 0 }
+  }
+
+  claim piece.total(f) <= other.total(g)
+
+  whole = Rect { left: 0, bottom: 0, right: max_side, top: max_side }
+  total_within(whole, piece, f)
+  total_within(whole, other, g)
+  total_le(
+    whole,
+    (x, y) => if piece.covers(x, y) { f(x, y) } else { 0 },
+    (x, y) => if other.covers(x, y) { g(x, y) } else { 0 },
+  )
+}
+
+proof fn total_within(whole: Rect, piece: Rect, f: fn(Int, Int) -> Int) {
+  require whole.contains(piece)
+  claim piece.total(f) == whole.total((x, y) => if piece.covers(x, y) { f(x, y) } else { 0 })
+
+  prove every x in whole.left..whole.right {
+    range_list(whole.bottom, whole.top).sum(y => if piece.covers(x, y) { f(x, y) } else { 0 })
+      == if piece.left <= x < piece.right {
+        range_list(piece.bottom, piece.top).sum(y => f(x, y))
+      } else {
+        0
+      }
+  } by {
+    if piece.left <= x < piece.right {
+      sum_within(
+        whole.bottom,
+        whole.top,
+        piece.bottom,
+        piece.top,
+        y => f(x, y),
+        y => if piece.covers(x, y) { f(x, y) } else { 0 },
+      )
+    }
+  }
+
+  sum_within(
+    whole.left,
+    whole.right,
+    piece.left,
+    piece.right,
+    x => range_list(piece.bottom, piece.top).sum(y => f(x, y)),
+    x => range_list(whole.bottom, whole.top).sum(y => if piece.covers(x, y) { f(x, y) } else { 0 }),
+  )
+}
+
+proof fn sum_within(
+  from: Int,
+  to: Int,
+  low: Int,
+  high: Int,
+  f: fn(Int) -> Int,
+  padded: fn(Int) -> Int,
+) {
+  require from <= low <= high <= to
+  require every i in from..to {
+    padded(i) == if low <= i < high { f(i) } else { 0 }
+  }
+
+  claim range_list(from, to).sum(padded) == range_list(low, high).sum(f)
+
+  range_list_join(from, low, to)
+  range_list_join(low, high, to)
 }
