@@ -1,4 +1,5 @@
 // These tests run the real main on a simulated network, disk and clock.
+import io
 import tasks
 import server/scenarios {
   checkpoint, power_loss, send_sigterm, set_disk_fault, start, udp_connect_to, wait, write_bytes,
@@ -261,5 +262,46 @@ test "a MARK that the network repeats during a short write is answered twice and
     power_loss()
     start([])
     expect send("office", "SHOW s 1") == "OK s\n{marked}"
+  })
+}
+
+// Stops the server first, if it's running.
+fn restart(options: List<Text> = []) {
+  listen: List<Text> = ["--listen", "127.0.0.1:8090"]
+  start(listen + options)
+}
+
+// Stops the server, and replaces one folder with a copy of another.
+fn stop_and_copy(from: Path, to: Path) {
+  send_sigterm()
+  io.remove_tree(to)
+  io.make_private_folders(to)
+  for entry in io.walk(from, _ => true) {
+    copied = to.inside(entry.name) else panic("not a path")
+    if entry.stat.kind is :folder {
+      io.make_private_folders(copied)
+    } else {
+      io.copy_file(entry.path, copied)
+    }
+  }
+}
+
+test "after a restore, the numbers carry on from --next-label" {
+  with_server(() => {
+    first = send("office", "ADD a oak 1200x800 length A")
+    stop_and_copy("data", "backup")
+    restart()
+    expect send("office", "ADD b ash 900x400 length A") == "OK b\npanel 2 ash 900x400 length A\n"
+
+    stop_and_copy("backup", "data")
+    restart(["--next-label", "500"])
+    expect send("office", "ADD c acrylic 900x400 none A")
+      == "OK c\npanel 500 acrylic 900x400 none A\n"
+    expect send("office", "SHOW s 1") == "OK s\npanel 1 oak 1200x800 length A\n"
+    for skipped in [2, 499] {
+      expect send("office", "SHOW s {skipped}") == "ERR s no_such_panel\n"
+    }
+
+    expect send("office", "ADD a oak 1200x800 length A") == first
   })
 }
