@@ -1,8 +1,10 @@
 // These tests run the real main on a simulated network, disk and clock.
 import io
+import random
 import tasks
 import server/scenarios {
-  checkpoint, power_loss, send_sigterm, set_disk_fault, start, udp_connect_to, wait, write_bytes,
+  checkpoint, power_loss, program_is_running, send_sigterm, set_disk_fault, start, udp_connect_to,
+  wait, write_bytes,
 }
 
 with scenarios
@@ -273,7 +275,7 @@ fn restart(options: List<Text> = []) {
 
 // Stops the server, and replaces one folder with a copy of another.
 fn stop_and_copy(from: Path, to: Path) {
-  send_sigterm()
+  if program_is_running() { send_sigterm() }
   io.remove_tree(to)
   io.make_private_folders(to)
   for entry in io.walk(from, _ => true) {
@@ -303,5 +305,50 @@ test "after a restore, the numbers carry on from --next-label" {
     }
 
     expect send("office", "ADD a oak 1200x800 length A") == first
+  })
+}
+
+// Adds a panel and cuts a part from it. Returns the panel's number, and then its two remainders'.
+fn add_and_cut(name: Str) -> List<Int> {
+  added = send("office", "ADD add-{name} {name} 1200x800 length A")
+  plan = send("saw", "CUT cut-{name} {name} 600x400 length")
+  (added + plan).lines().filter_map(line => {
+    ["panel" | "label", number, ..] = line.words().list()[..] else return none
+    number.to_int()
+  })
+}
+
+test "no number is handed out twice, through any mix of restarts, backups and restores" (
+  seed: u32,
+) {
+  set_time_limit(120s)
+  with_server(() => {
+    var rng = random.new(seed), due = 1
+    stop_and_copy("data", "backup")
+    for round in 0..6 {
+      // Only a restore needs a number above all that were handed out. Otherwise, any will do.
+      var next: Int? = if rng.below(2) == 0 { 1 + rng.below(due + 3) } else { none }
+      match rng.below(4) {
+        0 => stop_and_copy("data", "backup")
+        1 => {
+          stop_and_copy("backup", "data")
+          next = due + rng.below(3)
+        }
+        2 => power_loss()
+        else => {}
+      }
+
+      if next is some(number) {
+        restart(["--next-label", "{number}"])
+        due = max(due, number)
+      } else {
+        restart()
+      }
+
+      if rng.below(2) == 0 {
+        expect add_and_cut("ply-{round}") == [due, due + 1, due + 2]
+        due += 3
+      }
+    }
   })
 }
