@@ -1,9 +1,7 @@
 # Notes
 
 ## Open questions about the spec
-- **What should happen after a restore from a backup?** Here the numbers carry on from the backup's
-  last, so those that were issued since then are issued again, against rule 7. A way to skip ahead
-  would prevent that.
+None.
 
 ## Rules that must always hold
 1. The part, the remainders, the scrap and the saw cuts add up exactly to the panel that was cut.
@@ -16,6 +14,11 @@
 7. A label's number never means two different pieces. Its material, size and grain never change.
 8. A request changes only the panels that it's about, and a refusal changes none and is true.
 9. Damaged area never adds to a piece's worth, and marking the same damage again changes no worth.
+10. No value of `--next-label` makes the numbers go backward, and once the server has started with
+    it, no number below N is issued.
+
+A restore forgets the replies and skips since its backup, so rules 4 and 10 don't cover those. Rule 7
+then depends on a `--next-label` above every number that was ever handed out.
 
 ## Other rules
 - "Best" needn't be exact. The search tries only corners, and its effort is limited.
@@ -34,3 +37,5 @@
 - A blemish can't be unmarked, nor a size corrected. DROP the panel and ADD it again.
 - A panel that's smaller than `--min-side` can still be added, and is used like any other.
 - A CUT gets `full` if its best plan would overfill the stock. No lesser plan is tried.
+- If `--next-label` is given more than once, the highest counts.
+- A skip stays saved even if that start then fails, as when the port is in use.

@@ -13,6 +13,10 @@ replies with the rack, the cuts and new labels for the pieces that are worth kee
 remainder is kept if it has a blemish-free square of `--min-side MM` (100). There's no sign-in, and
 replies are larger than requests, so listen only on a network that you trust.
 
+`--next-label N` makes N the next number, unless a higher one was due. N is from 1 to 1,000,000,000,
+and a skipped number gets `no_such_panel`. The skip is saved for good before the server says that
+it's listening, or else the server doesn't start. It's safe to leave the option in a start script.
+
 After the first start, set `DATA_THERE=1` in the server's environment. Without it, a wrong or missing
 data folder starts an empty stock, whose numbers begin again at 1.
 
@@ -119,6 +123,12 @@ written from. src/outcome.stet says what each command may do.
 - No change gives a new panel a number that has been issued, alters a panel's material, size or grain,
   takes a blemish off a panel, or alters a saved reply. These are also checked on every save.
 
+**`--next-label`**
+- The next number becomes N, or the one that was due if that's higher, and no panel or saved reply
+  changes. No change lowers the number that's due, or issues one below it.
+- The server doesn't listen until the skip has been saved. That the option's value is passed on to
+  that code is only tested.
+
 **Repeats**
 - A repeat of a command whose reply was saved changes nothing, and gets that reply. A different
   command with its id changes nothing, and gets `id_reused`.
@@ -141,4 +151,5 @@ unanswered and unsaved.
 - How far a search gets before it settles, that a full stock is searched in time, and that a plan
   fits in one datagram.
 - That requests are answered at all, that terminals can ask at once, and that a reply that was sent
-  survives a crash, a power cut or a failing disk.
+  survives a crash, a power cut or a failing disk. A skip does too.
+- That a copy of the data folder can be put back, and that `--next-label` then keeps numbers unique.

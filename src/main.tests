@@ -3,8 +3,8 @@ import io
 import random
 import tasks
 import server/scenarios {
-  checkpoint, power_loss, program_is_running, send_sigterm, set_disk_fault, start, udp_connect_to,
-  wait, write_bytes,
+  checkpoint, power_loss, program_is_running, run_command, send_sigterm, set_disk_fault, start,
+  udp_connect_to, wait, write_bytes,
 }
 
 with scenarios
@@ -350,5 +350,91 @@ test "no number is handed out twice, through any mix of restarts, backups and re
         due += 3
       }
     }
+  })
+}
+
+fn add_sheet(id: Str) -> Text { send("office", "ADD {id} oak 1200x800 length A") }
+
+test "a skip survives a power cut, and repeating the option does no harm" {
+  with_server(() => {
+    restart(["--next-label", "500"])
+    power_loss()
+    restart()
+    expect add_and_cut("oak") == [500, 501, 502]
+
+    restart(["--next-label", "500"])
+    expect add_sheet("a").starts_with("OK a\npanel 503 ")
+    restart(["--next-label", "503"])
+    expect add_sheet("b").starts_with("OK b\npanel 504 ")
+  })
+}
+
+test "a bad --next-label exits with 2, and changes nothing" {
+  with_server(() => {
+    send_sigterm()
+    for value in ["0", "1000000001", "ten", "-5", "2.5", "1e3", "99999999999999999999", "''", ""] {
+      expect run_command("--listen 127.0.0.1:8090 --next-label {value}").exit_code == 2
+    }
+
+    expect run_command("--listen 127.0.0.1:8090 --next-label 500 --blade 0").exit_code == 2
+    restart()
+    expect add_sheet("a").starts_with("OK a\npanel 1 ")
+  })
+}
+
+test "the numbers count on past the highest --next-label" {
+  with_server(() => {
+    restart(["--next-label", "1000000000"])
+    expect add_sheet("a").starts_with("OK a\npanel 1000000000 ")
+    expect add_sheet("b").starts_with("OK b\npanel 1000000001 ")
+    expect send("office", "SHOW s 1000000001").starts_with("OK s\npanel 1000000001 ")
+  })
+}
+
+test "if --next-label is given twice, the higher one counts" {
+  with_server(() => {
+    restart(["--next-label", "900", "--next-label", "500"])
+    expect add_sheet("a").starts_with("OK a\npanel 900 ")
+  })
+}
+
+test "the server doesn't start if it can't save the skip" {
+  fault: scenarios.DiskFault = each(:full, :error)
+  with_server(() => {
+    send_sigterm()
+    set_disk_fault(fault)
+    refused = run_command("--listen 127.0.0.1:8090 --next-label 500")
+    expect refused.exit_code == 1 and refused.stdout == ""
+
+    // The next start mustn't rely on what that one wrote but couldn't sync.
+    set_disk_fault(:ok)
+    restart(["--next-label", "500"])
+    power_loss()
+    restart()
+    expect add_sheet("a").starts_with("OK a\npanel 500 ")
+  })
+}
+
+test "a skip that's already saved doesn't keep the server from starting on a full disk" {
+  with_server(() => {
+    restart(["--next-label", "500"])
+    first = add_sheet("a")
+    send_sigterm()
+    set_disk_fault(:full)
+    restart(["--next-label", "500"])
+    expect add_sheet("a") == first
+  })
+}
+
+test "whatever fails during a start, the skip is kept once the server has said that it's listening" {
+  with_server(() => {
+    send_sigterm()
+    since = checkpoint()
+    simulate(() => restart(["--next-label", "500"]))
+    expect since.output().contains("listening on ")
+
+    power_loss()
+    restart()
+    expect add_sheet("a").starts_with("OK a\npanel 500 ")
   })
 }

@@ -6,6 +6,9 @@ import ./protocol { RequestId }
 
 const max_panels = 10_000
 
+// A number that the labels can be told to carry on from. They may count on past its limit.
+pub type NextLabel = Int where 1 <= it <= 1_000_000_000
+
 // Why a well-formed request wasn't carried out. The terminal gets the case's name.
 pub type Refusal = no_fit | no_such_panel | full
 
@@ -15,7 +18,7 @@ pub data Receipt { request: Text, reply: Text }
 
 pub type State {
   pub readonly panels: store.Table<Label, Panel> = store.Table(),
-  labels_issued: Int = 0,
+  labels_issued: Int = 0,  // This includes any that were skipped.
   pub receipts: store.Table<RequestId, Receipt, store.OnDisk> = store.Table(),
 }
 
@@ -66,6 +69,18 @@ pub State is saved_state.Stored {
 pub fn State.panel(self, label: Label) -> Panel fails Refusal {
   @panels.get(label) else fail :no_such_panel
 }
+
+// The rules keep every new panel's number at or above this, and never let it fall.
+spec fn State.label_due(self) -> Int { @labels_issued + 1 }
+
+// Whether this is `earlier` with no number below `next` left to issue, and no other change.
+pub spec fn State.has_skipped_to(self, next: Int, earlier: State) -> Bool {
+  @label_due() == max(earlier.label_due(), next)
+    and identical(@panels, earlier.panels)
+    and identical(@receipts, earlier.receipts)
+}
+
+pub fn State.skip_to(edit self, next: NextLabel) { @labels_issued = max(@labels_issued, next - 1) }
 
 pub fn State.add_panel(edit self, take panel: Panel) -> Label fails Refusal {
   @check_room_for(1)
@@ -141,6 +156,8 @@ fn State.check_room_for(self, count: Int) fails Refusal {
 }
 
 fn State.insert_panel(edit self, take panel: Panel) -> Label {
+  claim Int(result) == (old self).label_due() and @label_due() == Int(result) + 1
+
   @labels_issued += 1
   label = Label(@labels_issued)
   @panels.insert(label, panel)
