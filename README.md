@@ -38,6 +38,33 @@ In another bash:
     scrap 600x97@0,0
     area 960000 part 420000 keep 477600 scrap 58200 kerf 4200
 
+## Backing up and restoring
+
+To back up, stop the server, copy its whole data folder to a new one, and start it again. Keep the
+copy on another disk.
+
+    cp -a data backup-monday && sync
+
+To restore:
+
+1. Stop the server, and stop the terminals from resending old requests.
+2. Choose an N above every number that was ever handed out, including those of pieces that have since
+   been cut or dropped. The server can't check this, so leave a wide margin. An N from an earlier
+   restore won't do again.
+3. Move the data folder aside, so that old and new files aren't mixed, and put the copy in its place.
+4. Start the server with `--next-label N`.
+
+If no number has reached 500, that's:
+
+    mv data data-before-restore
+    cp -a backup-monday data && sync
+    DATA_THERE=1 tmp/main --listen 127.0.0.1:7400 --next-label 500
+
+**A restored server has forgotten all that happened since the backup, including its replies.** It
+takes a repeat of such a request for a new one, and may offer a panel that has already been cut. So
+check the racks by hand before the next CUT: DROP the panels that are gone, ADD and relabel the pieces
+that it doesn't know, and redo each MARK and MOVE.
+
 ## The protocol
 
 A request is one datagram of words, of up to 1,400 bytes. Anything that doesn't begin with a verb and
