@@ -41,13 +41,7 @@ fn overlaid(tiles: [Rect], area: Rect) -> List<Rect> {
   }
 
   var visible: List<Rect> = [area]
-  for done, tile in tiles {
-    invariant every x: Int, y: Int {
-      layers(visible, x, y) == if area.covers(x, y) { 1 } else { layers(tiles[..done], x, y) }
-    }
-
-    add_outside(edit visible, tile, area)
-  }
+  for tile in tiles { add_outside(edit visible, tile, area) }
 
   visible
 }

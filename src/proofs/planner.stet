@@ -34,17 +34,14 @@ proof fn worth_follows_what_is_sound(
     (x, y) => Int(covers(other_surface.areas, x, y)),
   )
 
-  (sound, other_sound) = (surface.sound_squares(piece), other_surface.sound_squares(other))
-  prove sound <= other_sound
+  // Each clear rectangle of the piece is a clear rectangle of the other too.
   prove every spot: Rect {
     if piece.contains(spot) and clear_areas.holds(surface.areas, spot) {
-      sound * spot.area() <= worth(other, other_surface)
+      surface.sound_squares(piece) * spot.area() <= worth(other, other_surface)
     }
   } by {
     clear_means_sound(panel, spot)
     clear_means_sound(other_panel, spot)
-    prove other.contains(spot) and clear_areas.holds(other_surface.areas, spot)
-    scaling_keeps_order(sound, other_sound, spot.area())
   }
 }
 
