@@ -117,7 +117,8 @@ into large, clean ones. On a blemished panel, a place between the corners is occ
 
 To keep a search to a few seconds, it goes from the smallest panel up, and may settle for the best so
 far. That happens after roughly 100 panels that could give the part if each has 16 blemishes, 500 if
-each has 8, or 2,500 if each has 4. With an awkward pattern of 16, it can be after 40.
+each has 8, or 2,500 if each has 4. With an awkward pattern of 16, it can be after 40. That
+order goes by whole area, so a search that settles may not have reached a large ruined sheet.
 
 ## What's proved
 

@@ -8,7 +8,7 @@ import ./surface { covers, covers_what_is_sound, Surface, total_grows }
 
 part proofs/planner
 
-// Other requests wait for a search. This much takes under a second, and is enough for a full stock
+// Other requests wait for a search. This much takes about a second, and is enough for a full stock
 // with one blemish on each panel, but only for about a hundred panels with sixteen.
 const usual_effort_limit = 5_000_000
 
