@@ -1,5 +1,5 @@
 // Carries out the commands. Nothing here waits, so the tests need no fakes.
-import ./outcome { Job, may_refuse, Outcome }
+import ./outcome { LabeledPlan, may_refuse, Outcome }
 import ./panel { BlemishError, Label }
 import ./part { Part }
 import ./planner { Shop }
@@ -93,7 +93,7 @@ fn run(edit state: State, shop: Shop, command: Command) -> Outcome fails Refusal
   }
 }
 
-fn cut_part(edit state: State, shop: Shop, part: Part) -> Job fails Refusal {
+fn cut_part(edit state: State, shop: Shop, part: Part) -> LabeledPlan fails Refusal {
   claim if succeeds { result.is_right(part, shop, old state.panels, state.panels) }
   claim if fails reason { may_refuse(:cut(part), reason, shop, old state.panels) }
   claim if succeeds { state.panels.size() <= 10_000 }
@@ -104,5 +104,5 @@ fn cut_part(edit state: State, shop: Shop, part: Part) -> Job fails Refusal {
   (label, _) = stock[index]
   prove plan.layout.cuts.size <= 4
   new_labels = state.replace_panel(label, plan.layout.cuts.map(cut => shop.remainder(plan, cut)))
-  Job { label, plan, new_labels }
+  LabeledPlan { label, plan, new_labels }
 }

@@ -12,11 +12,11 @@ pub type Stock = store.Table<Label, Panel>
 
 // `label` is the panel to cut, and `new_labels` has an item for each of the plan's cuts, which is
 // none unless its offcut is kept.
-pub data Job { label: Label, plan: Plan, new_labels: List<Label?> }
+pub data LabeledPlan { label: Label, plan: Plan, new_labels: List<Label?> }
   where new_labels.size == plan.layout.cuts.size
 
 pub type Outcome =
-  | planned(Job)
+  | planned(LabeledPlan)
   | stocked(Label, Panel)  // This is the panel as an ADD, a MARK or a MOVE left it.
   | dropped
   | refused(Refusal)
@@ -33,7 +33,7 @@ pub spec fn Outcome.is_right(
   opaque
 
   match self {
-    :planned(job) => command is :cut(part) and job.is_right(part, shop, before, after)
+    :planned(labeled) => command is :cut(part) and labeled.is_right(part, shop, before, after)
     :stocked(label, panel) => asks_for(command, label, before.row(label), panel)
       and after.row(label) == panel
       and after.differs_only_at(before, label)
@@ -79,8 +79,14 @@ pub spec fn may_refuse(command: Command, reason: Refusal, shop: Shop, stock: Sto
   }
 }
 
-// Whether the job gives the part, and the stock has changed just as the racks will.
-pub spec fn Job.is_right(self, part: Part, shop: Shop, before: Stock, after: Stock) -> Bool {
+// Whether the plan gives the part, and the stock has changed just as the racks will.
+pub spec fn LabeledPlan.is_right(
+  self,
+  part: Part,
+  shop: Shop,
+  before: Stock,
+  after: Stock,
+) -> Bool {
   @plan.part == part
     and @plan.layout.is_made_by(shop.blade)
     and before.row(@label) == @plan.panel
@@ -90,7 +96,7 @@ pub spec fn Job.is_right(self, part: Part, shop: Shop, before: Stock, after: Sto
     and @leaves_others_alone(before, after)
 }
 
-spec fn Job.stocks_usable_offcuts(self, shop: Shop, after: Stock) -> Bool {
+spec fn LabeledPlan.stocks_usable_offcuts(self, shop: Shop, after: Stock) -> Bool {
   @new_labels.size == @plan.layout.cuts.size and every i, cut in @plan.layout.cuts {
     if cut.offcut is some(offcut) and shop.is_usable(@plan.panel.piece(offcut)) {
       @new_labels[i] is some(label) and after.row(label) == @plan.panel.piece(offcut)
@@ -108,7 +114,7 @@ spec fn are_new_and_distinct(labels: [Label?], before: Stock) -> Bool {
   }
 }
 
-spec fn Job.leaves_others_alone(self, before: Stock, after: Stock) -> Bool {
+spec fn LabeledPlan.leaves_others_alone(self, before: Stock, after: Stock) -> Bool {
   every other: Label {
     if other != @label and not @new_labels.has(other) { after.row(other) == before.row(other) }
   }

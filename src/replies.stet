@@ -1,6 +1,6 @@
 // The text of each reply. README.md describes the protocol.
 import ./geometry { Dimensions, Rect }
-import ./outcome { Job, Outcome }
+import ./outcome { LabeledPlan, Outcome }
 import ./panel { Label, Panel }
 import ./protocol { RequestId }
 import ./sawing { Cut, Layout }
@@ -15,7 +15,7 @@ pub fn to_command(id: RequestId, outcome: Outcome) -> Text {
   claim never panics
 
   match outcome {
-    :planned(job) => ok(id, plan_lines(job))
+    :planned(labeled) => ok(id, plan_lines(labeled))
     :stocked(label, panel) => ok(id, panel_lines(label, panel))
     :dropped => ok(id, "")
     :refused(reason) => refusal(id, reason.name)
@@ -29,8 +29,8 @@ pub fn panel_lines(label: Label, panel: Panel) -> Text {
   lines
 }
 
-fn plan_lines(job: Job) -> Text {
-  Job { label, plan, new_labels } = job
+fn plan_lines(labeled: LabeledPlan) -> Text {
+  LabeledPlan { label, plan, new_labels } = labeled
   layout = plan.layout
   var lines = "take {label_text(label, plan.panel)}\npart {rect_text(layout.rest)}\n"
   for index, cut in layout.cuts {
