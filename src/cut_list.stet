@@ -1,0 +1,46 @@
+// Plans a whole cut list, one part at a time.
+import ./job { leftovers, Piece, Step }
+import ./panel { Label, Panel }
+import ./part { Part }
+import ./planner { Shop }
+
+pub const max_parts = 40
+
+pub type Count = Int where 1 <= it <= max_parts
+
+pub data Item { part: Part, count: Count }
+
+// Returns the steps in the order that they were planned. A part that can't be had gets none.
+//
+// `stock` is in the order of its numbers, so that the oldest of equals is used.
+pub fn plan(shop: Shop, stock: [(Label, Panel)], items: [Item]) -> List<Step> {
+  stocked = stock.map(((label, panel)) => Piece { source: :stocked(label), panel })
+  largest_first =
+    List.filled_by(items.size, i => i).sorted_by(i => (-items[i].part.size.outline().area(), i))
+
+  var steps = List<Step>()
+  for item in largest_first {
+    for _ in 0..items[item].count {
+      // If one is missing, then so are the rest, since they'd have the same pieces to choose from.
+      step = next_step(shop, stocked, steps, item, items[item].part) else break
+      steps.push(step)
+    }
+  }
+
+  steps
+}
+
+fn next_step(shop: Shop, stocked: [Piece], steps: [Step], item: Size, part: Part) -> Step? {
+  untouched = stocked.filter(piece => steps.all(step => step.source != piece.source))
+
+  // Of equals, the first is chosen.
+  pieces = untouched + leftovers(steps)
+  (index, plan) = try shop.choose(pieces.map(piece => piece.panel), part)
+  remainders = plan.layout.cuts.map(cut => shop.remainder(plan, cut))
+  Step { item, source: pieces[index].source, plan, remainders }
+}
+
+// For each item, how many of its parts have no step.
+pub fn missing(items: [Item], steps: [Step]) -> List<Int> {
+  List.filled_by(items.size, i => items[i].count - steps.count(step => step.item == i))
+}

@@ -1,0 +1,49 @@
+import ./geometry { Dimensions, Length }
+import ./job { Source }
+
+const shop = Shop { blade: 3, min_side: 100 }
+
+// Oak strips that are 400 wide, numbered from 1.
+fn strips(lengths: [Length]) -> List<(Label, Panel)> {
+  List.filled_by(lengths.size, i => {
+    size = Dimensions { length: lengths[i], width: 400 }
+    (Label(i + 1), Panel { material: "oak", size, grain: :length, rack: "A" })
+  })
+}
+
+fn oak(length: Length, count: Count = 1, width: Length = 400) -> Item {
+  Item { part: Part { material: "oak", size: Dimensions { length, width }, grain: :length }, count }
+}
+
+fn sources(lengths: [Length], items: [Item]) -> List<Source> {
+  plan(shop, strips(lengths), items).map(step => step.source)
+}
+
+test "parts are planned largest first, and equal areas in the list's order" {
+  items = [oak(200), oak(300, 2), oak(400, width: 200), oak(600)]
+  expect plan(shop, strips([2400]), items).map(step => step.item) == [3, 1, 1, 0, 2]
+}
+
+test "a part can come from an earlier part's remainder, which is then no longer left over" {
+  steps = plan(shop, strips([1200]), [oak(300), oak(600)])
+  expect steps.map(step => step.source) == [:stocked(Label(1)), :offcut(0, 0)]
+  expect leftovers(steps).map(piece => (piece.source, piece.panel.size.length))
+    == [(:offcut(1, 0), 294)]
+}
+
+test "in a tie, a remainder ranks after a numbered panel, and after an older remainder" {
+  expect sources([903, 903, 300], [oak(600, 2), oak(300, 3)])
+    == [:stocked(Label(1)), :stocked(Label(2)), :stocked(Label(3)), :offcut(0, 0), :offcut(1, 0)]
+}
+
+test "a part isn't cut from scrap, though it would fit" {
+  items = [oak(600), oak(50)]
+  expect missing(items, plan(shop, strips([702]), items)) == [0, 1]
+  expect missing(items, plan(shop, strips([703]), items)) == [0, 0]
+}
+
+test "planning goes on without a part that can't be had" {
+  items = [oak(1300), oak(500, 4), oak(150)]
+  expect missing(items, plan(shop, strips([1200]), items)) == [1, 2, 0]
+  expect missing(items, plan(shop, [], items)) == [1, 4, 1]
+}
