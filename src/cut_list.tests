@@ -1,5 +1,5 @@
 import ./geometry { Dimensions, Length }
-import ./job { Source }
+import ./job { fetched, grouped, Source }
 
 const shop = Shop { blade: 3, min_side: 100 }
 
@@ -46,4 +46,19 @@ test "planning goes on without a part that can't be had" {
   items = [oak(1300), oak(500, 4), oak(150)]
   expect missing(items, plan(shop, strips([1200]), items)) == [1, 2, 0]
   expect missing(items, plan(shop, [], items)) == [1, 4, 1]
+}
+
+test "steps are grouped by their panels in order of first use, and still name the right offcuts" {
+  planned = plan(shop, strips([1509, 1403]), [oak(200), oak(300), oak(400), oak(900), oak(1000)])
+  expect planned.map(step => step.item) == [4, 3, 2, 1, 0]
+
+  steps = grouped(planned)
+  expect fetched(steps) == [Label(2), Label(1)]
+  expect steps.map(step => (step.item, step.source)) == [
+    (4, :stocked(Label(2))),
+    (2, :offcut(0, 0)),
+    (3, :stocked(Label(1))),
+    (1, :offcut(2, 0)),
+    (0, :offcut(3, 0)),
+  ]
 }

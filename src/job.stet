@@ -25,3 +25,34 @@ pub fn leftovers(steps: [Step]) -> List<Piece> {
 
   left
 }
+
+// Puts the steps that come from one stock panel together. The groups are in order of first use, and
+// the steps within each keep their order.
+pub fn grouped(steps: [Step]) -> List<Step> {
+  groups = group_starts(steps)
+  order = List.filled_by(steps.size, i => Size(i)).sorted_by(i => (groups[i], i))
+  order.map(i => Step { ..steps[i], source: renumbered(steps[i].source, order) })
+}
+
+// For each step, the position of the one that took its panel from the stock.
+fn group_starts(steps: [Step]) -> List<Size> {
+  var starts = List<Size>()
+  for index, step in steps {
+    starts.push(if step.source is :offcut(parent, _) { starts[parent] } else { index })
+  }
+
+  starts
+}
+
+// `order` has the steps' old positions, in their new order.
+fn renumbered(source: Source, order: [Size]) -> Source {
+  match source {
+    :stocked(_) => source
+    :offcut(parent, cut) => :offcut(order.find(parent) else panic("every step has a place"), cut)
+  }
+}
+
+// The stock panels that the steps take, in order.
+pub fn fetched(steps: [Step]) -> List<Label> {
+  steps.filter_map(step => if step.source is :stocked(label) { label } else { none })
+}
