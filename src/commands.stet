@@ -103,6 +103,6 @@ fn cut_part(edit state: State, shop: Shop, part: Part) -> LabeledPlan fails Refu
   (index, plan) = shop.choose(stock.map(((_, panel)) => panel), part) else fail :no_fit
   (label, _) = stock[index]
   prove plan.layout.cuts.size <= 4
-  new_labels = state.replace_panel(label, plan.layout.cuts.map(cut => shop.remainder(plan, cut)))
+  new_labels = state.replace_panels([label], plan.layout.cuts.map(cut => shop.remainder(plan, cut)))
   LabeledPlan { label, plan, new_labels }
 }

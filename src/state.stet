@@ -87,16 +87,20 @@ pub fn State.add_panel(edit self, take panel: Panel) -> Label fails Refusal {
   @insert_panel(panel)
 }
 
-// Takes a panel out of the stock, and puts in what each cut leaves. Returns their labels.
-pub fn State.replace_panel(edit self, label: Label, remainders: [Panel?]) -> List<Label?>
+// Takes panels out of the stock, and puts in what each cut leaves. Returns their labels.
+pub fn State.replace_panels(edit self, taken: [Label], remainders: [Panel?]) -> List<Label?>
     fails Refusal {
-  require @panels.has(label)
+  require every i, label in taken {
+    @panels.has(label) and every j in 0..i { taken[j] != label }
+  }
+
   claim if fails { fails :full and identical(self, old self) }
-  spec new_size = (old @panels).size() - 1 + remainders.count(remainder => remainder is not none)
+  spec new_size =
+    (old @panels).size() - taken.size + remainders.count(remainder => remainder is not none)
   claim fails == (new_size > max_panels)
   claim if succeeds { @panels.size() == new_size }
   claim if succeeds {
-    @panels.row(label) is none and result.size == remainders.size
+    result.size == remainders.size and every label in taken { @panels.row(label) is none }
   }
 
   claim if succeeds {
@@ -115,14 +119,16 @@ pub fn State.replace_panel(edit self, label: Label, remainders: [Panel?]) -> Lis
   // No other panel is touched.
   claim if succeeds {
     every other: Label {
-      if other != label and not result.has(other) { @panels.row(other) == (old @panels).row(other) }
+      if not taken.has(other) and not result.has(other) {
+        @panels.row(other) == (old @panels).row(other)
+      }
     }
   }
 
-  @check_room_for(remainders.count(remainder => remainder is not none) - 1)
+  @check_room_for(remainders.count(remainder => remainder is not none) - taken.size)
   var labels = List<Label?>()
   for done, remainder in remainders {
-    invariant labels.size == done and @panels.row(label) is not none and not labels.has(label)
+    invariant labels.size == done
     invariant @panels.size()
       == (old @panels).size() + remainders[..done].count(earlier => earlier is not none)
 
@@ -138,7 +144,7 @@ pub fn State.replace_panel(edit self, label: Label, remainders: [Panel?]) -> Lis
     labels.push(if remainder is some(panel) { @insert_panel(panel) } else { none })
   }
 
-  @panels.remove(label)
+  for label in taken { @panels.remove(label) }
   labels
 }
 
