@@ -1,6 +1,8 @@
 // Carries out the commands. Nothing here waits, so the tests need no fakes.
-import ./outcome { LabeledPlan, may_refuse, Outcome }
-import ./panel { BlemishError, Label }
+import ./cut_list { CutList }
+import ./job
+import ./outcome { LabeledJob, LabeledPlan, may_refuse, Outcome }
+import ./panel { BlemishError, Label, Panel }
 import ./part { Part }
 import ./planner { Shop }
 import ./protocol { Command, RequestId }
@@ -83,6 +85,7 @@ fn run(edit state: State, shop: Shop, command: Command) -> Outcome fails Refusal
 
   match command {
     :cut(part) => :planned(cut_part(edit state, shop, part))
+    :job(items) => cut_all(edit state, shop, items)
     :add(panel) => :stocked(state.add_panel(panel), panel)
     :mark(label, blemish) => :stocked(label, state.edit_panel(label, panel => panel.mark(blemish)))
     :move(label, rack) => :stocked(label, state.edit_panel(label, panel => { panel.rack = rack }))
@@ -105,4 +108,15 @@ fn cut_part(edit state: State, shop: Shop, part: Part) -> LabeledPlan fails Refu
   prove plan.layout.cuts.size <= 4
   new_labels = state.replace_panels([label], plan.layout.cuts.map(cut => shop.remainder(plan, cut)))
   LabeledPlan { label, plan, new_labels }
+}
+
+fn cut_all(edit state: State, shop: Shop, items: CutList) -> Outcome fails Refusal {
+  planned = cut_list.plan(shop, state.panels.all().to_list(), items)
+  missing = cut_list.missing(items, planned)
+  if missing.any(count => count > 0) { return :short(missing) }
+
+  steps = job.grouped(planned)
+  kept: List<Panel?> = job.leftovers(steps).map(piece => piece.panel)
+  new_labels = state.replace_panels(job.fetched(steps), kept)
+  :accepted(LabeledJob { steps, new_labels })
 }

@@ -140,3 +140,72 @@ test "the cuts aren't ordered to keep a large piece that's mostly damage" {
   expect plan.lines().filter(line => line.starts_with("label "))
     == ["label 2 oak 2440x297 length A", "label 3 oak 1737x500 length A"]
 }
+
+fn stock_of(state: State) -> List<Int> { state.panels.all().keys().map(label => Int(label)) }
+
+const two_shelves = "JOB j oak 300x400 length 1 oak 600x400 length 1"
+
+test "a job labels only the remainders that it doesn't cut again" {
+  var state = State.new()
+  _ = send(edit state, "ADD a oak 1200x400 length A")
+  expect send(edit state, two_shelves) == """
+    OK j
+    steps 2 labels 1
+    fetch 1
+    area 480000 part 360000 keep 117600 scrap 0 kerf 2400
+
+    """
+  expect stock_of(state) == [2]
+  expect send(edit state, "ADD b oak 9x9 length A").starts_with("OK b\npanel 3 ")
+}
+
+test "a short job names each short item, uses nothing, and stays refused" {
+  var state = State.new()
+  _ = send(edit state, "ADD a oak 1200x400 length A")
+  short = "JOB j ash 100x100 any 1 oak 500x400 length 3 oak 150x400 length 1"
+  refusal = "ERR j short\nitem 1 missing 1\nitem 2 missing 1\n"
+  expect send(edit state, short) == refusal
+  expect send(edit state, "SHOW s 1") == "OK s\npanel 1 oak 1200x400 length A\n"
+  expect send(edit state, "JOB k oak 500x400 length 2 oak 150x400 length 1")
+    == "OK k\nsteps 3 labels 0\nfetch 1\narea 480000 part 460000 keep 0 scrap 16400 kerf 3600\n"
+
+  expect send(edit state, "ADD b ash 2440x1220 length A").starts_with("OK b\npanel 2 ")
+  expect send(edit state, "ADD c oak 2440x1220 length A").starts_with("OK c\npanel 3 ")
+  expect send(edit state, short) == refusal
+  expect stock_of(state) == [2, 3]
+}
+
+test "a blemish is carried through a held piece" {
+  var state = State.new()
+  _ = send(edit state, "ADD a oak 1200x400 length A 20x20@1100,100")
+  expect send(edit state, "JOB j oak 400x400 length 2").starts_with("OK j\nsteps 2 labels 1\n")
+  expect send(edit state, "SHOW s 2")
+    == "OK s\npanel 2 oak 394x400 length A\nblemish 20x20@294,100\n"
+}
+
+test "forty parts can come from one strip" {
+  var state = State.new()
+  _ = send(edit state, "ADD a oak 4117x100 length A")
+  expect send(edit state, "JOB j oak 100x100 length 40")
+    == "OK j\nsteps 40 labels 0\nfetch 1\narea 411700 part 400000 keep 0 scrap 0 kerf 11700\n"
+}
+
+test "a job only gets full for what it leaves at its end, and only if it isn't short" {
+  var state = State.new()
+  _ = send(edit state, "ADD a oak 803x803 length A")
+  filler = state.panel(Label(1))
+  for _ in 1..10_000 {
+    _ = state.add_panel(panel.Panel { ..filler, material: "ash" })
+  }
+
+  expect send(edit state, "JOB i oak 400x400 length 1 elm 9x9 any 1")
+    == "ERR i short\nitem 2 missing 1\n"
+  expect send(edit state, "JOB j oak 400x400 length 1") == "ERR j full\n"
+  expect send(edit state, "JOB k oak 400x400 length 4")
+    == "OK k\nsteps 4 labels 0\nfetch 1\narea 644809 part 640000 keep 0 scrap 0 kerf 4809\n"
+  expect send(edit state, "JOB l ash 400x400 length 1").starts_with("OK l\nsteps 1 labels 2\n")
+
+  // The first panel leaves one piece too many, and the second makes room for it.
+  expect send(edit state, "JOB m ash 700x700 length 1 ash 400x400 length 2")
+    .starts_with("OK m\nsteps 3 labels 3\nfetch 3 10002 10001\n")
+}

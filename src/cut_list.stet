@@ -10,6 +10,8 @@ pub type Count = Int where 1 <= it <= max_parts
 
 pub data Item { part: Part, count: Count }
 
+pub type CutList = List<Item> where 1 <= it.sum(item => item.count) <= max_parts
+
 // Returns the steps in the order that they were planned. A part that can't be had gets none.
 //
 // `stock` is in the order of its numbers, so that the oldest of equals is used.

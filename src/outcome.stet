@@ -1,7 +1,9 @@
 // What can come of a command, and which outcomes are right. The spec functions are what a terminal
 // is promised, and commands.stet is proved to keep to them.
 import server/store
+import ./cut_list { max_parts }
 import ./geometry { Rect }
+import ./job { Step }
 import ./panel { BlemishError, Label, Panel }
 import ./part { gives, Part }
 import ./planner { Plan, Shop }
@@ -15,8 +17,14 @@ pub type Stock = store.Table<Label, Panel>
 pub data LabeledPlan { label: Label, plan: Plan, new_labels: List<Label?> }
   where new_labels.size == plan.layout.cuts.size
 
+// The steps are in the order that they're shown, and `new_labels` has an item for each of their
+// leftovers.
+pub data LabeledJob { steps: List<Step>, new_labels: List<Label?> } where steps.size <= max_parts
+
 pub type Outcome =
   | planned(LabeledPlan)
+  | accepted(LabeledJob)
+  | short(List<Int>)       // This is how many parts each item of a cut list is missing.
   | stocked(Label, Panel)  // This is the panel as an ADD, a MARK or a MOVE left it.
   | dropped
   | refused(Refusal)
@@ -34,6 +42,8 @@ pub spec fn Outcome.is_right(
 
   match self {
     :planned(labeled) => command is :cut(part) and labeled.is_right(part, shop, before, after)
+    :accepted(_) => command is :job(_)
+    :short(_) => command is :job(_) and identical(after, before)
     :stocked(label, panel) => asks_for(command, label, before.row(label), panel)
       and after.row(label) == panel
       and after.differs_only_at(before, label)
@@ -58,7 +68,7 @@ spec fn asks_for(command: Command, label: Label, earlier: Panel?, panel: Panel) 
     :move(number, rack) => number == label
       and earlier is some(was)
       and panel == Panel { ..was, rack }
-    :cut(_) | :drop(_) => false
+    :cut(_) | :job(_) | :drop(_) => false
   }
 }
 
@@ -73,6 +83,7 @@ pub spec fn may_refuse(command: Command, reason: Refusal, shop: Shop, stock: Sto
         and stock.size() - 1 + plan.layout.cuts.count(cut => shop.remainder(plan, cut) is not none)
           > 10_000
     }
+    (:full, :job(_)) => true
     (:full, :add(_)) => stock.size() + 1 > 10_000
     (:no_such_panel, :mark(label, _) | :move(label, _) | :drop(label)) => stock.row(label) is none
     else => false

@@ -1,4 +1,5 @@
 // Reads a datagram into a request. README.md describes the protocol.
+import ./cut_list { Count, CutList, Item }
 import ./geometry { Dimensions, Length, Offset, Rect }
 import ./panel { BlemishError, Grain, Label, Material, Panel, Rack }
 import ./part { Part }
@@ -6,12 +7,18 @@ import ./part { Part }
 // A terminal makes up a new id for each request, and repeats it when it retransmits.
 pub type RequestId = Text where panel.is_name(it)
 
-type Verb = show | cut | add | mark | move | drop
+type Verb = show | cut | add | mark | move | drop | job
 
 // Only a command changes the stock, so only a command needs a receipt.
 pub type Action = show(Label) | command(Command)
 
-pub type Command = cut(Part) | add(Panel) | mark(Label, Rect) | move(Label, Rack) | drop(Label)
+pub type Command =
+  | cut(Part)
+  | job(CutList)
+  | add(Panel)
+  | mark(Label, Rect)
+  | move(Label, Rack)
+  | drop(Label)
 
 // What's wrong with a request's arguments. The terminal gets the case's name.
 pub type Mistake =
@@ -19,6 +26,7 @@ pub type Mistake =
   | bad_material
   | bad_size
   | bad_grain
+  | bad_count
   | bad_rack
   | bad_label
   | bad_blemish
@@ -47,11 +55,8 @@ pub fn Request.action(self) -> Action fails Mistake | BlemishError {
 
   match (@verb, @arguments[..]) {
     (:show, [label]) => :show(parse_label(label))
-    (:cut, [material, size, grain]) => :command(:cut(Part {
-      material: parse_material(material),
-      size: parse_size(size) else fail Mistake.bad_size,
-      grain: parse_grain(grain, word_for_none: "any"),
-    }))
+    (:cut, [material, size, grain]) => :command(:cut(parse_part(material, size, grain)))
+    (:job, _) => :command(:job(parse_cut_list(@arguments)))
     (:add, [material, size, grain, rack, ..]) => {
       var panel = Panel {
         material: parse_material(material),
@@ -69,6 +74,28 @@ pub fn Request.action(self) -> Action fails Mistake | BlemishError {
     else => fail Mistake.bad_arguments
   }
 }
+
+fn parse_part(material: Str, size: Str, grain: Str) -> Part fails Mistake {
+  Part {
+    material: parse_material(material),
+    size: parse_size(size) else fail :bad_size,
+    grain: parse_grain(grain, word_for_none: "any"),
+  }
+}
+
+fn parse_cut_list(words: [Text]) -> CutList fails Mistake {
+  if words.is_empty() or words.size % 4 != 0 { fail :bad_arguments }
+
+  var items = List<Item>()
+  for at in 0..words.size by 4 {
+    part = parse_part(words[at], words[at + 1], words[at + 2])
+    items.push(Item { part, count: parse_count(words[at + 3]) else fail :bad_count })
+  }
+
+  CutList.of(items) else fail :bad_count
+}
+
+fn parse_count(word: Str) -> Count? { Count.of(try word.parse_digits(10)) }
 
 fn parse_label(word: Str) -> Label fails Mistake {
   Label(word.parse_digits(10) else fail :bad_label)

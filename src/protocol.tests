@@ -76,3 +76,29 @@ test "a request's text ignores its spacing and the case of its verb, and nothing
   expect request_in(each("MOVE Saw-1 11 a", "MOVE Saw-1 1 1A", "MARK Saw-1 1 1a")).text()
     != request.text()
 }
+
+test "a JOB is read as it was written" (size: Dimensions, grain: Grain?) {
+  item = "{size_word(size)} {grain_word(grain, "any")}"
+  expect command_in("JOB j Oak {item} 39 ash {item} 1") == :job([
+    Item { part: Part { material: "oak", size, grain }, count: 39 },
+    Item { part: Part { material: "ash", size, grain }, count: 1 },
+  ])
+}
+
+test "a cut list needs whole items, whose counts total from 1 to 40" {
+  count = each("0", "41", "-1", "+1", "1.5", "two", "99999999999999999999")
+  expect mistake_in("JOB j oak 100x100 length {count}") == :bad_count
+  expect mistake_in("JOB j oak 100x100 length 1 oak 1x1 any {count}") == :bad_count
+  expect mistake_in("JOB j oak 100x100 length 40 oak 1x1 any 1") == :bad_count
+  expect mistake_in("JOB j{" oak 1x1 any 1".repeat(41)}") == :bad_count
+  expect mistake_in("JOB j{" oak 1x1 any 1".repeat(40)}") is none
+  expect mistake_in("JOB j") == :bad_arguments
+  expect mistake_in("JOB j oak 100x100 length") == :bad_arguments
+  expect mistake_in("JOB j oak 0x100 length 1 oak") == :bad_arguments
+}
+
+test "an item's part has a CUT's mistakes, and the first one is named" {
+  expect mistake_in("JOB j oak 100x100 none 1") == :bad_grain
+  expect mistake_in("JOB j oak 1x1 any 1 björk 0x1 any 1") == :bad_material
+  expect mistake_in("JOB j oak 1x1 any 40 oak 1x1 any 1 oak 0x1 none 0") == :bad_size
+}

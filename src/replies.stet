@@ -1,6 +1,7 @@
 // The text of each reply. README.md describes the protocol.
 import ./geometry { Dimensions, Rect }
-import ./outcome { LabeledPlan, Outcome }
+import ./job { Step }
+import ./outcome { LabeledJob, LabeledPlan, Outcome }
 import ./panel { Label, Panel }
 import ./protocol { RequestId }
 import ./sawing { Cut, Layout }
@@ -16,6 +17,8 @@ pub fn to_command(id: RequestId, outcome: Outcome) -> Text {
 
   match outcome {
     :planned(labeled) => ok(id, plan_lines(labeled))
+    :accepted(labeled) => ok(id, job_lines(labeled))
+    :short(missing) => refusal(id, "short") + missing_lines(missing)
     :stocked(label, panel) => ok(id, panel_lines(label, panel))
     :dropped => ok(id, "")
     :refused(reason) => refusal(id, reason.name)
@@ -45,20 +48,54 @@ fn plan_lines(labeled: LabeledPlan) -> Text {
     }
   }
 
-  Areas { panel, part, kept, scrap, kerf } = areas_of(layout, new_labels)
-  "{lines}area {panel} part {part} keep {kept} scrap {scrap} kerf {kerf}\n"
+  lines + areas_of(layout, new_labels).line()
+}
+
+fn job_lines(labeled: LabeledJob) -> Text {
+  LabeledJob { steps, new_labels } = labeled
+  fetched = job.fetched(steps).map(label => "{Int(label)}").join(" ")
+  "steps {steps.size} labels {new_labels.size}\nfetch {fetched}\n{job_areas(steps).line()}"
+}
+
+fn missing_lines(missing: [Int]) -> Text {
+  var lines = ""
+  for index, count in missing {
+    if count > 0 { lines.add("item {index + 1} missing {count}\n") }
+  }
+
+  lines
 }
 
 data Areas { panel: Int, part: Int, kept: Int = 0, scrap: Int = 0, kerf: Int = 0 }
 
-fn areas_of(layout: Layout, new_labels: [Label?]) -> Areas {
+fn Areas.line(self) -> Text {
+  "area {@panel} part {@part} keep {@kept} scrap {@scrap} kerf {@kerf}\n"
+}
+
+// A held piece counts neither as a panel nor as kept.
+fn job_areas(steps: [Step]) -> Areas {
+  kept = job.leftovers(steps).sum(piece => piece.panel.size.outline().area())
+  var total = Areas { panel: 0, part: 0, kept }
+  for step in steps {
+    areas = areas_of(step.plan.layout, step.remainders)
+    if step.source is :stocked(_) { total.panel += areas.panel }
+    total.part += areas.part
+    total.scrap += areas.scrap
+    total.kerf += areas.kerf
+  }
+
+  total
+}
+
+// `keeps` has an item for each cut, which is none unless its offcut is kept.
+fn areas_of<T>(layout: Layout, keeps: [T?]) -> Areas {
   claim result.panel == layout.whole.area() and result.part == layout.rest.area()
   claim result.part + result.kept + result.scrap + result.kerf == result.panel
 
   // The sum would hold even if an offcut were counted under the wrong word.
   claim result.kerf == layout.cuts.sum(cut => cut.kerf.area())
   claim result.kept == range_list(0, layout.cuts.size)
-    .sum(i => labeled_area(layout.cuts[i], new_labels.get(i) else none))
+    .sum(i => kept_area(layout.cuts[i], keeps.get(i) is some(some(_))))
 
   var areas = Areas { panel: layout.whole.area(), part: layout.rest.area() }
   for index, cut in layout.cuts {
@@ -67,18 +104,14 @@ fn areas_of(layout: Layout, new_labels: [Label?]) -> Areas {
 
     areas.kerf += cut.kerf.area()
     offcut = cut.offcut else continue
-    if new_labels[index] is none {
-      areas.scrap += offcut.area()
-    } else {
-      areas.kept += offcut.area()
-    }
+    if keeps[index] is none { areas.scrap += offcut.area() } else { areas.kept += offcut.area() }
   }
 
   areas
 }
 
-spec fn labeled_area(cut: Cut, label: Label?) -> Int {
-  if label is not none and cut.offcut is some(offcut) { offcut.area() } else { 0 }
+spec fn kept_area(cut: Cut, is_kept: Bool) -> Int {
+  if is_kept and cut.offcut is some(offcut) { offcut.area() } else { 0 }
 }
 
 // What to write on a panel's label.
