@@ -20,6 +20,13 @@ pub fn show(state: State, id: RequestId, label: Label) -> Text {
   replies.ok(id, replies.panel_lines(label, panel))
 }
 
+// `number` counts from 1.
+pub fn read_step(state: State, id: RequestId, job_id: Str, number: Size) -> Text {
+  steps = state.saved_steps(job_id)
+  if steps.is_empty() { return replies.refusal(id, "no_such_job") }
+  replies.ok(id, steps.get(number - 1) else return replies.refusal(id, "no_such_step"))
+}
+
 // Returns the reply. `request` is the text that `command` was read from.
 //
 // A refusal gets a receipt too. Otherwise a late copy of a refused request could be carried out
@@ -64,7 +71,7 @@ pub fn answer_once(
 
   outcome = carry_out(edit state, shop, command)
   reply = replies.to_command(id, outcome)
-  state.receipts.insert(id, Receipt { request, reply })
+  state.receipts.insert(id, Receipt { request, reply, steps: replies.steps_of(outcome) })
   reply
 }
 

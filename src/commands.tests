@@ -6,6 +6,7 @@ fn send(edit state: State, line: Str) -> Text {
   action = request.action() catch _ { panic("it's malformed") }
   match action {
     :show(label) => show(state, request.id, label)
+    :step(job_id, number) => read_step(state, request.id, job_id, number)
     :command(command) => answer_once(edit state, shop, request.id, request.text(), command)
   }
 }
@@ -155,6 +156,28 @@ test "a job labels only the remainders that it doesn't cut again" {
     area 480000 part 360000 keep 117600 scrap 0 kerf 2400
 
     """
+  expect send(edit state, "STEP s j 1") == """
+    OK s
+    step 1 of 2 item 2
+    take 1 oak 1200x400 length A
+    part 600x400@0,0
+    cut right 3x400@600,0 leaves 600x400
+    keep 597x400@603,0
+    hold step-2 oak 597x400 length A
+    area 480000 part 240000 keep 238800 scrap 0 kerf 1200
+
+    """
+  expect send(edit state, "STEP s j 2") == """
+    OK s
+    step 2 of 2 item 1
+    take step-2 oak 597x400 length A
+    part 300x400@0,0
+    cut right 3x400@300,0 leaves 300x400
+    keep 294x400@303,0
+    label 2 oak 294x400 length A
+    area 238800 part 120000 keep 117600 scrap 0 kerf 1200
+
+    """
   expect stock_of(state) == [2]
   expect send(edit state, "ADD b oak 9x9 length A").starts_with("OK b\npanel 3 ")
 }
@@ -166,6 +189,7 @@ test "a short job names each short item, uses nothing, and stays refused" {
   refusal = "ERR j short\nitem 1 missing 1\nitem 2 missing 1\n"
   expect send(edit state, short) == refusal
   expect send(edit state, "SHOW s 1") == "OK s\npanel 1 oak 1200x400 length A\n"
+  expect send(edit state, "STEP s j 1") == "ERR s no_such_job\n"
   expect send(edit state, "JOB k oak 500x400 length 2 oak 150x400 length 1")
     == "OK k\nsteps 3 labels 0\nfetch 1\narea 480000 part 460000 keep 0 scrap 16400 kerf 3600\n"
 
@@ -208,4 +232,21 @@ test "a job only gets full for what it leaves at its end, and only if it isn't s
   // The first panel leaves one piece too many, and the second makes room for it.
   expect send(edit state, "JOB m ash 700x700 length 1 ash 400x400 length 2")
     .starts_with("OK m\nsteps 3 labels 3\nfetch 3 10002 10001\n")
+}
+
+test "a STEP has to name an accepted job and one of its steps, but may have any id" {
+  var state = State.new()
+  _ = send(edit state, "ADD a oak 1200x400 length A")
+  _ = send(edit state, two_shelves)
+  _ = send(edit state, "CUT c oak 100x400 length")
+  for number in ["0", "3", "99999999999999999999"] {
+    expect send(edit state, "STEP s j {number}") == "ERR s no_such_step\n"
+  }
+
+  for job_id in ["a", "c", "J", "s", "j:1", "j".repeat(41)] {
+    expect send(edit state, "STEP s {job_id} 1") == "ERR s no_such_job\n"
+  }
+
+  expect send(edit state, "step j j 02").starts_with("OK j\nstep 2 of 2 ")
+  expect send(edit state, "DROP s 3") == "OK s\n"
 }

@@ -438,3 +438,28 @@ test "whatever fails during a start, the skip is kept once the server has said t
     expect add_sheet("a").starts_with("OK a\npanel 500 ")
   })
 }
+
+fn read_steps(job_id: Str, count: Int) -> List<Text> {
+  List.filled_by(count, i => send("saw", "STEP s {job_id} {i + 1}"))
+}
+
+test "a job and its steps read the same after the stock, the power and the blade have changed" {
+  with_server(() => {
+    _ = send("office", "ADD a oak 1200x400 length A")
+    job = "JOB j oak 300x400 length 1 oak 600x400 length 1"
+    reply = send("saw", job)
+    steps = read_steps("j", 2)
+    expect reply.starts_with("OK j\n") and steps[1].contains("\nlabel 2 oak 294x400 length A\n")
+
+    expect send("office", "MOVE m 2 B").starts_with("OK ")
+    expect send("office", "DROP d 2") == "OK d\n"
+    power_loss()
+    restart(["--blade", "5"])
+    expect send("saw", job) == reply and read_steps("j", 2) == steps
+    expect labels_in_stock() == []
+    expect send("saw", "STEP s j 0") == "ERR s no_such_step\n"
+    expect send("saw", "STEP s j 3") == "ERR s no_such_step\n"
+    expect send("saw", "STEP s a 1") == "ERR s no_such_job\n"
+    expect send("saw", "JOB j oak 300x400 length 1") == "ERR j id_reused\n"
+  })
+}

@@ -21,6 +21,19 @@ pub data LabeledPlan { label: Label, plan: Plan, new_labels: List<Label?> }
 // leftovers.
 pub data LabeledJob { steps: List<Step>, new_labels: List<Label?> } where steps.size <= max_parts
 
+// What a plan calls a piece: its number, or else the position of the step that it's held for.
+pub type Tag = label(Label) | held(Size)
+
+// Returns none unless the offcut of that step's cut is kept.
+pub fn LabeledJob.offcut_tag(self, index: Size, cut: Size) -> Tag? {
+  if @steps.find_where(step => step.source == :offcut(index, cut)) is some(later) {
+    return :held(later)
+  }
+
+  at = try job.leftovers(@steps).find_where(piece => piece.source == :offcut(index, cut))
+  :label(try @new_labels[at])
+}
+
 pub type Outcome =
   | planned(LabeledPlan)
   | accepted(LabeledJob)

@@ -7,10 +7,13 @@ import ./part { Part }
 // A terminal makes up a new id for each request, and repeats it when it retransmits.
 pub type RequestId = Text where panel.is_name(it)
 
-type Verb = show | cut | add | mark | move | drop | job
+type Verb = show | cut | add | mark | move | drop | job | step
 
 // Only a command changes the stock, so only a command needs a receipt.
-pub type Action = show(Label) | command(Command)
+pub type Action =
+  | show(Label)
+  | step(Text, Size)  // These are a job's id and a step's number, either of which may not exist.
+  | command(Command)
 
 pub type Command =
   | cut(Part)
@@ -55,6 +58,8 @@ pub fn Request.action(self) -> Action fails Mistake | BlemishError {
 
   match (@verb, @arguments[..]) {
     (:show, [label]) => :show(parse_label(label))
+    (:step, [job_id, number]) =>
+      :step(job_id, number.parse_size_clamped() else fail Mistake.bad_arguments)
     (:cut, [material, size, grain]) => :command(:cut(parse_part(material, size, grain)))
     (:job, _) => :command(:job(parse_cut_list(@arguments)))
     (:add, [material, size, grain, rack, ..]) => {

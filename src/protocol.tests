@@ -102,3 +102,8 @@ test "an item's part has a CUT's mistakes, and the first one is named" {
   expect mistake_in("JOB j oak 1x1 any 1 björk 0x1 any 1") == :bad_material
   expect mistake_in("JOB j oak 1x1 any 40 oak 1x1 any 1 oak 0x1 none 0") == :bad_size
 }
+
+test "a STEP needs a job's id and a whole number" {
+  expect mistake_in("STEP s {each("", "j", "j 1 2", "j -1", "j +1", "j 1.0", "j one")}")
+    == :bad_arguments
+}

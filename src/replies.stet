@@ -1,8 +1,9 @@
 // The text of each reply. README.md describes the protocol.
 import ./geometry { Dimensions, Rect }
 import ./job { Step }
-import ./outcome { LabeledJob, LabeledPlan, Outcome }
+import ./outcome { LabeledJob, LabeledPlan, Outcome, Tag }
 import ./panel { Label, Panel }
+import ./planner { Plan }
 import ./protocol { RequestId }
 import ./sawing { Cut, Layout }
 
@@ -16,7 +17,7 @@ pub fn to_command(id: RequestId, outcome: Outcome) -> Text {
   claim never panics
 
   match outcome {
-    :planned(labeled) => ok(id, plan_lines(labeled))
+    :planned(labeled) => ok(id, cut_lines(labeled))
     :accepted(labeled) => ok(id, job_lines(labeled))
     :short(missing) => refusal(id, "short") + missing_lines(missing)
     :stocked(label, panel) => ok(id, panel_lines(label, panel))
@@ -26,29 +27,48 @@ pub fn to_command(id: RequestId, outcome: Outcome) -> Text {
   }
 }
 
+// What STEP will say of each of an accepted job's steps.
+pub fn steps_of(outcome: Outcome) -> List<Text> {
+  claim never panics
+
+  :accepted(labeled) = outcome else return []
+  List.filled_by(labeled.steps.size, index => step_lines(labeled, index))
+}
+
 pub fn panel_lines(label: Label, panel: Panel) -> Text {
-  var lines = "panel {label_text(label, panel)}\n"
+  var lines = "panel {label_text(:label(label), panel)}\n"
   for blemish in panel.blemishes { lines.add("blemish {rect_text(blemish)}\n") }
   lines
 }
 
-fn plan_lines(labeled: LabeledPlan) -> Text {
+fn cut_lines(labeled: LabeledPlan) -> Text {
   LabeledPlan { label, plan, new_labels } = labeled
+  plan_lines(:label(label), plan, new_labels.map(new_label => Tag.label(try new_label)))
+}
+
+fn step_lines(labeled: LabeledJob, index: Size) -> Text {
+  Step { item, source, plan, .. } = labeled.steps[index]
+  taken: Tag = if source is :stocked(label) { :label(label) } else { :held(index) }
+  tags = List.filled_by(plan.layout.cuts.size, cut => labeled.offcut_tag(index, cut))
+  "step {index + 1} of {labeled.steps.size} item {item + 1}\n{plan_lines(taken, plan, tags)}"
+}
+
+// `tags` has an item for each cut, which is none unless its offcut is kept.
+fn plan_lines(taken: Tag, plan: Plan, tags: [Tag?]) -> Text {
   layout = plan.layout
-  var lines = "take {label_text(label, plan.panel)}\npart {rect_text(layout.rest)}\n"
+  var lines = "take {label_text(taken, plan.panel)}\npart {rect_text(layout.rest)}\n"
   for index, cut in layout.cuts {
     lines.add("cut {cut.side.name} {rect_text(cut.kerf)} leaves {size_text(cut.rest.size())}\n")
     offcut = cut.offcut else continue
-    if new_labels[index] is some(new_label) {
-      lines.add(
-        "keep {rect_text(offcut)}\nlabel {label_text(new_label, plan.panel.piece(offcut))}\n"
-      )
+    if tags[index] is some(tag) {
+      verb = if tag is :held(_) { "hold" } else { "label" }
+      lines.add("keep {rect_text(offcut)}\n{verb} {label_text(tag, plan.panel.piece(offcut))}\n")
     } else {
       lines.add("scrap {rect_text(offcut)}\n")
     }
   }
 
-  lines + areas_of(layout, new_labels).line()
+  lines + areas_of(layout, tags).line()
 }
 
 fn job_lines(labeled: LabeledJob) -> Text {
@@ -115,9 +135,14 @@ spec fn kept_area(cut: Cut, is_kept: Bool) -> Int {
 }
 
 // What to write on a panel's label.
-fn label_text(label: Label, panel: Panel) -> Text {
+fn label_text(tag: Tag, panel: Panel) -> Text {
+  name = match tag {
+    :label(label) => "{Int(label)}"
+    :held(index) => "step-{index + 1}"
+  }
+
   grain = panel.grain?.name else "none"
-  "{Int(label)} {panel.material} {size_text(panel.size)} {grain} {panel.rack}"
+  "{name} {panel.material} {size_text(panel.size)} {grain} {panel.rack}"
 }
 
 fn size_text(size: Dimensions) -> Text { "{size.length}x{size.width}" }

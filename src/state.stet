@@ -13,8 +13,8 @@ pub type NextLabel = Int where 1 <= it <= 1_000_000_000
 pub type Refusal = no_fit | no_such_panel | full
 
 // The reply is kept as it was sent, so a repeat doesn't depend on the stock, the options or the
-// build.
-pub data Receipt { request: Text, reply: Text }
+// build. So is the text of an accepted job's steps. No other request has any.
+pub data Receipt { request: Text, reply: Text, steps: List<Text> = [] }
 
 pub type State {
   pub readonly panels: store.Table<Label, Panel> = store.Table(),
@@ -68,6 +68,11 @@ pub State is saved_state.Stored {
 
 pub fn State.panel(self, label: Label) -> Panel fails Refusal {
   @panels.get(label) else fail :no_such_panel
+}
+
+// This is empty unless the id is an accepted job's.
+pub fn State.saved_steps(self, id: Str) -> List<Text> {
+  @receipts.get(RequestId.of(id) else return [])?.steps else []
 }
 
 // The rules keep every new panel's number at or above this, and never let it fall.

@@ -53,4 +53,6 @@ test "a panel can gain a blemish, but can't lose one or have one shrink" {
 test "a receipt can't be changed or removed" {
   expect not is_allowed(state => state.receipts.remove("a"))
   expect not is_allowed(state => state.receipts.put("a", Receipt { request: "drop 1", reply: "" }))
+  with_steps = Receipt { request: "drop 1", reply: "OK a\n", steps: ["step 1 of 1 item 1\n"] }
+  expect not is_allowed(state => state.receipts.put("a", with_steps))
 }

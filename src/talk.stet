@@ -3,10 +3,11 @@ import net
 import tasks
 import server/rules
 import server/saved_state { Database }
+import server/store
 import ./commands
 import ./panel { BlemishError }
 import ./planner { Shop }
-import ./protocol { Command, Mistake, Request }
+import ./protocol { Command, Mistake, Request, RequestId }
 import ./replies
 import ./state { database, State }
 
@@ -95,7 +96,19 @@ fn respond(shop: Shop, request: Request) -> Text {
 
   match action {
     :show(label) => commands.show(database.state(), request.id, label)
+    :step(job_id, number) => read_step(request.id, job_id, number)
     :command(command) => save_and_answer(shop, request, command)
+  }
+}
+
+// Receipts are on disk, and one that can't be read doesn't mean that there's no such job.
+fn read_step(id: RequestId, job_id: Str, number: Size) -> Text {
+  store.read_state(
+    database.state(),
+    state => commands.read_step(state, id, job_id, number),
+  ) catch e {
+    Log.line("can't read a job: {e}")
+    replies.refusal(id, "try_again")
   }
 }
 
