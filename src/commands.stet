@@ -20,6 +20,14 @@ pub fn show(state: State, id: RequestId, label: Label) -> Text {
   replies.ok(id, replies.panel_lines(label, panel))
 }
 
+// Carries out the job on a copy of the state, so that a TRY can't disagree with a JOB.
+pub fn preview(state: State, shop: Shop, id: RequestId, items: CutList) -> Text {
+  var scratch = copy state
+
+  // allow(lost-edit): only the reply is wanted.
+  replies.to_command(id, carry_out(edit scratch, shop, :job(items)))
+}
+
 // `number` counts from 1.
 pub fn read_step(state: State, id: RequestId, job_id: Str, number: Size) -> Text {
   steps = state.saved_steps(job_id)

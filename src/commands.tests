@@ -6,6 +6,7 @@ fn send(edit state: State, line: Str) -> Text {
   action = request.action() catch _ { panic("it's malformed") }
   match action {
     :show(label) => show(state, request.id, label)
+    :preview(items) => preview(state, shop, request.id, items)
     :step(job_id, number) => read_step(state, request.id, job_id, number)
     :command(command) => answer_once(edit state, shop, request.id, request.text(), command)
   }
@@ -196,6 +197,7 @@ test "a short job names each short item, uses nothing, and stays refused" {
   expect send(edit state, "ADD b ash 2440x1220 length A").starts_with("OK b\npanel 2 ")
   expect send(edit state, "ADD c oak 2440x1220 length A").starts_with("OK c\npanel 3 ")
   expect send(edit state, short) == refusal
+  expect send(edit state, short.replace("JOB", "TRY")).starts_with("OK j\nsteps 5 ")
   expect stock_of(state) == [2, 3]
 }
 
@@ -224,6 +226,7 @@ test "a job only gets full for what it leaves at its end, and only if it isn't s
 
   expect send(edit state, "JOB i oak 400x400 length 1 elm 9x9 any 1")
     == "ERR i short\nitem 2 missing 1\n"
+  expect send(edit state, "TRY j oak 400x400 length 1") == "ERR j full\n"
   expect send(edit state, "JOB j oak 400x400 length 1") == "ERR j full\n"
   expect send(edit state, "JOB k oak 400x400 length 4")
     == "OK k\nsteps 4 labels 0\nfetch 1\narea 644809 part 640000 keep 0 scrap 0 kerf 4809\n"

@@ -463,3 +463,47 @@ test "a job and its steps read the same after the stock, the power and the blade
     expect send("saw", "JOB j oak 300x400 length 1") == "ERR j id_reused\n"
   })
 }
+
+const mixed_list = "oak 600x400 length 1 pmma 500x300 any 1 oak 300x400 length 1"
+
+const mixed_reply = """
+  OK j
+  steps 3 labels 2
+  fetch 1 2
+  area 730000 part 510000 keep 216100 scrap 0 kerf 3900
+
+  """
+
+fn add_oak_and_acrylic() {
+  expect send("office", "ADD a oak 1200x400 length A").starts_with("OK ")
+  expect send("office", "ADD b pmma 500x500 none B").starts_with("OK ")
+}
+
+test "a TRY gives a JOB's reply, but uses no panel, number or id" {
+  with_server(() => {
+    add_oak_and_acrylic()
+    expect send("saw", "TRY j {mixed_list}") == mixed_reply
+    expect send("saw", "TRY j oak 600x400 length 2") == "ERR j short\nitem 1 missing 1\n"
+    expect send("saw", "TRY j oak 600x400 length 0") == "ERR j bad_count\n"
+    expect labels_in_stock() == [1, 2]
+    expect send("saw", "STEP s j 1") == "ERR s no_such_job\n"
+
+    expect send("saw", "JOB j {mixed_list}") == mixed_reply
+    steps = read_steps("j", 3)
+    expect steps.map(step => Text(step.lines()[1]))
+      == ["step 1 of 3 item 1", "step 2 of 3 item 3", "step 3 of 3 item 2"]
+    expect steps[1].contains("\nlabel 3 oak 294x400 length A\n")
+    expect steps[2].contains("\nlabel 4 pmma 500x197 none B\n")
+  })
+}
+
+test "nothing of a TRY is saved along with a later change" {
+  with_server(() => {
+    add_oak_and_acrylic()
+    expect send("saw", "TRY j {mixed_list}") == mixed_reply
+    expect add_sheet("c").starts_with("OK c\npanel 3 ")
+    power_loss()
+    restart()
+    expect labels_in_stock() == [1, 2, 3]
+  })
+}

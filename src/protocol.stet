@@ -7,12 +7,13 @@ import ./part { Part }
 // A terminal makes up a new id for each request, and repeats it when it retransmits.
 pub type RequestId = Text where panel.is_name(it)
 
-type Verb = show | cut | add | mark | move | drop | job | step
+type Verb = show | cut | add | mark | move | drop | job | try | step
 
 // Only a command changes the stock, so only a command needs a receipt.
 pub type Action =
   | show(Label)
   | step(Text, Size)  // These are a job's id and a step's number, either of which may not exist.
+  | preview(CutList)
   | command(Command)
 
 pub type Command =
@@ -58,6 +59,7 @@ pub fn Request.action(self) -> Action fails Mistake | BlemishError {
 
   match (@verb, @arguments[..]) {
     (:show, [label]) => :show(parse_label(label))
+    (:try, _) => :preview(parse_cut_list(@arguments))
     (:step, [job_id, number]) =>
       :step(job_id, number.parse_size_clamped() else fail Mistake.bad_arguments)
     (:cut, [material, size, grain]) => :command(:cut(parse_part(material, size, grain)))

@@ -96,6 +96,7 @@ fn respond(shop: Shop, request: Request) -> Text {
 
   match action {
     :show(label) => commands.show(database.state(), request.id, label)
+    :preview(items) => commands.preview(database.state(), shop, request.id, items)
     :step(job_id, number) => read_step(request.id, job_id, number)
     :command(command) => save_and_answer(shop, request, command)
   }
