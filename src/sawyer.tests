@@ -188,8 +188,14 @@ type Sawyer {
 
 fn ask(edit server: State, line: Str) -> Text {
   request = protocol.read_request(line) else panic("not a request")
-  :command(command) = (request.action() catch _ { panic("malformed") }) else panic("not a command")
-  commands.answer_once(edit server, Shop { blade, min_side }, request.id, request.text(), command)
+  shop = Shop { blade, min_side }
+  match request.action() catch _ { panic("malformed") } {
+    :command(command) =>
+      commands.answer_once(edit server, shop, request.id, request.text(), command)
+    :show(label) => commands.show(server, request.id, label)
+    :step(job_id, number) => commands.read_step(server, request.id, job_id, number)
+    :preview(items) => commands.preview(server, shop, request.id, items)
+  }
 }
 
 // Sends every request twice, as if the first reply had been lost. Returns it without its id.
@@ -247,8 +253,10 @@ fn Sawyer.drop(edit self, label: Int) {
   expect @send("DROP", "{label}") == if was_there { "" } else { "no_such_panel\n" }
 }
 
+fn Need.text(self) -> Text { "{@material} {@length}x{@width} {@grain}" }
+
 fn Sawyer.cut(edit self, need: Need) {
-  reply = @send("CUT", "{need.material} {need.length}x{need.width} {need.grain}")
+  reply = @send("CUT", need.text())
   if @boards.filter_map((label, board) => board.best_rank(label, need)).min() is some(best) {
     expect @follow(reply, need) <= best
   } else {
@@ -290,6 +298,109 @@ fn Sawyer.follow(edit self, reply: Str, need: Need) -> Rank {
   expect reply
     == "{expected}area {board.outline.area()} part {part.area()} keep {kept} scrap {scrap} kerf {dust}\n"
   Rank { loss, cuts: cuts.size, area: board.outline.area(), label }
+}
+
+// One part of a job, as a CUT planned it. `origin` is the stock panel that it comes from.
+data Turn { item: Int, taken: Int, origin: Int, lines: List<List<Text>> }
+
+fn number_in(word: Str) -> Int { word.to_int() else panic("not a number") }
+
+fn Turn.labels(self) -> List<Int> {
+  @lines.filter(line => line[0] == "label").map(line => number_in(line[1]))
+}
+
+// The figure after that word in the `area` line.
+fn Turn.figure(self, word: Str) -> Int {
+  line = @lines[@lines.size - 1]
+  number_in(line[(line.find(Text(word)) else panic("no such figure")) + 1])
+}
+
+// Asks for each part with a CUT of its own, so every remainder gets a number.
+fn Sawyer.cut_in_turn(edit self, needs: [(Need, Int)]) -> List<Turn> {
+  var turns = List<Turn>()
+  items = List.filled_by(needs.size, i => i)
+  for item in items.sorted_by(i => -needs[i].0.length * needs[i].0.width) {
+    (need, count) = needs[item]
+    for _ in 0..count {
+      @cut(need)
+      reply = @history[@history.size - 1].reply
+      if reply.starts_with("ERR ") { continue }
+      lines = reply.lines()[1..].map(line => line.words().map(word => Text(word)))
+      taken = number_in(lines[0][1])
+      origin = turns.first_where(turn => turn.labels().has(taken))?.origin else taken
+      turns.push(Turn { item, taken, origin, lines })
+    }
+  }
+
+  turns
+}
+
+// A twin shop cuts the parts one by one, and the job has to be those CUTs, regrouped and renamed.
+fn Sawyer.job(edit self, needs: [(Need, Int)]) {
+  var twin = copy self, shortfall = ""
+  turns = twin.cut_in_turn(needs)
+  for item, (_, count) in needs {
+    missing = count - turns.count(turn => turn.item == item)
+    if missing > 0 { shortfall.add("item {item + 1} missing {missing}\n") }
+  }
+
+  id = @history.size
+  list = needs.map(((need, count)) => "{need.text()} {count}").join(" ")
+  preview = ask(edit @server, "TRY {id} {list}")
+  reply = @send("JOB", list)
+  expect preview == @history[id].reply
+  if shortfall.is_empty() {
+    expect reply == @follow_job(id, turns, twin.boards)
+  } else {
+    expect reply == "short\n{shortfall}"
+    expect ask(edit @server, "STEP s {id} 1") == "ERR s no_such_job\n"
+  }
+}
+
+// Checks each step and updates the racks. Returns what the job's reply should be.
+fn Sawyer.follow_job(edit self, id: Int, turns: [Turn], twin_boards: Map<Int, Board>) -> Text {
+  firsts = turns.filter(turn => turn.taken == turn.origin)
+  steps = firsts.flat_map(first => turns.filter(turn => turn.origin == first.origin))
+  var labeled = 0, kept = 0
+  for index, step in steps {
+    var expected = "OK s\nstep {index + 1} of {steps.size} item {step.item + 1}\n"
+    for line in step.lines {
+      var words = copy line
+      if line[0] == "take" and step.taken != step.origin { words[1] = "step-{index + 1}" }
+      if line[0] == "label" {
+        if steps.find_where(later => later.taken == number_in(line[1])) is some(later) {
+          words[0] = "hold"
+          words[1] = "step-{later + 1}"
+        } else {
+          board = twin_boards.get(number_in(line[1])) else panic("it isn't in the racks")
+          @shelve(board)
+          words[1] = "{@labels}"
+          labeled += 1
+          kept += board.outline.area()
+        }
+      }
+
+      expected.add("{words.join(" ")}\n")
+    }
+
+    request = "STEP s {id} {index + 1}"
+    expect ask(edit @server, request) == expected
+    @history.push(Exchange { request, reply: expected })
+  }
+
+  for first in firsts { _ = @boards.swap_remove(first.taken) }
+
+  area = firsts.sum(first => first.figure("area"))
+  [part, scrap, kerf] = ["part", "scrap", "kerf"].map(
+    word => steps.sum(step => step.figure(word))
+  )[..] else panic("three figures")
+  expect area == part + kept + scrap + kerf
+  """
+    steps {steps.size} labels {labeled}
+    fetch {firsts.map(first => "{first.taken}").join(" ")}
+    area {area} part {part} keep {kept} scrap {scrap} kerf {kerf}
+
+    """
 }
 
 fn Sawyer.check_stock(self) {
@@ -395,6 +506,30 @@ test "the stock follows a mix of every command, and late repeats change nothing"
       else => sawyer.cut(random_need(edit rng))
     }
 
+    sawyer.check_stock()
+  }
+
+  sawyer.repeat_all()
+  sawyer.check_stock()
+}
+
+// The parts are small, so that most jobs are accepted and many areas are equal.
+fn random_cut_list(edit rng: random.Rng) -> List<(Need, Int)> {
+  List.filled_by(1 + rng.below(4), _ => {
+    need = Need { ..random_need(edit rng), length: 1 + rng.below(4), width: 1 + rng.below(4) }
+    (need, 1 + rng.below(3))
+  })
+}
+
+test "a job is its parts' CUTs, and its steps read the same after later jobs" (seed: u32) {
+  set_time_limit(120s)
+  var sawyer = Sawyer {}, rng = random.new(seed)
+  for _ in 0..2 {
+    // Two boards that are alike make for ties.
+    board = random_board(edit rng)
+    for _ in 0..2 { sawyer.add(board) }
+    sawyer.add(Board { ..random_damaged_board(edit rng), material: "ash" })
+    sawyer.job(random_cut_list(edit rng))
     sawyer.check_stock()
   }
 
