@@ -507,3 +507,53 @@ test "nothing of a TRY is saved along with a later change" {
     expect labels_in_stock() == [1, 2, 3]
   })
 }
+
+test "whatever fails, a job is kept whole or not at all, and asking again uses its panels once" {
+  set_time_limit(120s)
+  with_server(() => {
+    add_oak_and_acrylic()
+    reply = simulate(() => send("unlucky", "JOB j {mixed_list}"))
+    expect reply == mixed_reply or reply == "" or reply == "ERR j try_again\n"
+
+    power_loss()
+    restart()
+    if labels_in_stock() == [3, 4] {
+      expect read_steps("j", 3).all(step => step.starts_with("OK "))
+    } else {
+      expect labels_in_stock() == [1, 2] and reply != mixed_reply
+      expect send("saw", "STEP s j 1") == "ERR s no_such_job\n"
+    }
+
+    expect send("saw", "JOB j {mixed_list}") == mixed_reply
+    expect labels_in_stock() == [3, 4]
+    expect add_sheet("c").starts_with("OK c\npanel 5 ")
+  })
+}
+
+test "a job isn't shown to a STEP or a TRY before it's on disk" {
+  with_server(() => {
+    add_oak_and_acrylic()
+    set_disk_fault(:slow(3s))
+    udp_connect_to("saw", 8090)
+    expect write_bytes("saw", "JOB j {mixed_list}", 500ms).bytes().is_empty()
+    expect send("office", "STEP s j 1") == "ERR s no_such_job\n"
+    expect send("office", "TRY j {mixed_list}") == mixed_reply
+    expect send("saw", "") == mixed_reply
+  })
+}
+
+test "of jobs that race for the same panels, one gets them all and the other gets none" {
+  with_server(() => {
+    add_oak_and_acrylic()
+    replies = simulate(
+      only: [],
+      () => tasks.map_index(4, i => send("saw-{i}", "JOB {["j", "k"][i % 2]} {mixed_list}")),
+    )
+
+    (winner, loser) = if replies[0].starts_with("OK ") { ("j", "k") } else { ("k", "j") }
+    accepted = mixed_reply.replace("OK j", "OK {winner}")
+    refused = "ERR {loser} short\nitem 1 missing 1\nitem 2 missing 1\nitem 3 missing 1\n"
+    expect replies.sorted() == [refused, refused, accepted, accepted]
+    expect labels_in_stock() == [3, 4]
+  })
+}

@@ -1,0 +1,14 @@
+import system { FakeDisk }
+import server/saved_state
+import server/saved_state_disk
+
+with Fs, Disk, FileInfo, FileControl = FakeDisk.new()
+
+test "a job that can't be read isn't said not to exist" {
+  var opened = saved_state_disk.open_in(database, "data")
+  opened.fail_reads("unreadable")
+  with saved_state.Store = edit opened {
+    expect read_step("s", "unreadable", 1) == "ERR s try_again\n"
+    expect read_step("s", "other", 1) == "ERR s no_such_job\n"
+  }
+}
