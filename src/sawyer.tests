@@ -536,3 +536,21 @@ test "a job is its parts' CUTs, and its steps read the same after later jobs" (s
   sawyer.repeat_all()
   sawyer.check_stock()
 }
+
+test "a job settles ties between its remainders and the stock as CUTs would" (seed: u32) {
+  set_time_limit(120s)
+  var sawyer = Sawyer {}, rng = random.new(seed)
+  for _ in 0..8 {
+    outline = Region { x: 0, y: 0, length: 2 + rng.below(10), width: 2 }
+    sawyer.add(Board { material: "oak", outline, grain: "length", rack: "A", knots: [] })
+  }
+
+  sawyer.job(List.filled_by(3, _ => {
+    (
+      Need { material: "oak", length: 2 + rng.below(5), width: 2, grain: "length" },
+      1 + rng.below(3),
+    )
+  }))
+
+  sawyer.check_stock()
+}
