@@ -253,3 +253,21 @@ test "a STEP has to name an accepted job and one of its steps, but may have any 
   expect send(edit state, "step j j 02").starts_with("OK j\nstep 2 of 2 ")
   expect send(edit state, "DROP s 3") == "OK s\n"
 }
+
+test "the longest replies about a job fit in one datagram" {
+  var state = State.new()
+  state.skip_to(1_000_000_000)
+  name = "n".repeat(40)
+  knots = "1x1@1999,5000 1x1@8000,5000 1x1@5000,1999 1x1@5000,8000"
+  for i in 0..40 {
+    _ = send(edit state, "ADD a{i} {name} 10000x10000 length {name} {knots}")
+  }
+
+  short = send(edit state, "TRY {name}{" ash 1x1 any 1".repeat(40)}")
+  accepted = send(edit state, "JOB {name} {name} 6000x6000 length 40")
+  step = send(edit state, "STEP {name} {name} 40")
+  expect short.lines().size == 41
+    and accepted.contains(" labels 160\n")
+    and step.count("\nlabel ") == 4
+  expect [short, accepted, step].all(reply => reply.size <= 1_400)
+}

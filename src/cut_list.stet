@@ -1,8 +1,9 @@
 // Plans a whole cut list, one part at a time.
-import ./job { leftovers, Piece, Step }
+import ./job { leftovers, Step }
 import ./panel { Label, Panel }
 import ./part { Part }
-import ./planner { Shop }
+import ./planner { Shop, usual_effort_limit }
+import ./shortlist { Candidate }
 
 pub const max_parts = 40
 
@@ -15,16 +16,18 @@ pub type CutList = List<Item> where 1 <= it.sum(item => item.count) <= max_parts
 // Returns the steps in the order that they were planned. A part that can't be had gets none.
 //
 // `stock` is in the order of its numbers, so that the oldest of equals is used.
-pub fn plan(shop: Shop, stock: [(Label, Panel)], items: [Item]) -> List<Step> {
-  stocked = stock.map(((label, panel)) => Piece { source: :stocked(label), panel })
+pub fn plan(shop: Shop, stock: [(Label, Panel)], items: CutList) -> List<Step> {
+  // The parts share the effort that a CUT has to itself.
+  effort_limit = usual_effort_limit / items.sum(item => item.count)
   largest_first =
     List.filled_by(items.size, i => i).sorted_by(i => (-items[i].part.size.outline().area(), i))
 
-  var steps = List<Step>()
+  var steps = List<Step>(), candidates = shortlist.candidates(stock)
   for item in largest_first {
     for _ in 0..items[item].count {
       // If one is missing, then so are the rest, since they'd have the same pieces to choose from.
-      step = next_step(shop, stocked, steps, item, items[item].part) else break
+      step =
+        next_step(shop, edit candidates, steps, item, items[item].part, effort_limit) else break
       steps.push(step)
     }
   }
@@ -32,12 +35,17 @@ pub fn plan(shop: Shop, stock: [(Label, Panel)], items: [Item]) -> List<Step> {
   steps
 }
 
-fn next_step(shop: Shop, stocked: [Piece], steps: [Step], item: Size, part: Part) -> Step? {
-  untouched = stocked.filter(piece => steps.all(step => step.source != piece.source))
-
+fn next_step(
+  shop: Shop,
+  edit candidates: [Candidate],
+  steps: [Step],
+  item: Size,
+  part: Part,
+  effort_limit: Int,
+) -> Step? {
   // Of equals, the first is chosen.
-  pieces = untouched + leftovers(steps)
-  (index, plan) = try shop.choose(pieces.map(piece => piece.panel), part)
+  pieces = shortlist.of(edit candidates, steps, part, effort_limit) + leftovers(steps)
+  (index, plan) = try shop.choose(pieces.map(piece => piece.panel), part, effort_limit)
   remainders = plan.layout.cuts.map(cut => shop.remainder(plan, cut))
   Step { item, source: pieces[index].source, plan, remainders }
 }

@@ -1,4 +1,4 @@
-import ./geometry { Dimensions, Length }
+import ./geometry { Dimensions, Length, Offset, Rect }
 import ./job { fetched, grouped, Source }
 
 const shop = Shop { blade: 3, min_side: 100 }
@@ -61,4 +61,27 @@ test "steps are grouped by their panels in order of first use, and still name th
     (1, :offcut(2, 0)),
     (0, :offcut(3, 0)),
   ]
+}
+
+test "a job's search looks past any number of panels that can't give the part" {
+  knots = List.filled_by(16, i => Rect {
+    left: Offset(50 * i),
+    bottom: 9,
+    right: Offset(50 * i + 1),
+    top: 10,
+  })
+
+  var stock = strips(List.filled(300, Length(800)) + [2400])
+  for i in 0..300 { stock[i].1.blemishes = knots }
+
+  items: CutList = [oak(50, 40)]
+  expect missing(items, plan(shop, stock, items)) == [0]
+}
+
+test "forty parts each find the best of a full stock of clean panels" {
+  set_time_limit(120s)
+
+  // The smaller panels would leave scrap, so a search that settles would lose more.
+  stock = strips(List.filled(9_960, Length(702)) + List.filled(40, Length(703)))
+  expect plan(shop, stock, [oak(600, 40)]).all(step => step.plan.panel.size.length == 703)
 }

@@ -10,7 +10,7 @@ part proofs/planner
 
 // Other requests wait for a search. This much takes about a second, and is enough for a full stock
 // with one blemish on each panel, but only for about a hundred panels with sixteen.
-const usual_effort_limit = 5_000_000
+pub const usual_effort_limit = 5_000_000
 
 const max_area = max_side * max_side
 

@@ -64,6 +64,22 @@ fn add_hard_panels(socket: net.Socket, count: Int) {
   }
 }
 
+// Forty different parts, of about this size.
+fn cut_list(side: Int) -> Text {
+  List.filled_by(40, i => "oak {side + i}x{side} any 1").join(" ")
+}
+
+// The server gives up on a request after ten seconds, which forty whole searches would far exceed.
+fn check_hard_jobs(socket: net.Socket) {
+  // No panel has a place for these, so no search can settle.
+  short = ask(socket, "TRY t {cut_list(9_000)}", "ERR t short\n")
+  if short.count(" missing 1\n") != 40 { panic("every part should be missing: {short}") }
+
+  // Each panel has few places for these, so setting it up is most of the work.
+  _ = ask(socket, "TRY t {cut_list(5_000)}", "ERR t full\n")
+  _ = ask(socket, "JOB many {cut_list(100)}", "OK many\nsteps 40 ")
+}
+
 fn main() {
   port = settings.port("PORT") else panic("PORT isn't set")
   server = start_server(port)
@@ -73,11 +89,14 @@ fn main() {
   add_hard_panels(socket, 9_975)
   _ = ask(socket, "CUT large oak 9000x9000 any", "ERR large no_fit\n")
   plan = ask(socket, "CUT small oak 100x90 any", "OK small\ntake 6 ")
+  check_hard_jobs(socket)
+  step = ask(socket, "STEP s many 40", "OK s\nstep 40 of 40 ")
 
   _ = exec.stop(server, :kill, 10s)
   restarted = start_server(port)
   _ = ask(socket, "CUT small oak 100x90 any", plan)
   _ = ask(socket, "SHOW s 6", "ERR s no_such_panel\n")
   _ = ask(socket, "SHOW s 7", "OK s\n")
+  _ = ask(socket, "STEP s many 40", step)
   if exec.stop(restarted, :term, 20s) is not :exited(0) { panic("the server didn't stop cleanly") }
 }
