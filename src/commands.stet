@@ -1,6 +1,6 @@
 // Carries out the commands. Nothing here waits, so the tests need no fakes.
 import ./cut_list { CutList }
-import ./job
+import ./jobs { Job }
 import ./outcome { LabeledJob, LabeledPlan, may_refuse, Outcome }
 import ./panel { BlemishError, Label, Panel }
 import ./part { Part }
@@ -130,8 +130,8 @@ fn cut_all(edit state: State, shop: Shop, items: CutList) -> Outcome fails Refus
   missing = cut_list.missing(items, planned)
   if missing.any(count => count > 0) { return :short(missing) }
 
-  steps = job.grouped(planned)
-  kept: List<Panel?> = job.leftovers(steps).map(piece => piece.panel)
-  new_labels = state.replace_panels(job.fetched(steps), kept)
-  :accepted(LabeledJob { steps, new_labels })
+  job = Job(planned)
+  kept: List<Panel?> = job.leftovers.map(piece => piece.panel)
+  new_labels = state.replace_panels(job.fetched(), kept)
+  :accepted(LabeledJob { job, new_labels })
 }

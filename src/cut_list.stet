@@ -1,5 +1,5 @@
 // Plans a whole cut list, one part at a time.
-import ./job { leftovers, Step }
+import ./jobs { leftovers, Step }
 import ./panel { Label, Panel }
 import ./part { Part }
 import ./planner { Shop, usual_effort_limit }
@@ -46,8 +46,7 @@ fn next_step(
   // Of equals, the first is chosen.
   pieces = shortlist.of(edit candidates, steps, part, effort_limit) + leftovers(steps)
   (index, plan) = try shop.choose(pieces.map(piece => piece.panel), part, effort_limit)
-  remainders = plan.layout.cuts.map(cut => shop.remainder(plan, cut))
-  Step { item, source: pieces[index].source, plan, remainders }
+  Step(shop, item, pieces[index].source, plan)
 }
 
 // For each item, how many of its parts have no step.

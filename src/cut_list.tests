@@ -1,5 +1,5 @@
 import ./geometry { Dimensions, Length, Offset, Rect }
-import ./job { fetched, grouped, Source }
+import ./jobs { Job, Source }
 
 const shop = Shop { blade: 3, min_side: 100 }
 
@@ -52,9 +52,9 @@ test "steps are grouped by their panels in order of first use, and still name th
   planned = plan(shop, strips([1509, 1403]), [oak(200), oak(300), oak(400), oak(900), oak(1000)])
   expect planned.map(step => step.item) == [4, 3, 2, 1, 0]
 
-  steps = grouped(planned)
-  expect fetched(steps) == [Label(2), Label(1)]
-  expect steps.map(step => (step.item, step.source)) == [
+  job = Job(planned)
+  expect job.fetched() == [Label(2), Label(1)]
+  expect job.steps.map(step => (step.item, step.source)) == [
     (4, :stocked(Label(2))),
     (2, :offcut(0, 0)),
     (3, :stocked(Label(1))),

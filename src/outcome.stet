@@ -3,7 +3,7 @@
 import server/store
 import ./cut_list { max_parts }
 import ./geometry { Rect }
-import ./job { Step }
+import ./jobs { Job }
 import ./panel { BlemishError, Label, Panel }
 import ./part { gives, Part }
 import ./planner { Plan, Shop }
@@ -17,20 +17,20 @@ pub type Stock = store.Table<Label, Panel>
 pub data LabeledPlan { label: Label, plan: Plan, new_labels: List<Label?> }
   where new_labels.size == plan.layout.cuts.size
 
-// The steps are in the order that they're shown, and `new_labels` has an item for each of their
-// leftovers.
-pub data LabeledJob { steps: List<Step>, new_labels: List<Label?> } where steps.size <= max_parts
+// `new_labels` has an item for each of the job's leftovers.
+pub data LabeledJob { job: Job, new_labels: List<Label?> }
+  where job.steps.size <= max_parts and new_labels.size == job.leftovers.size
 
 // What a plan calls a piece: its number, or else the position of the step that it's held for.
 pub type Tag = label(Label) | held(Size)
 
 // Returns none unless the offcut of that step's cut is kept.
 pub fn LabeledJob.offcut_tag(self, index: Size, cut: Size) -> Tag? {
-  if @steps.find_where(step => step.source == :offcut(index, cut)) is some(later) {
+  if @job.steps.find_where(step => step.source == :offcut(index, cut)) is some(later) {
     return :held(later)
   }
 
-  at = try job.leftovers(@steps).find_where(piece => piece.source == :offcut(index, cut))
+  at = try @job.leftovers.find_where(piece => piece.source == :offcut(index, cut))
   :label(try @new_labels[at])
 }
 

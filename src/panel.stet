@@ -21,6 +21,8 @@ pub data Panel {
 
 pub type BlemishError = too_many_blemishes | blemish_outside
 
+pub fn Panel.area(self) -> Int { @size.outline().area() }
+
 pub fn Panel.mark(edit self, blemish: Rect) fails BlemishError {
   claim if succeeds { @is_marked(old self, blemish) } else { self == old self }
   claim if fails reason { @may_refuse(blemish, reason) }

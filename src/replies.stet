@@ -1,6 +1,6 @@
 // The text of each reply. README.md describes the protocol.
 import ./geometry { Dimensions, Rect }
-import ./job { Step }
+import ./jobs { Job, Step }
 import ./outcome { LabeledJob, LabeledPlan, Outcome, Tag }
 import ./panel { Label, Panel }
 import ./planner { Plan }
@@ -32,7 +32,7 @@ pub fn steps_of(outcome: Outcome) -> List<Text> {
   claim never panics
 
   :accepted(labeled) = outcome else return []
-  List.filled_by(labeled.steps.size, index => step_lines(labeled, index))
+  List.filled_by(labeled.job.steps.size, index => step_lines(labeled, index))
 }
 
 pub fn panel_lines(label: Label, panel: Panel) -> Text {
@@ -47,10 +47,10 @@ fn cut_lines(labeled: LabeledPlan) -> Text {
 }
 
 fn step_lines(labeled: LabeledJob, index: Size) -> Text {
-  Step { item, source, plan, .. } = labeled.steps[index]
+  Step { item, source, plan, .. } = labeled.job.steps[index]
   taken: Tag = if source is :stocked(label) { :label(label) } else { :held(index) }
   tags = List.filled_by(plan.layout.cuts.size, cut => labeled.offcut_tag(index, cut))
-  "step {index + 1} of {labeled.steps.size} item {item + 1}\n{plan_lines(taken, plan, tags)}"
+  "step {index + 1} of {labeled.job.steps.size} item {item + 1}\n{plan_lines(taken, plan, tags)}"
 }
 
 // `tags` has an item for each cut, which is none unless its offcut is kept.
@@ -72,9 +72,9 @@ fn plan_lines(taken: Tag, plan: Plan, tags: [Tag?]) -> Text {
 }
 
 fn job_lines(labeled: LabeledJob) -> Text {
-  LabeledJob { steps, new_labels } = labeled
-  fetched = job.fetched(steps).map(label => "{Int(label)}").join(" ")
-  "steps {steps.size} labels {new_labels.size}\nfetch {fetched}\n{job_areas(steps).line()}"
+  LabeledJob { job, new_labels } = labeled
+  fetched = job.fetched().map(label => "{Int(label)}").join(" ")
+  "steps {job.steps.size} labels {new_labels.size}\nfetch {fetched}\n{job_areas(job).line()}"
 }
 
 fn missing_lines(missing: [Int]) -> Text {
@@ -93,10 +93,10 @@ fn Areas.line(self) -> Text {
 }
 
 // A held piece counts neither as a panel nor as kept.
-fn job_areas(steps: [Step]) -> Areas {
-  kept = job.leftovers(steps).sum(piece => piece.panel.size.outline().area())
+fn job_areas(job: Job) -> Areas {
+  kept = job.leftovers.sum(piece => piece.panel.area())
   var total = Areas { panel: 0, part: 0, kept }
-  for step in steps {
+  for step in job.steps {
     areas = areas_of(step.plan.layout, step.remainders)
     if step.source is :stocked(_) { total.panel += areas.panel }
     total.part += areas.part

@@ -4,7 +4,7 @@
 // areas. One CUT can afford that for a full stock, but forty parts can't.
 import ./clear_areas
 import ./geometry { Dimensions }
-import ./job { Piece, Step }
+import ./jobs { Piece, Step }
 import ./panel { Label, Panel }
 import ./part { Part }
 
@@ -18,7 +18,7 @@ pub type Candidate { pub readonly piece: Piece, clear_sizes: List<Dimensions>? =
 pub fn candidates(stock: [(Label, Panel)]) -> List<Candidate> {
   stock
     .map(((label, panel)) => Candidate { piece: Piece { source: :stocked(label), panel } })
-    .sorted_by(candidate => candidate.piece.panel.size.outline().area())
+    .sorted_by(candidate => candidate.piece.panel.area())
 }
 
 fn Candidate.could_give(edit self, part: Part) -> Bool {

@@ -1,0 +1,253 @@
+// The steps that saw a cut list, and the pieces that they leave.
+import ./panel { Label, Panel }
+import ./planner { Plan, Shop }
+
+// Where a piece comes from. An offcut is named by the positions of the step and the cut that free
+// it, which count from 0.
+pub type Source = stocked(Label) | offcut(Size, Size)
+
+pub data Piece { source: Source, panel: Panel }
+
+// Saws one part, for the item at that position in the list. `remainders` has an item for each of
+// the plan's cuts, which is none unless its offcut is kept.
+pub type Step {
+  pub readonly item: Size,
+  pub readonly source: Source,
+  pub readonly plan: Plan,
+  pub readonly remainders: List<Panel?>,
+}
+  claim @remainders.size == @plan.layout.cuts.size
+  claim every i, remainder in @remainders {
+    if remainder is some(panel) {
+      @plan.layout.cuts[i].offcut is some(offcut) and panel.size == offcut.size()
+    }
+  }
+
+pub fn Step.new(shop: Shop, item: Size, source: Source, take plan: Plan) -> Step {
+  claim result.item == item and result.source == source and result.plan == plan
+  claim result.keeps_usable_offcuts(shop)
+
+  Step { item, source, remainders: plan.layout.cuts.map(cut => shop.remainder(plan, cut)), plan }
+}
+
+pub spec fn Step.keeps_usable_offcuts(self, shop: Shop) -> Bool {
+  opaque
+
+  every i, cut in @plan.layout.cuts {
+    if cut.offcut is some(offcut) and shop.is_usable(@plan.panel.piece(offcut)) {
+      @remainders[i] == @plan.panel.piece(offcut)
+    } else {
+      @remainders[i] is none
+    }
+  }
+}
+
+// The steps are in the order that they're shown, and so are the pieces that they leave to be
+// labeled.
+pub type Job { pub readonly steps: List<Step>, pub readonly leftovers: List<Piece> }
+  claim are_linked(@steps)
+  claim are_leftovers(@leftovers, @steps)
+  claim is_balanced(@leftovers, @steps)
+
+// Groups the steps that were planned.
+pub fn Job.new(planned: [Step]) -> Job {
+  proved require are_linked(planned)
+  claim every step in result.steps {
+    any original in planned { step.is_renumbered(original) }
+  }
+
+  claim every item: Int { count_for(result.steps, item) == count_for(planned, item) }
+
+  steps = grouped(planned)
+  Job { leftovers: leftovers(steps), steps }
+}
+
+// The stock panels that the steps take, in order.
+pub fn Job.fetched(self) -> List<Label> {
+  claim every label: Label { result.has(label) == takes(@steps, :stocked(label)) }
+  claim every i, label in result {
+    every j in 0..i { result[j] != label }
+  }
+
+  @steps.filter_map(step => if step.source is :stocked(label) { label } else { none })
+}
+
+// Whether one of the steps keeps this panel, as that offcut.
+pub spec fn frees(steps: [Step], source: Source, panel: Panel) -> Bool {
+  source is :offcut(index, cut)
+    and index < steps.size
+    and cut < steps[index].remainders.size
+    and steps[index].remainders[cut] == panel
+}
+
+pub spec fn takes(steps: [Step], source: Source) -> Bool {
+  any step in steps { step.source == source }
+}
+
+pub spec fn count_for(steps: [Step], item: Int) -> Int { steps.count(step => step.item == item) }
+
+// No piece is cut twice, and an offcut is only cut after the step that frees it.
+pub spec fn are_linked(steps: [Step]) -> Bool {
+  every i, step in steps {
+    (every j in 0..i { steps[j].source != step.source })
+      and if step.source is :offcut(parent, _) {
+        parent < i and frees(steps, step.source, step.plan.panel)
+      }
+  }
+}
+
+// Whether these are just the kept offcuts that no step cuts again, and each of them once.
+pub spec fn are_leftovers(pieces: [Piece], steps: [Step]) -> Bool {
+  (every piece: Piece {
+    pieces.has(piece)
+      == (frees(steps, piece.source, piece.panel) and not takes(steps, piece.source))
+  }) and are_distinct(pieces)
+}
+
+// All the area that the steps keep is either cut again or left over.
+pub spec fn is_balanced(pieces: [Piece], steps: [Step]) -> Bool {
+  steps.sum(step => step.kept_area())
+    == steps.sum(step => step.held_area()) + pieces.sum(piece => piece.panel.area())
+}
+
+pub spec fn Step.kept_area(self) -> Int { @remainders.sum(remainder => remainder?.area() else 0) }
+
+pub spec fn Step.held_area(self) -> Int {
+  if @source is :stocked(_) { 0 } else { @plan.panel.area() }
+}
+
+// Whether it's the same step, but for how it names an offcut that it cuts.
+pub spec fn Step.is_renumbered(self, original: Step) -> Bool {
+  @item == original.item
+    and @plan == original.plan
+    and @remainders == original.remainders
+    and if @source is :stocked(_) {
+      @source == original.source
+    } else {
+      original.source is :offcut(_, _)
+    }
+}
+
+// Returns them in the order that the steps free them.
+pub fn leftovers(steps: [Step]) -> List<Piece> {
+  proved require are_linked(steps)
+  claim are_leftovers(result, steps)
+  claim is_balanced(result, steps)
+
+  var left = List<Piece>()
+  for index, step in steps {
+    invariant are_leftovers(left, steps[..index])
+    invariant is_balanced(left, steps[..index])
+
+    remove_taken(edit left, step)
+    add_remainders(edit left, index, step.remainders)
+  }
+
+  left
+}
+
+fn remove_taken(edit left: List<Piece>, step: Step) {
+  proved require are_distinct(left)
+  proved require if step.source is :offcut(_, _) {
+    left.has(Piece { source: step.source, panel: step.plan.panel })
+  }
+
+  proved require every piece in left { piece.source is :offcut(_, _) }
+  claim are_distinct(left)
+  claim every piece: Piece {
+    left.has(piece) == ((old left).has(piece) and piece.source != step.source)
+  }
+
+  claim left.sum(piece => piece.panel.area())
+    == (old left).sum(piece => piece.panel.area()) - step.held_area()
+
+  if left.find_where(piece => piece.source == step.source) is some(at) { _ = left.remove(at) }
+}
+
+fn add_remainders(edit left: List<Piece>, index: Size, remainders: [Panel?]) {
+  proved require are_distinct(left)
+  proved require every piece in left { piece.source is :offcut(earlier, _) and earlier < index }
+  claim are_distinct(left)
+  claim every piece: Piece {
+    left.has(piece)
+      == ((old left).has(piece)
+        or (piece.source is :offcut(parent, cut)
+          and parent == index
+          and cut < remainders.size
+          and remainders[cut] == piece.panel))
+  }
+
+  claim left.sum(piece => piece.panel.area())
+    == (old left).sum(piece => piece.panel.area())
+      + remainders.sum(remainder => remainder?.area() else 0)
+
+  for cut, remainder in remainders {
+    if remainder is some(panel) { left.push(Piece { source: :offcut(index, cut), panel }) }
+  }
+}
+
+spec fn are_distinct(pieces: [Piece]) -> Bool {
+  every i, piece in pieces {
+    every j in 0..i { pieces[j].source != piece.source }
+  }
+}
+
+// Puts the steps that come from one stock panel together. The groups are in order of first use, and
+// the steps within each keep their order.
+fn grouped(steps: [Step]) -> List<Step> {
+  proved require are_linked(steps)
+  claim are_linked(result)
+  claim every step in result {
+    any original in steps { step.is_renumbered(original) }
+  }
+
+  claim every item: Int { count_for(result, item) == count_for(steps, item) }
+
+  order = group_order(steps)
+  order.map(i => Step { ..steps[i], source: renumbered(steps[i].source, order) })
+}
+
+// Returns the steps' positions, in their new order.
+fn group_order(steps: [Step]) -> List<Size> {
+  proved require are_linked(steps)
+  claim result.size == steps.size
+  claim every i: Size { result.has(i) == (i < steps.size) }
+  claim every a in 0..result.size {
+    every b in 0..a { result[b] != result[a] }
+  }
+
+  claim every a in 0..result.size, b in 0..result.size {
+    if steps[result[a]].source is :offcut(parent, _) and parent == result[b] { b < a }
+  }
+
+  claim every item: Int {
+    result.count(i => steps[i].item == item) == count_for(steps, item)
+  }
+
+  groups = group_starts(steps)
+  List.filled_by(steps.size, i => Size(i)).sorted_by(i => (groups[i], i))
+}
+
+// For each step, the position of the one that took its panel from the stock.
+fn group_starts(steps: [Step]) -> List<Size> {
+  proved require are_linked(steps)
+  claim result.size == steps.size
+  claim every i, step in steps {
+    result[i] == if step.source is :offcut(parent, _) { result[parent] } else { i }
+  }
+
+  var starts = List<Size>()
+  for index, step in steps {
+    starts.push(if step.source is :offcut(parent, _) { starts[parent] } else { index })
+  }
+
+  starts
+}
+
+// `order` has the steps' old positions, in their new order.
+fn renumbered(source: Source, order: [Size]) -> Source {
+  match source {
+    :stocked(_) => source
+    :offcut(parent, cut) => :offcut(order.find(parent) else panic("every step has a place"), cut)
+  }
+}
