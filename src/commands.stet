@@ -126,7 +126,7 @@ fn cut_part(edit state: State, shop: Shop, part: Part) -> LabeledPlan fails Refu
 }
 
 fn cut_all(edit state: State, shop: Shop, items: CutList) -> Outcome fails Refusal {
-  planned = cut_list.plan(shop, state.panels.all().to_list(), items)
+  planned = cut_list.plan(shop, state.panels, items)
   missing = cut_list.missing(items, planned)
   if missing.any(count => count > 0) { return :short(missing) }
 

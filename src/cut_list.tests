@@ -1,14 +1,19 @@
+import server/store
 import ./geometry { Dimensions, Length, Offset, Rect }
 import ./jobs { Job, Source }
+import ./panel { Label, Panel }
 
 const shop = Shop { blade: 3, min_side: 100 }
 
 // Oak strips that are 400 wide, numbered from 1.
-fn strips(lengths: [Length]) -> List<(Label, Panel)> {
-  List.filled_by(lengths.size, i => {
-    size = Dimensions { length: lengths[i], width: 400 }
-    (Label(i + 1), Panel { material: "oak", size, grain: :length, rack: "A" })
-  })
+fn strips(lengths: [Length]) -> Stock {
+  var stock: Stock = store.Table()
+  for i, length in lengths {
+    size = Dimensions { length, width: 400 }
+    stock.insert(Label(i + 1), Panel { material: "oak", size, grain: :length, rack: "A" })
+  }
+
+  stock
 }
 
 fn oak(length: Length, count: Count = 1, width: Length = 400) -> Item {
@@ -45,7 +50,7 @@ test "a part isn't cut from scrap, though it would fit" {
 test "planning goes on without a part that can't be had" {
   items = [oak(1300), oak(500, 4), oak(150)]
   expect missing(items, plan(shop, strips([1200]), items)) == [1, 2, 0]
-  expect missing(items, plan(shop, [], items)) == [1, 4, 1]
+  expect missing(items, plan(shop, strips([]), items)) == [1, 4, 1]
 }
 
 test "steps are grouped by their panels in order of first use, and still name the right offcuts" {
@@ -72,7 +77,9 @@ test "a job's search looks past any number of panels that can't give the part" {
   })
 
   var stock = strips(List.filled(300, Length(800)) + [2400])
-  for i in 0..300 { stock[i].1.blemishes = knots }
+  for label in 1..=300 {
+    _ = stock.update(Label(label), panel => { panel.blemishes = knots })
+  }
 
   items: CutList = [oak(50, 40)]
   expect missing(items, plan(shop, stock, items)) == [0]

@@ -1,5 +1,5 @@
 // The steps that saw a cut list, and the pieces that they leave.
-import ./panel { Label, Panel }
+import ./panel { Label, Panel, Stock }
 import ./planner { Plan, Shop }
 
 // Where a piece comes from. An offcut is named by the positions of the step and the cut that free
@@ -7,6 +7,10 @@ import ./planner { Plan, Shop }
 pub type Source = stocked(Label) | offcut(Size, Size)
 
 pub data Piece { source: Source, panel: Panel }
+
+pub spec fn Piece.is_in(self, stock: Stock) -> Bool {
+  @source is :stocked(label) and stock.row(label) == @panel
+}
 
 // Saws one part, for the item at that position in the list. `remainders` has an item for each of
 // the plan's cuts, which is none unless its offcut is kept.

@@ -1,16 +1,13 @@
 // What can come of a command, and which outcomes are right. The spec functions are what a terminal
 // is promised, and commands.stet is proved to keep to them.
-import server/store
 import ./cut_list { max_parts }
 import ./geometry { Rect }
 import ./jobs { Job }
-import ./panel { BlemishError, Label, Panel }
+import ./panel { BlemishError, Label, Panel, Stock }
 import ./part { gives, Part }
 import ./planner { Plan, Shop }
 import ./protocol { Command }
 import ./state { Refusal }
-
-pub type Stock = store.Table<Label, Panel>
 
 // `label` is the panel to cut, and `new_labels` has an item for each of the plan's cuts, which is
 // none unless its offcut is kept.

@@ -1,4 +1,5 @@
 // A leftover panel in a rack.
+import server/store
 import ./geometry { Dimensions, Rect }
 
 pub const max_blemishes = 16
@@ -18,6 +19,8 @@ pub data Panel {
   rack: Rack,
   blemishes: List<Rect> = [],
 } where blemishes.size <= max_blemishes
+
+pub type Stock = store.Table<Label, Panel>
 
 pub type BlemishError = too_many_blemishes | blemish_outside
 

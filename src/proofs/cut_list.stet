@@ -1,0 +1,40 @@
+// Why a part that no piece at hand can give is really missing.
+part of cut_list
+
+proof fn nothing_was_left(
+  item: Size,
+  steps: [Step],
+  items: [Item],
+  stock: Stock,
+  candidates: [Candidate],
+) {
+  require item < items.size and count_for(steps, item) <= items[item].count
+  require shortlist.are_all_of(stock, candidates)
+  require every step in steps { not goes_before(items, item, step.item) }
+  require every piece: Piece, spot: Rect {
+    if is_at_hand(piece, candidates, steps) { not gives(piece.panel, spot, items[item].part) }
+  }
+
+  claim had_its_turn(item, steps, items, stock)
+
+  prove every piece: Piece {
+    if is_left_for(item, piece, steps, items, stock) { is_at_hand(piece, candidates, steps) }
+  }
+}
+
+proof fn later_step_changes_no_turn(
+  item: Size,
+  steps: [Step],
+  step: Step,
+  items: [Item],
+  stock: Stock,
+) {
+  require had_its_turn(item, steps, items, stock) and goes_before(items, item, step.item)
+  claim had_its_turn(item, steps + [step], items, stock)
+
+  prove every piece: Piece {
+    if is_left_for(item, piece, steps + [step], items, stock) {
+      is_left_for(item, piece, steps, items, stock)
+    }
+  }
+}
