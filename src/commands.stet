@@ -1,7 +1,7 @@
 // Carries out the commands. Nothing here waits, so the tests need no fakes.
 import ./cut_list { CutList }
 import ./jobs { Job }
-import ./outcome { LabeledJob, LabeledPlan, may_refuse, Outcome }
+import ./outcome { LabeledJob, LabeledPlan, grouping_keeps_every_part, may_refuse, Outcome }
 import ./panel { BlemishError, Label, Panel }
 import ./part { Part }
 import ./planner { Shop }
@@ -30,6 +30,20 @@ pub fn preview(state: State, shop: Shop, id: RequestId, items: CutList) -> Text 
 
 // `number` counts from 1.
 pub fn read_step(state: State, id: RequestId, job_id: Str, number: Size) -> Text {
+  // The reply depends on nothing but the job's receipt, which never changes.
+  claim if RequestId.of(job_id) is some(key)
+      and state.receipts.row(key) is some(receipt)
+      and receipt.steps.size > 0 {
+    result
+      == if 1 <= number <= receipt.steps.size {
+        replies.ok(id, receipt.steps[number - 1])
+      } else {
+        replies.refusal(id, "no_such_step")
+      }
+  } else {
+    result == replies.refusal(id, "no_such_job")
+  }
+
   steps = state.saved_steps(job_id)
   if steps.is_empty() { return replies.refusal(id, "no_such_job") }
   replies.ok(id, steps.get(number - 1) else return replies.refusal(id, "no_such_step"))
@@ -62,11 +76,14 @@ pub fn answer_once(
       and receipt.reply == result
   }
 
-  // It's carried out, or refused for a true reason, and its reply is written from what happened.
+  // It's carried out, or else refused for a true reason without using a number. Its reply and its
+  // steps are written from what happened.
   claim if earlier is none {
     any outcome: Outcome {
       outcome.is_right(command, shop, old state.panels, state.panels)
         and result == replies.to_command(id, outcome)
+        and state.receipts.row(id)?.steps == replies.steps_of(outcome)
+        and if outcome is :short(_) | :refused(_) { state.label_due() == (old state).label_due() }
     }
   }
 
@@ -85,6 +102,7 @@ pub fn answer_once(
 
 fn carry_out(edit state: State, shop: Shop, command: Command) -> Outcome {
   claim result.is_right(command, shop, old state.panels, state.panels)
+  claim if result is :short(_) | :refused(_) { identical(state, old state) }
 
   run(edit state, shop, command) catch e {
     match e {
@@ -126,12 +144,28 @@ fn cut_part(edit state: State, shop: Shop, part: Part) -> LabeledPlan fails Refu
 }
 
 fn cut_all(edit state: State, shop: Shop, items: CutList) -> Outcome fails Refusal {
+  claim if succeeds {
+    result.is_right(:job(items), shop, old state.panels, state.panels)
+  }
+
+  claim if fails reason { may_refuse(:job(items), reason, shop, old state.panels) }
+  claim if succeeds and result is :accepted(_) {
+    state.panels.size() <= 10_000
+  } else {
+    identical(state, old state)
+  }
+
   planned = cut_list.plan(shop, state.panels, items)
   missing = cut_list.missing(items, planned)
   if missing.any(count => count > 0) { return :short(missing) }
 
   job = Job(planned)
   kept: List<Panel?> = job.leftovers.map(piece => piece.panel)
+  proof grouping_keeps_every_part(planned, job, items, shop, state.panels)
+  prove kept.count(panel => panel is not none) == job.leftovers.size
+  prove every label in job.fetched() { state.panels.row(label) is not none }
   new_labels = state.replace_panels(job.fetched(), kept)
-  :accepted(LabeledJob { job, new_labels })
+  labeled = LabeledJob { job, new_labels }
+  prove labeled.is_right(items, shop, old state.panels, state.panels)
+  :accepted(labeled)
 }

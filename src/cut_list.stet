@@ -169,5 +169,8 @@ spec fn is_at_hand(piece: Piece, candidates: [Candidate], steps: [Step]) -> Bool
 
 // For each item, how many of its parts have no step.
 pub fn missing(items: [Item], steps: [Step]) -> List<Int> {
+  claim result.size == items.size
+    and every i, item in items { result[i] == item.count - count_for(steps, i) }
+
   List.filled_by(items.size, i => items[i].count - steps.count(step => step.item == i))
 }

@@ -69,6 +69,7 @@ pub fn Job.new(planned: [Step]) -> Job {
 // The stock panels that the steps take, in order.
 pub fn Job.fetched(self) -> List<Label> {
   claim every label: Label { result.has(label) == takes(@steps, :stocked(label)) }
+  claim result.size == @steps.count(step => step.source is :stocked(_))
   claim every i, label in result {
     every j in 0..i { result[j] != label }
   }

@@ -1,8 +1,8 @@
 // What can come of a command, and which outcomes are right. The spec functions are what a terminal
 // is promised, and commands.stet is proved to keep to them.
-import ./cut_list { max_parts }
+import ./cut_list { Item, max_parts }
 import ./geometry { Rect }
-import ./jobs { Job }
+import ./jobs { count_for, frees, Job, Step, takes }
 import ./panel { BlemishError, Label, Panel, Stock }
 import ./part { gives, Part }
 import ./planner { Plan, Shop }
@@ -23,6 +23,21 @@ pub type Tag = label(Label) | held(Size)
 
 // Returns none unless the offcut of that step's cut is kept.
 pub fn LabeledJob.offcut_tag(self, index: Size, cut: Size) -> Tag? {
+  // It's held for the one step that cuts it, or else has the number of the leftover that it is.
+  claim if result is some(:held(later)) {
+    index < later < @job.steps.size and @job.steps[later].source == :offcut(index, cut)
+  }
+
+  claim if result is some(:label(label)) {
+    any i in 0..@new_labels.size {
+      @new_labels[i] == label and @job.leftovers[i].source == :offcut(index, cut)
+    }
+  }
+
+  claim if not @new_labels.has(none) {
+    (result is not none) == any panel: Panel { frees(@job.steps, :offcut(index, cut), panel) }
+  }
+
   if @job.steps.find_where(step => step.source == :offcut(index, cut)) is some(later) {
     return :held(later)
   }
@@ -52,8 +67,10 @@ pub spec fn Outcome.is_right(
 
   match self {
     :planned(labeled) => command is :cut(part) and labeled.is_right(part, shop, before, after)
-    :accepted(_) => command is :job(_)
-    :short(_) => command is :job(_) and identical(after, before)
+    :accepted(labeled) => command is :job(items) and labeled.is_right(items, shop, before, after)
+    :short(missing) => command is :job(items)
+      and is_short_by(missing, items, shop, before)
+      and identical(after, before)
     :stocked(label, panel) => asks_for(command, label, before.row(label), panel)
       and after.row(label) == panel
       and after.differs_only_at(before, label)
@@ -93,7 +110,11 @@ pub spec fn may_refuse(command: Command, reason: Refusal, shop: Shop, stock: Sto
         and stock.size() - 1 + plan.layout.cuts.count(cut => shop.remainder(plan, cut) is not none)
           > 10_000
     }
-    (:full, :job(_)) => true
+    (:full, :job(items)) => any job: Job {
+      gives_all(job, items, shop, stock)
+        and stock.size() - job.steps.count(step => step.source is :stocked(_)) + job.leftovers.size
+          > 10_000
+    }
     (:full, :add(_)) => stock.size() + 1 > 10_000
     (:no_such_panel, :mark(label, _) | :move(label, _) | :drop(label)) => stock.row(label) is none
     else => false
@@ -147,4 +168,59 @@ spec fn nothing_gives(stock: Stock, part: Part) -> Bool {
       every spot: Rect { not gives(panel, spot, part) }
     }
   }
+}
+
+// Whether the job gives every part, and the stock has changed just as the racks will.
+pub spec fn LabeledJob.is_right(
+  self,
+  items: [Item],
+  shop: Shop,
+  before: Stock,
+  after: Stock,
+) -> Bool {
+  gives_all(@job, items, shop, before)
+    and are_new_and_distinct(@new_labels, before)
+    and (every i, piece in @job.leftovers {
+      @new_labels[i] is some(label) and after.row(label) == piece.panel
+    })
+    and every label: Label {
+      if takes(@job.steps, :stocked(label)) {
+        after.row(label) is none
+      } else {
+        @new_labels.has(label) or after.row(label) == before.row(label)
+      }
+    }
+}
+
+pub spec fn gives_all(job: Job, items: [Item], shop: Shop, stock: Stock) -> Bool {
+  opaque
+
+  cut_list.are_for(job.steps, items, shop, stock)
+    and every i, item in items { count_for(job.steps, i) == item.count }
+}
+
+// Whether planning the items in turn leaves some of them short, by just these counts.
+pub spec fn is_short_by(missing: [Int], items: [Item], shop: Shop, stock: Stock) -> Bool {
+  missing.size == items.size and (any count in missing { count > 0 }) and any steps: List<Step> {
+    cut_list.are_sound(steps, items, shop, stock) and every i, item in items {
+      cut_list.had_its_turn(i, steps, items, stock)
+        and missing[i] == item.count - count_for(steps, i)
+    }
+  }
+}
+
+pub proof fn grouping_keeps_every_part(
+  planned: [Step],
+  job: Job,
+  items: [Item],
+  shop: Shop,
+  stock: Stock,
+) {
+  require cut_list.are_for(planned, items, shop, stock)
+  require every step in job.steps {
+    any original in planned { step.is_renumbered(original) }
+  }
+
+  require every i, item in items { count_for(job.steps, i) == item.count }
+  claim gives_all(job, items, shop, stock)
 }

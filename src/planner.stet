@@ -12,7 +12,7 @@ part proofs/planner
 // with one blemish on each panel, but only for about a hundred panels with sixteen.
 pub const usual_effort_limit = 5_000_000
 
-const max_area = max_side * max_side
+pub const max_area = max_side * max_side
 
 // A remainder is kept if it has a clear square whose side is `min_side`.
 pub data Shop { blade: Blade, min_side: Length }

@@ -1,9 +1,10 @@
 // The text of each reply. README.md describes the protocol.
+import ./cut_list { max_parts }
 import ./geometry { Dimensions, Rect }
 import ./jobs { Job, Step }
 import ./outcome { LabeledJob, LabeledPlan, Outcome, Tag }
 import ./panel { Label, Panel }
-import ./planner { Plan }
+import ./planner { max_area, Plan }
 import ./protocol { RequestId }
 import ./sawing { Cut, Layout }
 
@@ -94,17 +95,44 @@ fn Areas.line(self) -> Text {
 
 // A held piece counts neither as a panel nor as kept.
 fn job_areas(job: Job) -> Areas {
-  kept = job.leftovers.sum(piece => piece.panel.area())
-  var total = Areas { panel: 0, part: 0, kept }
-  for step in job.steps {
-    areas = areas_of(step.plan.layout, step.remainders)
-    if step.source is :stocked(_) { total.panel += areas.panel }
+  proved require job.steps.size <= max_parts
+  claim result.part + result.kept + result.scrap + result.kerf == result.panel
+
+  // The sum would hold even if a piece were counted under the wrong word.
+  claim result.panel
+    == job.steps.sum(step => if step.source is :stocked(_) { step.plan.panel.area() } else { 0 })
+  claim result.part == job.steps.sum(step => step.plan.layout.rest.area())
+  claim result.kept == job.leftovers.sum(piece => piece.panel.area())
+  claim result.kerf == job.steps.sum(step => step.plan.layout.cuts.sum(cut => cut.kerf.area()))
+
+  var total = Areas { panel: 0, part: 0 }
+  for done, step in job.steps {
+    invariant total.part + total.kept + total.scrap + total.kerf == total.panel
+    invariant total.kept
+      == job.steps[..done].sum(earlier => earlier.kept_area())
+        - job.steps[..done].sum(earlier => earlier.held_area())
+    invariant 0 <= total.panel <= done * max_area
+      and 0 <= total.part <= done * max_area
+      and 0 <= total.scrap <= done * max_area
+      and 0 <= total.kerf <= done * max_area
+    invariant -done * max_area <= total.kept <= done * max_area
+
+    areas = step_areas(step)
+    if step.source is :stocked(_) { total.panel += areas.panel } else { total.kept -= areas.panel }
+    total.kept += areas.kept
     total.part += areas.part
     total.scrap += areas.scrap
     total.kerf += areas.kerf
   }
 
   total
+}
+
+fn step_areas(step: Step) -> Areas {
+  claim result.panel == step.plan.panel.area() and result.kept == step.kept_area()
+  claim result.part >= 0 and result.kept >= 0 and result.scrap >= 0 and result.kerf >= 0
+
+  areas_of(step.plan.layout, step.remainders)
 }
 
 // `keeps` has an item for each cut, which is none unless its offcut is kept.

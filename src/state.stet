@@ -76,7 +76,7 @@ pub fn State.saved_steps(self, id: Str) -> List<Text> {
 }
 
 // The rules keep every new panel's number at or above this, and never let it fall.
-spec fn State.label_due(self) -> Int { @labels_issued + 1 }
+pub spec fn State.label_due(self) -> Int { @labels_issued + 1 }
 
 // Whether this is `earlier` with no number below `next` left to issue, and no other change.
 pub spec fn State.has_skipped_to(self, next: Int, earlier: State) -> Bool {
@@ -121,6 +121,13 @@ pub fn State.replace_panels(edit self, taken: [Label], remainders: [Panel?]) -> 
     }
   }
 
+  claim @labels_issued >= old @labels_issued
+  claim if succeeds {
+    every new_label: Label {
+      if result.has(new_label) { old @labels_issued < Int(new_label) <= @labels_issued }
+    }
+  }
+
   // No other panel is touched.
   claim if succeeds {
     every other: Label {
@@ -134,6 +141,10 @@ pub fn State.replace_panels(edit self, taken: [Label], remainders: [Panel?]) -> 
   var labels = List<Label?>()
   for done, remainder in remainders {
     invariant labels.size == done
+    invariant every new_label: Label {
+      if labels.has(new_label) { old @labels_issued < Int(new_label) <= @labels_issued }
+    }
+
     invariant @panels.size()
       == (old @panels).size() + remainders[..done].count(earlier => earlier is not none)
 
