@@ -22,6 +22,11 @@ pub fn show(state: State, id: RequestId, label: Label) -> Text {
 
 // Carries out the job on a copy of the state, so that a TRY can't disagree with a JOB.
 pub fn preview(state: State, shop: Shop, id: RequestId, items: CutList) -> Text {
+  claim any outcome: Outcome, after: State {
+    outcome.is_right(:job(items), shop, state.panels, after.panels)
+      and result == replies.to_command(id, outcome)
+  }
+
   var scratch = copy state
 
   // allow(lost-edit): only the reply is wanted.

@@ -209,6 +209,7 @@ pub spec fn is_short_by(missing: [Int], items: [Item], shop: Shop, stock: Stock)
   }
 }
 
+// A job that's made of the planned steps, in any order, gives what they do.
 pub proof fn grouping_keeps_every_part(
   planned: [Step],
   job: Job,

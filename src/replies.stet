@@ -31,6 +31,7 @@ pub fn to_command(id: RequestId, outcome: Outcome) -> Text {
 // What STEP will say of each of an accepted job's steps.
 pub fn steps_of(outcome: Outcome) -> List<Text> {
   claim never panics
+  claim result.size == if outcome is :accepted(labeled) { labeled.job.steps.size } else { 0 }
 
   :accepted(labeled) = outcome else return []
   List.filled_by(labeled.job.steps.size, index => step_lines(labeled, index))

@@ -72,7 +72,7 @@ fn respond(shop: Shop, request: Request) -> Text {
     }
   }
 
-  // Nothing else is, so a SHOW or a malformed request changes nothing.
+  // Nothing else is, so a SHOW, a TRY, a STEP or a malformed request changes nothing.
   claim before save_and_answer(used_shop, saved, asked) {
     used_shop == shop
       and saved == request
@@ -84,6 +84,19 @@ fn respond(shop: Shop, request: Request) -> Text {
   claim if request.action() returns :show(label) {
     any commands.show(_, id, shown) returned reply {
       id == request.id and shown == label and reply == result
+    }
+  }
+
+  // So is a TRY for its list, and a STEP for its job and number.
+  claim if request.action() returns :preview(items) {
+    any commands.preview(_, used_shop, id, tried) returned reply {
+      used_shop == shop and id == request.id and tried == items and reply == result
+    }
+  }
+
+  claim if request.action() returns :step(job_id, number) {
+    any read_step(id, read_id, read_number) returned reply {
+      id == request.id and read_id == job_id and read_number == number and reply == result
     }
   }
 
