@@ -167,8 +167,6 @@ fn cut_all(edit state: State, shop: Shop, items: CutList) -> Outcome fails Refus
   job = Job(planned)
   kept: List<Panel?> = job.leftovers.map(piece => piece.panel)
   proof grouping_keeps_every_part(planned, job, items, shop, state.panels)
-  prove kept.count(panel => panel is not none) == job.leftovers.size
-  prove every label in job.fetched() { state.panels.row(label) is not none }
   new_labels = state.replace_panels(job.fetched(), kept)
   labeled = LabeledJob { job, new_labels }
   prove labeled.is_right(items, shop, old state.panels, state.panels)

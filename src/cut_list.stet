@@ -91,7 +91,6 @@ pub fn plan(shop: Shop, stock: Stock, items: CutList) -> List<Step> {
 
   var steps = List<Step>(), candidates = shortlist.candidates(stock)
   for done, item in order {
-    invariant are_sound(steps, items, shop, stock) and shortlist.are_all_of(stock, candidates)
     invariant every earlier in order[..done] { had_its_turn(earlier, steps, items, stock) }
     invariant every k in done..order.size {
       every step in steps { goes_before(items, step.item, order[k]) }
@@ -99,7 +98,6 @@ pub fn plan(shop: Shop, stock: Stock, items: CutList) -> List<Step> {
 
     for planned in 0..items[item].count {
       invariant are_sound(steps, items, shop, stock) and shortlist.are_all_of(stock, candidates)
-      invariant every earlier in order[..done] { had_its_turn(earlier, steps, items, stock) }
       invariant every step in steps { step.item == item or goes_before(items, step.item, item) }
       invariant count_for(steps, item) == planned
 
@@ -109,6 +107,7 @@ pub fn plan(shop: Shop, stock: Stock, items: CutList) -> List<Step> {
         break
       }
 
+      // This step comes too late to change what was left for an earlier item.
       prove every earlier in order[..done] {
         had_its_turn(earlier, steps + [step], items, stock)
       } by {

@@ -142,6 +142,8 @@ pub fn leftovers(steps: [Step]) -> List<Piece> {
   var left = List<Piece>()
   for index, step in steps {
     invariant are_leftovers(left, steps[..index])
+
+    // Each step takes its held piece off the pile, and adds what it keeps.
     invariant is_balanced(left, steps[..index])
 
     remove_taken(edit left, step)

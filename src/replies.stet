@@ -116,7 +116,6 @@ fn job_areas(job: Job) -> Areas {
       and 0 <= total.part <= done * max_area
       and 0 <= total.scrap <= done * max_area
       and 0 <= total.kerf <= done * max_area
-    invariant -done * max_area <= total.kept <= done * max_area
 
     areas = step_areas(step)
     if step.source is :stocked(_) { total.panel += areas.panel } else { total.kept -= areas.panel }

@@ -71,10 +71,6 @@ fn largest_clear_sizes(panel: Panel) -> List<Dimensions> {
   var sizes = List<Dimensions>()
   areas = clear_areas.of(panel)
   for done, area in areas {
-    invariant every size in sizes {
-      any earlier in areas { earlier.size() == size }
-    }
-
     invariant every earlier in areas[..done] {
       any size in sizes { earlier.size().fits_in(size) }
     }

@@ -141,9 +141,6 @@ pub fn State.replace_panels(edit self, taken: [Label], remainders: [Panel?]) -> 
   var labels = List<Label?>()
   for done, remainder in remainders {
     invariant labels.size == done
-    invariant every new_label: Label {
-      if labels.has(new_label) { old @labels_issued < Int(new_label) <= @labels_issued }
-    }
 
     invariant @panels.size()
       == (old @panels).size() + remainders[..done].count(earlier => earlier is not none)

@@ -16,10 +16,6 @@ proof fn nothing_was_left(
   }
 
   claim had_its_turn(item, steps, items, stock)
-
-  prove every piece: Piece {
-    if is_left_for(item, piece, steps, items, stock) { is_at_hand(piece, candidates, steps) }
-  }
 }
 
 proof fn later_step_changes_no_turn(
@@ -31,10 +27,4 @@ proof fn later_step_changes_no_turn(
 ) {
   require had_its_turn(item, steps, items, stock) and goes_before(items, item, step.item)
   claim had_its_turn(item, steps + [step], items, stock)
-
-  prove every piece: Piece {
-    if is_left_for(item, piece, steps + [step], items, stock) {
-      is_left_for(item, piece, steps, items, stock)
-    }
-  }
 }
