@@ -1,7 +1,9 @@
 # Notes
 
 ## Open questions about the spec
-None.
+- Should a JOB or a TRY be allowed more than 1,400 bytes? The ticket limits only replies, so requests
+  keep their old limit, and a longer one gets no reply. Forty different items fit if they average 33
+  bytes, as `birch-18 1200x800 length 1` does, but not if their materials have long names.
 
 ## Rules that must always hold
 1. The part, the remainders, the scrap and the saw cuts add up exactly to the panel that was cut.

@@ -2,7 +2,8 @@
 
 A UDP server for a shop's racks of leftover plywood and acrylic. A terminal at the saw asks for a
 part. The server picks a panel and an order of straight cuts that avoids the recorded blemishes, and
-replies with the rack, the cuts and new labels for the pieces that are worth keeping.
+replies with the rack, the cuts and new labels for the pieces that are worth keeping. It can also
+plan a whole cut list at once.
 
 ## Running it
 
@@ -19,6 +20,9 @@ it's listening, or else the server doesn't start. It's safe to leave the option 
 
 After the first start, set `DATA_THERE=1` in the server's environment. Without it, a wrong or missing
 data folder starts an empty stock, whose numbers begin again at 1.
+
+Data from before there were jobs still opens. A build from then won't open it afterward, so back up
+first if you may want to go back.
 
 In another bash:
 
@@ -60,10 +64,10 @@ If no number has reached 500, that's:
     cp -a backup-monday data && sync
     DATA_THERE=1 tmp/main --listen 127.0.0.1:7400 --next-label 500
 
-**A restored server has forgotten all that happened since the backup, including its replies.** It
-takes a repeat of such a request for a new one, and may offer a panel that has already been cut. So
-check the racks by hand before the next CUT: DROP the panels that are gone, ADD and relabel the pieces
-that it doesn't know, and redo each MARK and MOVE.
+**A restored server has forgotten all that happened since the backup, including its replies and
+jobs.** It takes a repeat of such a request for a new one, and may offer a panel that has already been
+cut. So check the racks by hand before the next CUT or JOB: DROP the panels that are gone, ADD and
+relabel the pieces that it doesn't know, and redo each MARK and MOVE.
 
 ## The protocol
 
@@ -73,6 +77,9 @@ an id gets no reply.
 | Request | What it does |
 |-|-|
 | `CUT id material size grain` | Plans a part, and swaps the panel for its remainders. The grain is `length`, `width` or `any`. |
+| `JOB id item…` | Plans a cut list, and swaps its panels for their remainders. An item is `material size grain count`, and the counts total 40 at most. |
+| `TRY id item…` | Gives the reply that a JOB would get now, and changes nothing. |
+| `STEP id job-id n` | Reads one step of an accepted job. |
 | `ADD id material size grain rack blemish…` | Gives a panel a number. The grain is `length`, `width` or `none`. |
 | `SHOW id number` | Describes a panel. |
 | `MARK id number blemish` | Records another blemish. |
@@ -80,7 +87,8 @@ an id gets no reply.
 | `DROP id number` | Takes a panel out of the stock. |
 
 - **Ids.** Give each request an id that no terminal has ever used, such as the terminal's name and
-  the time. Send the same request again until it's answered. Replies to all but SHOW are saved for good.
+  the time. Send the same request again until it's answered. Replies to all but SHOW, TRY and STEP
+  are saved for good.
 - **Names.** An id, a material or a rack is up to 40 letters, digits and `-_./`. Put the thickness in
   the material's name.
 - **Sizes** are `LENGTHxWIDTH`, in whole millimeters up to 10,000. The grain names the side that it
@@ -97,13 +105,49 @@ The reply begins with `OK id`, or is `ERR id reason`:
 | Reason | Meaning |
 |-|-|
 | `no_fit` | No panel can give the part. |
-| `try_again` | It may or may not have been saved. Send it again with the same id. |
+| `short` | Some of a job's parts can't be had. A line such as `item 2 missing 1` follows for each short item. |
+| `try_again` | It may or may not have been saved, or a STEP's job couldn't be read. Send it again with the same id. |
 | `id_reused` | A different request had this id. |
 | `no_such_panel` | That number isn't in stock. |
+| `no_such_job` | That id isn't an accepted JOB's. |
+| `no_such_step` | The job has no step with that number. |
 | `full` | The stock would have over 10,000 panels. |
 | `too_many_blemishes` | A panel has 16 at most. ADD it with one rectangle around those that are close. If it's in stock, DROP it first, or a part may be cut from the blemish that was refused. |
 | `blemish_outside` | The blemish isn't wholly on the panel. |
-| `bad_arguments`, `bad_material`, `bad_size`, `bad_grain`, `bad_rack`, `bad_label`, `bad_blemish` | The request is malformed. |
+| `bad_arguments`, `bad_material`, `bad_size`, `bad_grain`, `bad_count`, `bad_rack`, `bad_label`, `bad_blemish` | The request is malformed. |
+
+## Cut lists
+
+A job gives every part on its list, or else uses no panel or number. With just panel 1 in stock, an
+oak 1200x400:
+
+    $ ask JOB saw-2 oak 300x400 length 1 oak 600x400 length 1
+    OK saw-2
+    steps 2 labels 1
+    fetch 1
+    area 480000 part 360000 keep 117600 scrap 0 kerf 2400
+    $ ask STEP s saw-2 1
+    OK s
+    step 1 of 2 item 2
+    take 1 oak 1200x400 length A
+    part 600x400@0,0
+    cut right 3x400@600,0 leaves 600x400
+    keep 597x400@603,0
+    hold step-2 oak 597x400 length A
+    area 480000 part 240000 keep 238800 scrap 0 kerf 1200
+
+`fetch` lists the panels to take from the racks. `area` is their total, and `keep` counts only the
+pieces that get labels. Each part has one step, and the steps that come from one panel are together.
+Items and steps are numbered from 1.
+
+A remainder that the job cuts again is *held*, and never gets a number. Its `hold` line names the step
+that cuts it, which begins with `take step-2`. That step's positions are on the held piece, so don't
+turn it in between, or else mark its bottom left corner.
+
+Parts are planned largest area first, and equal areas in the list's order. Each is planned as a CUT
+would be, from the stock and the remainders that the earlier parts leave. No other order is tried, so
+**another order might still fit a job that's `short`.** To choose the order, split the list into
+several jobs.
 
 ## How it chooses
 
@@ -119,6 +163,12 @@ To keep a search to a few seconds, it goes from the smallest panel up, and may s
 far. That happens after roughly 100 panels that could give the part if each has 16 blemishes, 500 if
 each has 8, or 2,500 if each has 4. With an awkward pattern of 16, it can be after 40. That
 order goes by whole area, so a search that settles may not have reached a large ruined sheet.
+
+A job's parts share about the effort of one CUT, so they settle sooner. Each of forty gets through
+about a fortieth as many blemished panels, and may not reach a large remainder of the job's own. It
+never settles without a plan. Forty parts on a full stock usually take about a second, and the slowest
+that we found took under three. Other requests wait meanwhile, and each copy of a TRY searches afresh,
+so wait a few seconds before you send one again.
 
 ## What's proved
 
@@ -151,6 +201,20 @@ written from. src/outcome.stet says what each command may do.
 - No change gives a new panel a number that has been issued, alters a panel's material, size or grain,
   takes a blemish off a panel, or alters a saved reply. These are also checked on every save.
 
+**A job**
+- An accepted job has one step for each part on its list, and no others. Each is a plan as above, for
+  a panel that was in stock or an offcut that an earlier step kept.
+- No piece is cut twice. A kept offcut is either held for the one later step that cuts it, or put in
+  stock under a new number of its own. The fetched panels are taken out, and no other is touched.
+- The totals for its `area` line count what they name, and add up exactly to the panels fetched.
+- A job that's refused uses no panel or number. A part is only missing if no piece that was left at
+  its turn could give it, however soon the search settles. A job only gets `full` if there's a way to
+  cut its whole list that would leave over 10,000 panels, though another way might not.
+- Its steps are saved in the same change as its reply and the stock, and no change alters them. A
+  STEP's reply is written from those alone. Fetching them from the store is only tested.
+- A TRY or a STEP changes nothing. A TRY's reply keeps to the same rules as a JOB's. That they're the
+  same reply is only tested.
+
 **`--next-label`**
 - The next number becomes N, or the one that was due if that's higher, and no panel or saved reply
   changes. No change lowers the number that's due, or issues one below it.
@@ -164,8 +228,9 @@ written from. src/outcome.stet says what each command may do.
   a well-formed command, it's the one that was saved, or else `try_again`.
 
 **Panics**
-- Reading a datagram and writing a command's reply never panic. The search always ends, and could only
-  panic if its count of effort overflowed, or if it had no stack for its four levels of recursion.
+- Reading a datagram and writing a command's reply never panic. The search for one part always ends,
+  and could only panic if its count of effort overflowed, or if it had no stack for its four levels
+  of recursion. The rest of a job's planning isn't covered.
 
 The proofs take the store's word for how its tables work and that it saves a change, and suppose that
 memory and time don't run out. They don't rule out a panic elsewhere, which would leave that request
@@ -176,8 +241,11 @@ unanswered and unsaved.
 - That the options and a request's words are read as they were meant, and which requests are malformed.
 - The text of each reply. A slow model follows the replies to random mixes of commands.
 - Which plan is best, and how ties are settled, against that model.
-- How far a search gets before it settles, that a full stock is searched in time, and that a plan
+- That a job's parts get the plans that CUTs would, and the order of its steps and new numbers. The
+  model has a twin shop cut the parts one by one.
+- How far a search gets before it settles, that a full stock is searched in time, and that each reply
   fits in one datagram.
 - That requests are answered at all, that terminals can ask at once, and that a reply that was sent
-  survives a crash, a power cut or a failing disk. A skip does too.
+  survives a crash, a power cut or a failing disk. A skip does too, and a job survives whole or not
+  at all.
 - That a copy of the data folder can be put back, and that `--next-label` then keeps numbers unique.
