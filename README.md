@@ -166,9 +166,10 @@ order goes by whole area, so a search that settles may not have reached a large 
 
 A job's parts share about the effort of one CUT, so they settle sooner. Each of forty gets through
 about a fortieth as many blemished panels, and may not reach a large remainder of the job's own. It
-never settles without a plan. Forty parts on a full stock usually take about a second, and the slowest
-that we found took under three. Other requests wait meanwhile, and each copy of a TRY searches afresh,
-so wait a few seconds before you send one again.
+never settles without a plan. Forty parts on a full stock usually take about a second. The slowest
+that we found took 4.5 seconds, with 16 blemishes on every panel and one part that none could give.
+Other requests wait meanwhile, and each copy of a TRY searches afresh, so wait a few seconds before you
+send one again.
 
 ## What's proved
 
