@@ -1,9 +1,9 @@
 # Notes
 
 ## Open questions about the spec
-- Should a JOB or a TRY be allowed more than 1,400 bytes? The ticket limits only replies, so requests
-  keep their old limit, and a longer one gets no reply. Forty different items fit if they average 33
-  bytes, as `birch-18 1200x800 length 1` does, but not if their materials have long names.
+- What should an UNDO do if one of the plan's new labels has been MARKed since? The ticket doesn't
+  say, and by rule 3 the blemish can't just leave with the label. So it's recorded on the panel that
+  comes back, where it lies on that panel. If that would make more than 16, the UNDO gets `too_late`.
 
 ## Rules that must always hold
 1. The part, the remainders, the scrap and the saw cuts add up exactly to the panel that was cut.
@@ -24,17 +24,22 @@
 12. A job's parts, labeled pieces, scrap and saw cuts add up exactly to the panels fetched, and every
     held piece is cut by just one later step.
 13. An accepted job's steps read the same for good, whatever later happens to the stock or the options.
+14. An UNDO is all or nothing, even through a power cut.
+15. A panel is never in stock together with a piece that was planned from it.
 
-A restore forgets the replies, jobs and skips since its backup, so rules 4, 10 and 13 don't cover
+A restore forgets the replies, plans and skips since its backup, so rules 4, 10, 13 and 15 don't cover
 those. Rule 7 then depends on a `--next-label` above every number that was ever handed out.
 
 ## Other rules
 - "Best" needn't be exact. The search tries only corners, and its effort is limited.
 - A part that needs a grain never comes from a panel that has none. Ask for acrylic with grain `any`.
-- A CUT's or a JOB's reply is final, with no confirmation. After a miscut, DROP the labels and ADD
-  what's left.
+- A CUT or a JOB changes the stock at once, with no confirmation. UNDO takes it back until sawing
+  begins. After a miscut, DROP the labels and ADD what's left.
+- An UNDO that's both `too_late` and `full` gets `too_late`.
+- An UNDO's plan-id may be any word. One that couldn't be an id gets `no_such_plan`.
+- A blemish on a new label isn't recorded again by an UNDO if it lies within one that the panel had.
 - There's no sign-in, so anyone who can reach the port may send requests.
-- Replies are saved for good, so the data folder grows with every command, even one that's refused.
+- Replies and plans are saved for good, so the data folder grows with every command, even a refused one.
 - Whole millimeters are the only unit. Round the blade's width up.
 - A refusal is remembered like any other reply, so asking afresh takes a new id.
 - Of plans that lose the same worth, the one with fewer cuts wins, then the smaller panel by whole
