@@ -118,6 +118,9 @@ The reply begins with `OK id`, or is `ERR id reason`:
 
 ## Cut lists
 
+A JOB or a TRY has to fit in 1,400 bytes, like any request. A longer one gets no reply, so its list
+has to be split.
+
 A job gives every part on its list, or else uses no panel or number. With just panel 1 in stock, an
 oak 1200x400:
 
