@@ -102,6 +102,7 @@ pub fn answer_once(
   outcome = carry_out(edit state, shop, command)
   reply = replies.to_command(id, outcome)
   state.receipts.insert(id, Receipt { request, reply, steps: replies.steps_of(outcome) })
+  if outcome.saved_plan() is some(plan) { state.plans.insert(id, plan) }
   reply
 }
 

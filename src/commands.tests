@@ -1,3 +1,5 @@
+import ./undo
+
 const shop = Shop { blade: 3, min_side: 100 }
 
 // Handles a request as talk.stet does, but without a disk.
@@ -270,4 +272,30 @@ test "the longest replies about a job fit in one datagram" {
     and accepted.contains(" labels 160\n")
     and step.count("\nlabel ") == 4
   expect [short, accepted, step].all(reply => reply.size <= 1_400)
+}
+
+// Each new label of a saved plan, with the panel that it's from and its corner there.
+fn remainders_of(state: State, id: RequestId) -> List<(Int, Int, Int, Int)> {
+  plan = state.plans.get(id) else panic("it wasn't saved")
+  plan.remainders.map(it => (Int(it.label), Int(it.origin), it.place.left, it.place.bottom))
+}
+
+test "a CUT saves the panel that it took, and where its new labels lie" {
+  var state = State.new()
+  _ = send(edit state, "ADD a oak 1200x400 length A 20x20@1100,100")
+  panel = state.panel(Label(1))
+  _ = send(edit state, "CUT n ash 100x100 any")
+  _ = send(edit state, "CUT c oak 400x400 length")
+  expect state.plans.all().keys() == ["c"]
+  expect state.plans.get("c")?.taken == [undo.Taken { label: Label(1), panel }]
+  expect remainders_of(state, "c") == [(2, 1, 403, 0)]
+}
+
+test "a JOB saves where its new labels lie on the panels fetched, and not on the held pieces" {
+  var state = State.new()
+  _ = send(edit state, "ADD a pmma 500x500 none B")
+  _ = send(edit state, "ADD b oak 1200x400 length A")
+  _ = send(edit state, "JOB j oak 600x400 length 1 pmma 500x300 any 1 oak 200x400 length 2")
+  expect state.plans.get("j")?.taken.map(taken => Int(taken.label)) == [2, 1]
+  expect remainders_of(state, "j") == [(3, 2, 1009, 0), (4, 1, 0, 303)]
 }

@@ -89,6 +89,20 @@ pub fn Rect.relative_to(self, outer: Rect) -> Rect {
   }
 }
 
+// The reverse of `relative_to`, for a rectangle that was measured from the corner of `outer`.
+pub fn Rect.placed_in(self, outer: Rect) -> Rect {
+  claim every x: Int, y: Int {
+    result.covers(x, y) == @covers(x - outer.left, y - outer.bottom)
+  }
+
+  Rect {
+    left: @left + outer.left,
+    bottom: @bottom + outer.bottom,
+    right: @right + outer.left,
+    top: @top + outer.bottom,
+  }
+}
+
 pub fn Rect.shorter_side(self) -> Length { min(@right - @left, @top - @bottom) }
 
 pub fn Rect.area(self) -> Int {

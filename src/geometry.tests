@@ -6,6 +6,9 @@ expect shelf.size().turned() == Dimensions { length: 400, width: 600 }
 expect shelf.size().at(10, 20) == shelf
 expect shelf.area() == 240_000
 
+expect Rect { left: 1, bottom: 2, right: 6, top: 9 }.placed_in(shelf)
+  == Rect { left: 11, bottom: 22, right: 16, top: 29 }
+
 test "a rectangle contains itself, but nothing that sticks out by a millimeter" {
   expect shelf.contains(shelf)
   expect not shelf.contains(

@@ -1,4 +1,5 @@
 // The steps that saw a cut list, and the pieces that they leave.
+import ./geometry { Rect }
 import ./panel { Label, Panel, Stock }
 import ./planner { Plan, Shop }
 
@@ -75,6 +76,17 @@ pub fn Job.fetched(self) -> List<Label> {
   }
 
   @steps.filter_map(step => if step.source is :stocked(label) { label } else { none })
+}
+
+// The stock panel that a kept offcut comes from, and where the offcut lies on it.
+pub fn Job.locate(self, source: Source) -> (Label, Rect) {
+  :offcut(index, cut) = source else panic("it isn't an offcut")
+  step = @steps[index]
+  offcut = step.plan.layout.cuts[cut].offcut else panic("it isn't kept")
+  if step.source is :stocked(label) { return (label, offcut) }
+
+  (label, held) = @locate(step.source)
+  (label, offcut.placed_in(held))
 }
 
 // Whether one of the steps keeps this panel, as that offcut.

@@ -8,6 +8,7 @@ import ./part { gives, Part }
 import ./planner { Plan, Shop }
 import ./protocol { Command }
 import ./state { Refusal }
+import ./undo { Remainder, SavedPlan, Taken }
 
 // `label` is the panel to cut, and `new_labels` has an item for each of the plan's cuts, which is
 // none unless its offcut is kept.
@@ -54,6 +55,39 @@ pub type Outcome =
   | dropped
   | refused(Refusal)
   | not_marked(BlemishError)
+
+// Returns none unless it's an accepted CUT or JOB.
+pub fn Outcome.saved_plan(self) -> SavedPlan? {
+  match self {
+    :planned(labeled) => labeled.saved()
+    :accepted(labeled) => labeled.saved()
+    else => none
+  }
+}
+
+fn LabeledPlan.saved(self) -> SavedPlan {
+  var remainders = List<Remainder>()
+  for index, cut in @plan.layout.cuts {
+    label = @new_labels[index] else continue
+    place = cut.offcut else panic("only an offcut gets a label")
+    remainders.push(Remainder { label, origin: @label, place })
+  }
+
+  SavedPlan { taken: [Taken { label: @label, panel: @plan.panel }], remainders }
+}
+
+fn LabeledJob.saved(self) -> SavedPlan {
+  taken = @job.steps.filter_map(step => {
+    if step.source is :stocked(label) { Taken { label, panel: step.plan.panel } } else { none }
+  })
+
+  remainders = List.filled_by(@new_labels.size, index => {
+    (origin, place) = @job.locate(@job.leftovers[index].source)
+    Remainder { label: @new_labels[index] else panic("every leftover has a label"), origin, place }
+  })
+
+  SavedPlan { taken, remainders }
+}
 
 // Whether the command may end like this, and take the stock from `before` to `after`.
 pub spec fn Outcome.is_right(

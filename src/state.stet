@@ -3,6 +3,7 @@ import server/saved_state
 import server/store
 import ./panel { BlemishError, Label, Panel }
 import ./protocol { RequestId }
+import ./undo { Plans }
 
 const max_panels = 10_000
 
@@ -20,6 +21,7 @@ pub type State {
   pub readonly panels: store.Table<Label, Panel> = store.Table(),
   labels_issued: Int = 0,  // This includes any that were skipped.
   pub receipts: store.Table<RequestId, Receipt, store.OnDisk> = store.Table(),
+  pub plans: Plans = store.Table(),  // These are by the id of their CUT or JOB.
 }
 
 pub State is store.Tables
@@ -83,6 +85,7 @@ pub spec fn State.has_skipped_to(self, next: Int, earlier: State) -> Bool {
   @label_due() == max(earlier.label_due(), next)
     and identical(@panels, earlier.panels)
     and identical(@receipts, earlier.receipts)
+    and identical(@plans, earlier.plans)
 }
 
 pub fn State.skip_to(edit self, next: NextLabel) { @labels_issued = max(@labels_issued, next - 1) }
