@@ -30,7 +30,8 @@ pub fn preview(state: State, shop: Shop, id: RequestId, items: CutList) -> Text 
   var scratch = copy state
 
   // allow(lost-edit): only the reply is wanted.
-  replies.to_command(id, carry_out(edit scratch, shop, :job(items)))
+  outcome = cut_all(edit scratch, shop, items) catch reason { :refused(reason) }
+  replies.to_command(id, outcome)
 }
 
 // `number` counts from 1.
@@ -132,6 +133,7 @@ fn run(edit state: State, shop: Shop, command: Command) -> Outcome fails Refusal
       state.remove_panel(label)
       :dropped
     }
+    :undo(plan_id) => :undone(state.take_back(plan_id))
   }
 }
 

@@ -299,3 +299,98 @@ test "a JOB saves where its new labels lie on the panels fetched, and not on the
   expect state.plans.get("j")?.taken.map(taken => Int(taken.label)) == [2, 1]
   expect remainders_of(state, "j") == [(3, 2, 1009, 0), (4, 1, 0, 303)]
 }
+
+test "an UNDO waits for the later plans to be undone, and its refusal is remembered" {
+  var state = State.new()
+  _ = send(edit state, "ADD a oak 1200x400 length A")
+  expect send(edit state, "CUT c oak 600x400 length").contains("\nlabel 2 ")
+  second = send(edit state, "CUT d oak 300x400 length")
+  expect second.contains("\ntake 2 ") and second.contains("\nlabel 3 ")
+  expect send(edit state, "UNDO u c") == "ERR u too_late\n"
+  expect send(edit state, "UNDO v d") == "OK v\nback 2\n"
+  expect send(edit state, "UNDO u c") == "ERR u too_late\n"
+  expect send(edit state, "UNDO w c") == "OK w\nback 1\n"
+  expect send(edit state, "UNDO x d") == "ERR x too_late\n"
+  expect stock_of(state) == [1]
+}
+
+test "an UNDO has to name an accepted plan whose labels are in stock" {
+  var state = State.new()
+  _ = send(edit state, "ADD a oak 1200x400 length A")
+  expect send(edit state, "CUT n ash 100x100 any") == "ERR n no_fit\n"
+  expect send(edit state, "JOB s ash 100x100 any 1").starts_with("ERR s short\n")
+  expect send(edit state, "TRY t oak 100x100 any 1").starts_with("OK ")
+  _ = send(edit state, "CUT c oak 600x400 length")
+  for i, plan_id in ["a", "n", "s", "t", "nobody", "C", "u0", "u7", "c:1", "c".repeat(41)] {
+    expect send(edit state, "UNDO u{i} {plan_id}") == "ERR u{i} no_such_plan\n"
+  }
+
+  _ = send(edit state, "DROP d 2")
+  expect send(edit state, "UNDO u c") == "ERR u too_late\n"
+  expect stock_of(state) == []
+}
+
+test "a plan that made no label is undone just once" {
+  var state = State.new()
+  _ = send(edit state, "ADD a oak 400x400 length A")
+  expect not send(edit state, "CUT c oak 400x400 length").contains("label")
+  expect send(edit state, "UNDO u c") == "OK u\nback 1\n"
+  expect send(edit state, "CUT d oak 400x400 length").starts_with("OK d\ntake 1 ")
+  expect send(edit state, "UNDO v c") == "ERR v too_late\n"
+  expect stock_of(state) == []
+  expect send(edit state, "UNDO w d") == "OK w\nback 1\n"
+}
+
+test "an UNDO only gets full if it would add to a full stock, and isn't too late" {
+  var state = State.new()
+  _ = send(edit state, "ADD a oak 400x400 length A")
+  filler = panel.Panel { ..state.panel(Label(1)), material: "ash" }
+  _ = send(edit state, "CUT c oak 400x400 length")
+  for _ in 0..10_000 { _ = state.add_panel(filler) }
+
+  expect send(edit state, "UNDO u c") == "ERR u full\n"
+  _ = send(edit state, "DROP d 2")
+  expect send(edit state, "UNDO v c") == "OK v\nback 1\n"
+  expect send(edit state, "UNDO w c") == "ERR w too_late\n"
+
+  expect send(edit state, "CUT e oak 200x400 length").contains("\nlabel 10002 ")
+  expect send(edit state, "UNDO x e") == "OK x\nback 1\n"
+}
+
+test "an undone job keeps its reply, its steps and its numbers" {
+  var state = State.new()
+  _ = send(edit state, "ADD a oak 1200x400 length A")
+  reply = send(edit state, two_shelves)
+  step = send(edit state, "STEP s j 2")
+  expect send(edit state, "UNDO u j") == "OK u\nback 1\n"
+  expect send(edit state, two_shelves) == reply and send(edit state, "STEP s j 2") == step
+  expect send(edit state, "ADD b oak 9x9 length A").starts_with("OK b\npanel 3 ")
+  expect stock_of(state) == [1, 3]
+}
+
+test "a blemish that was marked on a new label comes back through each UNDO" {
+  var state = State.new()
+  _ = send(edit state, "ADD a oak 1200x400 length A")
+  _ = send(edit state, "JOB j oak 200x400 length 2")
+  _ = send(edit state, "MOVE r 2 B")
+  _ = send(edit state, "CUT c oak 300x400 length")
+  _ = send(edit state, "MARK m 3 20x20@10,100")
+  _ = send(edit state, "UNDO u c")
+  expect send(edit state, "SHOW s 2")
+    == "OK s\npanel 2 oak 794x400 length B\nblemish 20x20@313,100\n"
+  _ = send(edit state, "UNDO v j")
+  expect send(edit state, "SHOW s 1")
+    == "OK s\npanel 1 oak 1200x400 length A\nblemish 20x20@719,100\n"
+}
+
+test "an UNDO is refused if the panel has no room for a new label's blemish" {
+  var state = State.new()
+  _ = send(
+    edit state,
+    "ADD a oak 1200x400 length A{" 1x1@1100,100".repeat(8)}{" 1x1@0,0".repeat(8)}",
+  )
+  _ = send(edit state, "CUT c oak 400x400 length")
+  marked = send(edit state, "MARK s 2 20x20@10,10")
+  expect marked.starts_with("OK ") and send(edit state, "UNDO u c") == "ERR u too_late\n"
+  expect send(edit state, "SHOW s 2") == marked and stock_of(state) == [2]
+}

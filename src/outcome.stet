@@ -53,6 +53,7 @@ pub type Outcome =
   | short(List<Int>)       // This is how many parts each item of a cut list is missing.
   | stocked(Label, Panel)  // This is the panel as an ADD, a MARK or a MOVE left it.
   | dropped
+  | undone(List<Label>)  // These are the panels that are back in stock.
   | refused(Refusal)
   | not_marked(BlemishError)
 
@@ -112,6 +113,7 @@ pub spec fn Outcome.is_right(
       and before.row(label) is not none
       and after.row(label) is none
       and after.differs_only_at(before, label)
+    :undone(_) => command is :undo(_)
     :refused(reason) => may_refuse(command, reason, shop, before) and identical(after, before)
     :not_marked(reason) => command is :mark(label, blemish)
       and before.row(label) is some(panel)
@@ -129,7 +131,7 @@ spec fn asks_for(command: Command, label: Label, earlier: Panel?, panel: Panel) 
     :move(number, rack) => number == label
       and earlier is some(was)
       and panel == Panel { ..was, rack }
-    :cut(_) | :job(_) | :drop(_) => false
+    :cut(_) | :job(_) | :drop(_) | :undo(_) => false
   }
 }
 

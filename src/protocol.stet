@@ -7,7 +7,7 @@ import ./part { Part }
 // A terminal makes up a new id for each request, and repeats it when it retransmits.
 pub type RequestId = Text where panel.is_name(it)
 
-type Verb = show | cut | add | mark | move | drop | job | try | step
+type Verb = show | cut | add | mark | move | drop | job | try | step | undo
 
 // Only a command changes the stock, so only a command needs a receipt.
 pub type Action =
@@ -23,6 +23,7 @@ pub type Command =
   | mark(Label, Rect)
   | move(Label, Rack)
   | drop(Label)
+  | undo(Text)  // This is a plan's id, which may not exist.
 
 // What's wrong with a request's arguments. The terminal gets the case's name.
 pub type Mistake =
@@ -78,6 +79,7 @@ pub fn Request.action(self) -> Action fails Mistake | BlemishError {
     (:mark, [label, blemish]) => :command(:mark(parse_label(label), parse_blemish(blemish)))
     (:move, [label, rack]) => :command(:move(parse_label(label), parse_rack(rack)))
     (:drop, [label]) => :command(:drop(parse_label(label)))
+    (:undo, [plan_id]) => :command(:undo(plan_id))
     else => fail Mistake.bad_arguments
   }
 }

@@ -107,3 +107,8 @@ test "a STEP needs a job's id and a whole number" {
   expect mistake_in("STEP s {each("", "j", "j 1 2", "j -1", "j +1", "j 1.0", "j one")}")
     == :bad_arguments
 }
+
+test "an UNDO needs just one word, which is read as it was written" {
+  expect command_in("undo u Saw-1") == :undo("Saw-1")
+  expect mistake_in(each("UNDO u", "UNDO u a n")) == :bad_arguments
+}

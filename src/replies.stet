@@ -23,6 +23,7 @@ pub fn to_command(id: RequestId, outcome: Outcome) -> Text {
     :short(missing) => refusal(id, "short") + missing_lines(missing)
     :stocked(label, panel) => ok(id, panel_lines(label, panel))
     :dropped => ok(id, "")
+    :undone(labels) => ok(id, "back {numbers_text(labels)}\n")
     :refused(reason) => refusal(id, reason.name)
     :not_marked(reason) => refusal(id, reason.name)
   }
@@ -75,7 +76,7 @@ fn plan_lines(taken: Tag, plan: Plan, tags: [Tag?]) -> Text {
 
 fn job_lines(labeled: LabeledJob) -> Text {
   LabeledJob { job, new_labels } = labeled
-  fetched = job.fetched().map(label => "{Int(label)}").join(" ")
+  fetched = numbers_text(job.fetched())
   "steps {job.steps.size} labels {new_labels.size}\nfetch {fetched}\n{job_areas(job).line()}"
 }
 
@@ -172,6 +173,8 @@ fn label_text(tag: Tag, panel: Panel) -> Text {
   grain = panel.grain?.name else "none"
   "{name} {panel.material} {size_text(panel.size)} {grain} {panel.rack}"
 }
+
+fn numbers_text(labels: [Label]) -> Text { labels.map(label => "{Int(label)}").join(" ") }
 
 fn size_text(size: Dimensions) -> Text { "{size.length}x{size.width}" }
 

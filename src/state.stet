@@ -3,7 +3,7 @@ import server/saved_state
 import server/store
 import ./panel { BlemishError, Label, Panel }
 import ./protocol { RequestId }
-import ./undo { Plans }
+import ./undo { Plans, SavedPlan }
 
 const max_panels = 10_000
 
@@ -11,7 +11,7 @@ const max_panels = 10_000
 pub type NextLabel = Int where 1 <= it <= 1_000_000_000
 
 // Why a well-formed request wasn't carried out. The terminal gets the case's name.
-pub type Refusal = no_fit | no_such_panel | full
+pub type Refusal = no_fit | no_such_panel | no_such_plan | too_late | full
 
 // The reply is kept as it was sent, so a repeat doesn't depend on the stock, the options or the
 // build. So is the text of an accepted job's steps. No other request has any.
@@ -34,18 +34,18 @@ pub State is saved_state.Stored {
   // This runs after every change, and nothing is saved if a rule is broken.
   fn rules(before: State, after: State, edit tx: saved_state.Tx) {
     labels_are_new = after.labels_issued >= before.labels_issued
-      and after.panels.all_changes(before.panels, (label, earlier, _) => {
-        earlier is not none or before.labels_issued < Int(label) <= after.labels_issued
+      and after.panels.all_changes(before.panels, (label, earlier, later) => {
+        earlier is not none
+          or before.labels_issued < Int(label) <= after.labels_issued
+          or (later is some(now) and is_given_back(label, now, before.plans, after.plans))
       })
 
     kept_labels_are_new =
-      tx.keeps_rule("a new panel gets a number that was never issued", labels_are_new)
+      tx.keeps_rule("a panel gets a number that was never issued, or its own back", labels_are_new)
     proved require kept_labels_are_new
 
     pieces_are_fixed = after.panels.all_changes(before.panels, (_, earlier, later) => {
-      earlier is not some(was)
-        or later is not some(now)
-        or (now.material == was.material and now.size == was.size and now.grain == was.grain)
+      earlier is not some(was) or later is not some(now) or is_same_piece(was, now)
     })
 
     kept_pieces_are_fixed =
@@ -53,9 +53,7 @@ pub State is saved_state.Stored {
     proved require kept_pieces_are_fixed
 
     blemishes_stay = after.panels.all_changes(before.panels, (_, earlier, later) => {
-      earlier is not some(was)
-        or later is not some(now)
-        or was.blemishes.all(blemish => now.blemishes.has(blemish))
+      earlier is not some(was) or later is not some(now) or keeps_blemishes(was, now)
     })
 
     kept_blemishes_stay = tx.keeps_rule("a panel never loses a blemish", blemishes_stay)
@@ -65,7 +63,45 @@ pub State is saved_state.Stored {
     kept_receipts_are_fixed =
       tx.keeps_rule("a receipt is never changed or removed", receipts_are_fixed)
     proved require kept_receipts_are_fixed
+
+    plans_follow_stock = after.plans.all_changes(before.plans, (_, earlier, later) => {
+      later is some(now)
+        and if earlier is some(was) {
+          not was.is_undone
+            and now == SavedPlan { ..was, is_undone: true }
+            and was.taken.all(taken => after.panels.has(taken.label))
+            and was.remainders.all(
+              it => before.panels.has(it.label) and not after.panels.has(it.label)
+            )
+        } else {
+          not now.is_undone and now.taken.all(taken => {
+            before.panels.get(taken.label) == taken.panel and not after.panels.has(taken.label)
+          })
+        }
+    })
+
+    kept_plans_follow_stock = tx.keeps_rule(
+      "a plan keeps the panels that it takes, and is undone whole and once",
+      plans_follow_stock,
+    )
+    proved require kept_plans_follow_stock
   }
+}
+
+fn is_same_piece(was: Panel, now: Panel) -> Bool {
+  now.material == was.material and now.size == was.size and now.grain == was.grain
+}
+
+fn keeps_blemishes(was: Panel, now: Panel) -> Bool {
+  was.blemishes.all(blemish => now.blemishes.has(blemish))
+}
+
+// Whether this change undoes a plan that took the panel. A saved plan can't change in any other
+// way.
+fn is_given_back(label: Label, now: Panel, before: Plans, after: Plans) -> Bool {
+  not after.all_old_rows(before, plan => not plan.taken.any(taken => {
+    taken.label == label and is_same_piece(taken.panel, now) and keeps_blemishes(taken.panel, now)
+  }))
 }
 
 pub fn State.panel(self, label: Label) -> Panel fails Refusal {
@@ -77,7 +113,7 @@ pub fn State.saved_steps(self, id: Str) -> List<Text> {
   @receipts.get(RequestId.of(id) else return [])?.steps else []
 }
 
-// The rules keep every new panel's number at or above this, and never let it fall.
+// The rules keep every new number at or above this, and never let it fall.
 pub spec fn State.label_due(self) -> Int { @labels_issued + 1 }
 
 // Whether this is `earlier` with no number below `next` left to issue, and no other change.
@@ -162,6 +198,19 @@ pub fn State.replace_panels(edit self, taken: [Label], remainders: [Panel?]) -> 
 
   for label in taken { @panels.remove(label) }
   labels
+}
+
+// Swaps a plan's new labels for the panels that it took. Returns their numbers.
+pub fn State.take_back(edit self, plan_id: Str) -> List<Label> fails Refusal {
+  id = RequestId.of(plan_id) else fail :no_such_plan
+  plan = @plans.get(id) else fail :no_such_plan
+  back = plan.panels_back(@panels) else fail :too_late
+  @check_room_for(back.size - plan.remainders.size)
+
+  for taken in back { @panels.insert(taken.label, taken.panel) }
+  for remainder in plan.remainders { @panels.remove(remainder.label) }
+  @plans.put(id, SavedPlan { ..plan, is_undone: true })
+  back.map(taken => taken.label)
 }
 
 // Whether the panel is in stock under the label, or else there's neither.
