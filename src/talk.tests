@@ -12,3 +12,18 @@ test "a job that can't be read isn't said not to exist" {
     expect read_step("s", "other", 1) == "ERR s no_such_job\n"
   }
 }
+
+// The request has a task of its own, as it does in `serve`.
+fn reply_to(line: Str) -> Text {
+  request = protocol.read_request(line) else panic("it isn't a request")
+  tasks.isolated(() => respond(Shop { blade: 3, min_side: 100 }, request))
+}
+
+test "a plan that can't be read isn't said not to exist, and the UNDO's id isn't used up" {
+  var opened = saved_state_disk.open_in(database, "data")
+  opened.fail_reads("unreadable")
+  with saved_state.Store = edit opened {
+    expect reply_to("UNDO u unreadable") == "ERR u try_again\n"
+    expect reply_to("UNDO u other") == "ERR u no_such_plan\n"
+  }
+}
