@@ -179,11 +179,21 @@ fn Board.best_rank(self, label: Int, need: Need) -> Rank? {
 
 data Exchange { request: Text, reply: Text }
 
+// Where a kept piece lay on the board that it was cut from.
+data Origin { label: Int, place: Region }
+
+// An accepted CUT or JOB, with the racks and the count of labels as they were before it.
+data Promise { taken: List<Int>, boards: Map<Int, Board>, labels_before: Int, labels_after: Int }
+
 type Sawyer {
   server: State = State.new(),
   boards: Map<Int, Board> = Map(),
   labels: Int = 0,
   history: List<Exchange> = [],
+  origins: Map<Int, Origin> = Map(),
+  marks: Map<Int, List<Region>> = Map(),  // These are the knots found since a label was made.
+  promises: Map<Int, Promise> = Map(),
+  undone: Set<Int> = Set(),
 }
 
 fn ask(edit server: State, line: Str) -> Text {
@@ -228,7 +238,13 @@ fn Sawyer.mark(edit self, label: Int, knot: Region) {
   reply = @send("MARK", "{label} {knot.text()}")
   if edit @boards.get(label) is some(board) {
     if board.outline.has(knot) {
+      if board.knots.size == 16 {
+        expect reply == "too_many_blemishes\n"
+        return
+      }
+
       board.knots.push(knot)
+      @marks.get_or_insert(label, []).push(knot)
       expect reply == board.lines(label)
     } else {
       expect reply == "blemish_outside\n"
@@ -256,9 +272,12 @@ fn Sawyer.drop(edit self, label: Int) {
 fn Need.text(self) -> Text { "{@material} {@length}x{@width} {@grain}" }
 
 fn Sawyer.cut(edit self, need: Need) {
+  (id, boards, labels_before) = (@history.size, copy @boards, @labels)
   reply = @send("CUT", need.text())
   if @boards.filter_map((label, board) => board.best_rank(label, need)).min() is some(best) {
-    expect @follow(reply, need) <= best
+    rank = @follow(reply, need)
+    expect rank <= best
+    @promises[id] = Promise { taken: [rank.label], boards, labels_before, labels_after: @labels }
   } else {
     expect reply == "no_fit\n"
   }
@@ -285,6 +304,7 @@ fn Sawyer.follow(edit self, reply: Str, need: Need) -> Rank {
     piece = board.piece(offcut)
     if piece.is_usable() {
       @shelve(piece)
+      @origins[@labels] = Origin { label, place: offcut }
       expected.add("keep {offcut.text()}\nlabel {@labels} {piece.text()}\n")
       kept += offcut.area()
       loss -= piece.worth()
@@ -350,7 +370,10 @@ fn Sawyer.job(edit self, needs: [(Need, Int)]) {
   reply = @send("JOB", list)
   expect preview == @history[id].reply
   if shortfall.is_empty() {
-    expect reply == @follow_job(id, turns, twin.boards)
+    (boards, labels_before) = (copy @boards, @labels)
+    expect reply == @follow_job(id, turns, twin)
+    taken = turns.filter(turn => turn.taken == turn.origin).map(turn => turn.taken)
+    @promises[id] = Promise { taken, boards, labels_before, labels_after: @labels }
   } else {
     expect reply == "short\n{shortfall}"
     expect ask(edit @server, "STEP s {id} 1") == "ERR s no_such_job\n"
@@ -358,7 +381,7 @@ fn Sawyer.job(edit self, needs: [(Need, Int)]) {
 }
 
 // Checks each step and updates the racks. Returns what the job's reply should be.
-fn Sawyer.follow_job(edit self, id: Int, turns: [Turn], twin_boards: Map<Int, Board>) -> Text {
+fn Sawyer.follow_job(edit self, id: Int, turns: [Turn], twin: Sawyer) -> Text {
   firsts = turns.filter(turn => turn.taken == turn.origin)
   steps = firsts.flat_map(first => turns.filter(turn => turn.origin == first.origin))
   var labeled = 0, kept = 0
@@ -372,8 +395,9 @@ fn Sawyer.follow_job(edit self, id: Int, turns: [Turn], twin_boards: Map<Int, Bo
           words[0] = "hold"
           words[1] = "step-{later + 1}"
         } else {
-          board = twin_boards.get(number_in(line[1])) else panic("it isn't in the racks")
+          board = twin.boards.get(number_in(line[1])) else panic("it isn't in the racks")
           @shelve(board)
+          @origins[@labels] = twin.origin_on(step.origin, number_in(line[1]))
           words[1] = "{@labels}"
           labeled += 1
           kept += board.outline.area()
@@ -403,8 +427,60 @@ fn Sawyer.follow_job(edit self, id: Int, turns: [Turn], twin_boards: Map<Int, Bo
     """
 }
 
+// Where a piece lay on a board that it came from, by however many cuts.
+fn Sawyer.origin_on(self, board: Int, label: Int) -> Origin {
+  origin = @origins.get(label) else panic("it wasn't cut from that board")
+  if origin.label == board { return origin }
+  outer = @origin_on(board, origin.label).place
+  Origin { label: board, place: origin.place.shifted(outer.x, outer.y) }
+}
+
+// Takes the labels off, and copies what was marked under them to the unsawn boards.
+fn Sawyer.undo(edit self, plan_id: Int) {
+  reply = @send("UNDO", "{plan_id}")
+  promise = @promises.get(plan_id) else {
+    expect reply == "no_such_plan\n"
+    return
+  }
+
+  var boards = copy @boards, marks = copy @marks, is_late = @undone.has(plan_id)
+  for label in promise.taken {
+    boards[label] = promise.boards.get(label) else panic("no board")
+  }
+
+  for label in promise.labels_before + 1..=promise.labels_after {
+    if boards.swap_remove(label) is none { is_late = true }
+    origin = @origins.get(label) else panic("it wasn't cut")
+    original = promise.boards.get(origin.label) else panic("no board")
+    edit board = boards.get(origin.label) else panic("no board")
+    for mark in @marks.get(label) else [] {
+      knot = mark.shifted(origin.place.x, origin.place.y)
+      if original.knots.any(known => known.has(knot)) { continue }
+      board.knots.push(knot)
+      marks.get_or_insert(origin.label, []).push(knot)
+      if board.knots.size > 16 { is_late = true }
+    }
+  }
+
+  if is_late {
+    expect reply == "too_late\n"
+  } else {
+    expect reply == "back {promise.taken.map(label => "{label}").join(" ")}\n"
+    @boards = boards
+    @marks = marks
+    @undone.add(plan_id)
+  }
+}
+
+// Whether the server has a board in stock that this piece was planned from, however long ago.
+fn Sawyer.stocks_an_origin_of(self, label: Int) -> Bool {
+  origin = @origins.get(label) else return false
+  @server.panels.has(panel.Label(origin.label)) or @stocks_an_origin_of(origin.label)
+}
+
 fn Sawyer.check_stock(self) {
   for label in 1..=@labels {
+    expect not (@server.panels.has(panel.Label(label)) and @stocks_an_origin_of(label))
     expected =
       @boards.get(label).map(board => "OK s\n{board.lines(label)}") else "ERR s no_such_panel\n"
     expect commands.show(@server, "s", panel.Label(label)) == expected
@@ -552,5 +628,47 @@ test "a job settles ties between its remainders and the stock as CUTs would" (se
     )
   }))
 
+  sawyer.check_stock()
+}
+
+// Most of these steps pick a label that's in stock, or one of the latest plans that stand.
+fn Sawyer.take_random_step(edit self, edit rng: random.Rng) {
+  label = rng.choice(@boards.keys()) else 1
+  standing = @promises.keys().filter(id => not @undone.has(id))
+  match rng.below(12) {
+    0 => @undo(rng.below(@history.size + 1))
+    1..=3 => @undo(rng.choice(standing.last_items(2)) else 0)
+    4..=6 => @mark(label, Region { x: rng.below(3), y: rng.below(3), length: 1, width: 1 })
+    7 => if rng.below(3) == 0 { @drop(label) } else { @move(label, "M{rng.below(9)}") }
+    8 | 9 => @cut(Need { ..random_need(edit rng), material: "oak" })
+    else => @job(List.filled_by(2, _ => {
+      (
+        Need { material: "oak", length: 1 + rng.below(4), width: 1 + rng.below(4), grain: "any" },
+        1 + rng.below(2),
+      )
+    }))
+  }
+}
+
+test "plans are taken back in any order, and no blemish is lost or piece stocked twice" (
+  seed: u32,
+) {
+  set_time_limit(120s)
+  var sawyer = Sawyer {}, rng = random.new(seed)
+  for _ in 0..3 {
+    sawyer.add(Board { ..random_damaged_board(edit rng), material: "oak" })
+  }
+
+  for _ in 0..20 {
+    sawyer.take_random_step(edit rng)
+    sawyer.check_stock()
+  }
+
+  for id in reverse sawyer.promises.keys() {
+    sawyer.undo(id)
+    sawyer.check_stock()
+  }
+
+  sawyer.repeat_all()
   sawyer.check_stock()
 }
