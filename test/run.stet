@@ -80,23 +80,39 @@ fn check_hard_jobs(socket: net.Socket) {
   _ = ask(socket, "JOB many {cut_list(100)}", "OK many\nsteps 40 ")
 }
 
+// The largest plan takes forty panels with sixteen blemishes each, and makes 160 labels.
+fn check_largest_undo(socket: net.Socket) {
+  knots = "1x1@1999,5000 1x1@8000,5000 1x1@5000,1999 1x1@5000,8000 ".repeat(4)
+  numbers = List.filled_by(40, i => {
+    added = ask(socket, "ADD e{i} elm 10000x10000 length A {knots}", "OK ")
+    Text(added.words().get(3) else panic("no number"))
+  })
+
+  _ = ask(socket, "JOB elm elm 6000x6000 length 40", "OK elm\nsteps 40 labels 160\n")
+  _ = ask(socket, "UNDO u elm", "OK u\nback {numbers.join(" ")}\n")
+  for number in numbers { _ = ask(socket, "DROP d{number} {number}", "OK ") }
+}
+
 fn main() {
   port = settings.port("PORT") else panic("PORT isn't set")
   server = start_server(port)
   :ok(socket) = Udp.connect("127.0.0.1", port) else panic("no socket")
 
   check_longest_reply(socket)
+  check_largest_undo(socket)
   add_hard_panels(socket, 9_975)
   _ = ask(socket, "CUT large oak 9000x9000 any", "ERR large no_fit\n")
-  plan = ask(socket, "CUT small oak 100x90 any", "OK small\ntake 6 ")
+  plan = ask(socket, "CUT small oak 100x90 any", "OK small\ntake 206 ")
   check_hard_jobs(socket)
   step = ask(socket, "STEP s many 40", "OK s\nstep 40 of 40 ")
 
   _ = exec.stop(server, :kill, 10s)
   restarted = start_server(port)
   _ = ask(socket, "CUT small oak 100x90 any", plan)
-  _ = ask(socket, "SHOW s 6", "ERR s no_such_panel\n")
-  _ = ask(socket, "SHOW s 7", "OK s\n")
+  _ = ask(socket, "SHOW s 206", "ERR s no_such_panel\n")
+  _ = ask(socket, "SHOW s 207", "OK s\n")
   _ = ask(socket, "STEP s many 40", step)
+  _ = ask(socket, "UNDO v many", "OK v\nback ")
+  _ = ask(socket, "UNDO w small", "OK w\nback 206\n")
   if exec.stop(restarted, :term, 20s) is not :exited(0) { panic("the server didn't stop cleanly") }
 }
