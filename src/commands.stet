@@ -23,7 +23,7 @@ pub fn show(state: State, id: RequestId, label: Label) -> Text {
 // Carries out the job on a copy of the state, so that a TRY can't disagree with a JOB.
 pub fn preview(state: State, shop: Shop, id: RequestId, items: CutList) -> Text {
   claim any outcome: Outcome, after: State {
-    outcome.is_right(:job(items), shop, state.panels, after.panels)
+    outcome.is_right(:job(items), shop, state.plans, state.panels, after.panels)
       and result == replies.to_command(id, outcome)
   }
 
@@ -80,16 +80,18 @@ pub fn answer_once(
     state.receipts.row(id) is some(receipt)
       and receipt.request == request
       and receipt.reply == result
+      and state.receipts.differs_only_at(old state.receipts, id)
   }
 
   // It's carried out, or else refused for a true reason without using a number. Its reply and its
   // steps are written from what happened.
   claim if earlier is none {
     any outcome: Outcome {
-      outcome.is_right(command, shop, old state.panels, state.panels)
+      outcome.is_right(command, shop, old state.plans, old state.panels, state.panels)
         and result == replies.to_command(id, outcome)
         and state.receipts.row(id)?.steps == replies.steps_of(outcome)
-        and if outcome is :short(_) | :refused(_) { state.label_due() == (old state).label_due() }
+        and (if outcome is :short(_) | :refused(_) { state.label_due() == (old state).label_due() })
+        and saves_plans(outcome, id, command, old state, state)
     }
   }
 
@@ -107,9 +109,35 @@ pub fn answer_once(
   reply
 }
 
+// An accepted CUT or JOB is saved under its id, an UNDO marks its plan, and nothing else alters
+// one.
+spec fn saves_plans(
+  outcome: Outcome,
+  id: RequestId,
+  command: Command,
+  before: State,
+  after: State,
+) -> Bool {
+  match outcome {
+    :planned(_) | :accepted(_) => after.has_planned(id, before)
+    :undone(_) => command is :undo(plan_id)
+      and RequestId.of(plan_id) is some(key)
+      and after.has_undone(key, before)
+    else => identical(after.plans, before.plans) and after.has_only_new_numbers(before)
+  }
+}
+
 fn carry_out(edit state: State, shop: Shop, command: Command) -> Outcome {
-  claim result.is_right(command, shop, old state.panels, state.panels)
+  claim result.is_right(command, shop, old state.plans, old state.panels, state.panels)
   claim if result is :short(_) | :refused(_) { identical(state, old state) }
+  claim state.panels.size() <= max((old state.panels).size(), 10_000)
+  claim if result is :undone(_) {
+    command is :undo(plan_id)
+      and RequestId.of(plan_id) is some(key)
+      and state.has_undone(key, old state)
+  } else {
+    identical(state.plans, old state.plans) and state.has_only_new_numbers(old state)
+  }
 
   run(edit state, shop, command) catch e {
     match e {
@@ -139,7 +167,10 @@ fn run(edit state: State, shop: Shop, command: Command) -> Outcome fails Refusal
 
 fn cut_part(edit state: State, shop: Shop, part: Part) -> LabeledPlan fails Refusal {
   claim if succeeds { result.is_right(part, shop, old state.panels, state.panels) }
-  claim if fails reason { may_refuse(:cut(part), reason, shop, old state.panels) }
+  claim if fails reason {
+    may_refuse(:cut(part), reason, shop, old state.plans, old state.panels)
+  }
+
   claim if succeeds { state.panels.size() <= 10_000 }
 
   // The rows are in the order of their numbers, so the oldest of equals is used.
@@ -153,10 +184,13 @@ fn cut_part(edit state: State, shop: Shop, part: Part) -> LabeledPlan fails Refu
 
 fn cut_all(edit state: State, shop: Shop, items: CutList) -> Outcome fails Refusal {
   claim if succeeds {
-    result.is_right(:job(items), shop, old state.panels, state.panels)
+    result.is_right(:job(items), shop, old state.plans, old state.panels, state.panels)
   }
 
-  claim if fails reason { may_refuse(:job(items), reason, shop, old state.panels) }
+  claim if fails reason {
+    may_refuse(:job(items), reason, shop, old state.plans, old state.panels)
+  }
+
   claim if succeeds and result is :accepted(_) {
     state.panels.size() <= 10_000
   } else {

@@ -80,11 +80,15 @@ pub fn Job.fetched(self) -> List<Label> {
 
 // The stock panel that a kept offcut comes from, and where the offcut lies on it.
 pub fn Job.locate(self, source: Source) -> (Label, Rect) {
+  claim terminates
+  decreases if source is :offcut(index, _) { index } else { 0 }
+
   :offcut(index, cut) = source else panic("it isn't an offcut")
   step = @steps[index]
   offcut = step.plan.layout.cuts[cut].offcut else panic("it isn't kept")
   if step.source is :stocked(label) { return (label, offcut) }
 
+  // allow(deep-input): each call goes to an earlier step, and a job has forty at most.
   (label, held) = @locate(step.source)
   (label, offcut.placed_in(held))
 }

@@ -6,9 +6,9 @@ import ./jobs { count_for, frees, Job, Step, takes }
 import ./panel { BlemishError, Label, Panel, Stock }
 import ./part { gives, Part }
 import ./planner { Plan, Shop }
-import ./protocol { Command }
-import ./state { Refusal }
-import ./undo { Remainder, SavedPlan, Taken }
+import ./protocol { Command, RequestId }
+import ./state { Refusal, undo_may_be_refused }
+import ./undo { Plans, Remainder, SavedPlan, Taken }
 
 // `label` is the panel to cut, and `new_labels` has an item for each of the plan's cuts, which is
 // none unless its offcut is kept.
@@ -59,6 +59,13 @@ pub type Outcome =
 
 // Returns none unless it's an accepted CUT or JOB.
 pub fn Outcome.saved_plan(self) -> SavedPlan? {
+  claim (result is not none) == (self is :planned(_) | :accepted(_))
+  claim every command: Command, shop: Shop, plans: Plans, before: Stock, after: Stock {
+    if result is some(plan) and @is_right(command, shop, plans, before, after) {
+      plan.records(before, after)
+    }
+  }
+
   match self {
     :planned(labeled) => labeled.saved()
     :accepted(labeled) => labeled.saved()
@@ -67,8 +74,24 @@ pub fn Outcome.saved_plan(self) -> SavedPlan? {
 }
 
 fn LabeledPlan.saved(self) -> SavedPlan {
+  claim every part: Part, shop: Shop, before: Stock, after: Stock {
+    if @is_right(part, shop, before, after) { result.records(before, after) }
+  }
+
   var remainders = List<Remainder>()
   for index, cut in @plan.layout.cuts {
+    invariant every remainder in remainders {
+      remainder.origin == @label and any i in 0..index {
+        @new_labels[i] == remainder.label and @plan.layout.cuts[i].offcut == remainder.place
+      }
+    }
+
+    invariant every i in 0..index {
+      if @new_labels[i] is some(done) {
+        any remainder in remainders { remainder.label == done }
+      }
+    }
+
     label = @new_labels[index] else continue
     place = cut.offcut else panic("only an offcut gets a label")
     remainders.push(Remainder { label, origin: @label, place })
@@ -78,6 +101,10 @@ fn LabeledPlan.saved(self) -> SavedPlan {
 }
 
 fn LabeledJob.saved(self) -> SavedPlan {
+  claim every items: List<Item>, shop: Shop, before: Stock, after: Stock {
+    if @is_right(items, shop, before, after) { result.records(before, after) }
+  }
+
   taken = @job.steps.filter_map(step => {
     if step.source is :stocked(label) { Taken { label, panel: step.plan.panel } } else { none }
   })
@@ -95,6 +122,7 @@ pub spec fn Outcome.is_right(
   self,
   command: Command,
   shop: Shop,
+  plans: Plans,
   before: Stock,
   after: Stock,
 ) -> Bool {
@@ -113,8 +141,13 @@ pub spec fn Outcome.is_right(
       and before.row(label) is not none
       and after.row(label) is none
       and after.differs_only_at(before, label)
-    :undone(_) => command is :undo(_)
-    :refused(reason) => may_refuse(command, reason, shop, before) and identical(after, before)
+    :undone(labels) => command is :undo(plan_id)
+      and RequestId.of(plan_id) is some(id)
+      and plans.row(id) is some(plan)
+      and plan.is_taken_back(before, after)
+      and labels == plan.taken.map(taken => taken.label)
+    :refused(reason) =>
+      may_refuse(command, reason, shop, plans, before) and identical(after, before)
     :not_marked(reason) => command is :mark(label, blemish)
       and before.row(label) is some(panel)
       and panel.may_refuse(blemish, reason)
@@ -136,7 +169,13 @@ spec fn asks_for(command: Command, label: Label, earlier: Panel?, panel: Panel) 
 }
 
 // The limit is README.md's, and is written out so that a slip in the code's can't change it.
-pub spec fn may_refuse(command: Command, reason: Refusal, shop: Shop, stock: Stock) -> Bool {
+pub spec fn may_refuse(
+  command: Command,
+  reason: Refusal,
+  shop: Shop,
+  plans: Plans,
+  stock: Stock,
+) -> Bool {
   match (reason, command) {
     (:no_fit, :cut(part)) => nothing_gives(stock, part)
     (:full, :cut(part)) => any label: Label, plan: Plan {
@@ -153,6 +192,7 @@ pub spec fn may_refuse(command: Command, reason: Refusal, shop: Shop, stock: Sto
     }
     (:full, :add(_)) => stock.size() + 1 > 10_000
     (:no_such_panel, :mark(label, _) | :move(label, _) | :drop(label)) => stock.row(label) is none
+    (_, :undo(plan_id)) => undo_may_be_refused(plan_id, reason, stock, plans)
     else => false
   }
 }

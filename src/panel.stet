@@ -50,7 +50,7 @@ pub spec fn Panel.may_refuse(self, blemish: Rect, reason: BlemishError) -> Bool 
   }
 }
 
-spec fn Panel.is_blemished_at(self, x: Int, y: Int) -> Bool {
+pub spec fn Panel.is_blemished_at(self, x: Int, y: Int) -> Bool {
   any blemish in @blemishes { blemish.covers(x, y) }
 }
 

@@ -1,9 +1,9 @@
 // The stored data, and the rules that every change to it has to follow.
 import server/saved_state
 import server/store
-import ./panel { BlemishError, Label, Panel }
+import ./panel { BlemishError, Label, Panel, Stock }
 import ./protocol { RequestId }
-import ./undo { Plans, SavedPlan }
+import ./undo { Plans, SavedPlan, Taken }
 
 const max_panels = 10_000
 
@@ -124,6 +124,33 @@ pub spec fn State.has_skipped_to(self, next: Int, earlier: State) -> Bool {
     and identical(@plans, earlier.plans)
 }
 
+// Whether each panel that has come into the stock has a number that was issued since `earlier`.
+pub spec fn State.has_only_new_numbers(self, earlier: State) -> Bool {
+  @label_due() >= earlier.label_due() and every label: Label {
+    if earlier.panels.row(label) is none and @panels.row(label) is not none {
+      earlier.label_due() <= Int(label) < @label_due()
+    }
+  }
+}
+
+// Whether this is `earlier` with that plan taken back, and no other plan or number touched.
+pub spec fn State.has_undone(self, id: RequestId, earlier: State) -> Bool {
+  earlier.plans.row(id) is some(plan)
+    and plan.is_taken_back(earlier.panels, @panels)
+    and @plans.row(id) == SavedPlan { ..plan, is_undone: true }
+    and @plans.differs_only_at(earlier.plans, id)
+    and @label_due() == earlier.label_due()
+}
+
+// Whether this is `earlier` with one more saved plan, which is what has happened to the stock.
+pub spec fn State.has_planned(self, id: RequestId, earlier: State) -> Bool {
+  earlier.plans.row(id) is none
+    and @plans.row(id) is some(plan)
+    and plan.records(earlier.panels, @panels)
+    and @plans.differs_only_at(earlier.plans, id)
+    and @has_only_new_numbers(earlier)
+}
+
 pub fn State.skip_to(edit self, next: NextLabel) { @labels_issued = max(@labels_issued, next - 1) }
 
 pub fn State.add_panel(edit self, take panel: Panel) -> Label fails Refusal {
@@ -202,15 +229,70 @@ pub fn State.replace_panels(edit self, taken: [Label], remainders: [Panel?]) -> 
 
 // Swaps a plan's new labels for the panels that it took. Returns their numbers.
 pub fn State.take_back(edit self, plan_id: Str) -> List<Label> fails Refusal {
+  claim if fails reason {
+    identical(self, old self) and undo_may_be_refused(plan_id, reason, @panels, @plans)
+  }
+
+  claim if succeeds {
+    RequestId.of(plan_id) is some(id)
+      and @has_undone(id, old self)
+      and (old @plans).row(id) is some(plan)
+      and result == plan.taken.map(taken => taken.label)
+  }
+
+  claim if succeeds { @panels.size() <= 10_000 }
+
   id = RequestId.of(plan_id) else fail :no_such_plan
   plan = @plans.get(id) else fail :no_such_plan
   back = plan.panels_back(@panels) else fail :too_late
   @check_room_for(back.size - plan.remainders.size)
 
-  for taken in back { @panels.insert(taken.label, taken.panel) }
-  for remainder in plan.remainders { @panels.remove(remainder.label) }
+  @put_back(back)
+  @remove_remainders(plan)
   @plans.put(id, SavedPlan { ..plan, is_undone: true })
   back.map(taken => taken.label)
+}
+
+fn State.put_back(edit self, back: [Taken]) {
+  claim @panels.size() == (old @panels).size() + back.size
+  claim every taken in back {
+    (old @panels).row(taken.label) is none and @panels.row(taken.label) == taken.panel
+  }
+
+  claim every other: Label {
+    if not (any taken in back { taken.label == other }) {
+      @panels.row(other) == (old @panels).row(other)
+    }
+  }
+
+  for taken in back { @panels.insert(taken.label, taken.panel) }
+}
+
+fn State.remove_remainders(edit self, plan: SavedPlan) {
+  proved require every remainder in plan.remainders { @panels.row(remainder.label) is not none }
+  claim @panels.size() == (old @panels).size() - plan.remainders.size
+  claim every label: Label {
+    if plan.makes(label) {
+      @panels.row(label) is none
+    } else {
+      @panels.row(label) == (old @panels).row(label)
+    }
+  }
+
+  for remainder in plan.remainders { @panels.remove(remainder.label) }
+}
+
+// The limit is README.md's, and is written out so that a slip in the code's can't change it.
+pub spec fn undo_may_be_refused(plan_id: Str, reason: Refusal, stock: Stock, plans: Plans) -> Bool {
+  if RequestId.of(plan_id) is some(id) and plans.row(id) is some(plan) {
+    if plan.is_too_late(stock) {
+      reason is :too_late
+    } else {
+      reason is :full and stock.size() - plan.remainders.size + plan.taken.size > 10_000
+    }
+  } else {
+    reason is :no_such_plan
+  }
 }
 
 // Whether the panel is in stock under the label, or else there's neither.

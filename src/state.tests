@@ -1,6 +1,6 @@
 // These tests break each rule in `State.rules` on purpose, which the commands never do.
 import ./geometry { Dimensions, Rect }
-import ./undo { Remainder, Taken }
+import ./undo { Remainder }
 
 const knot = Rect { left: 1, bottom: 1, right: 3, top: 3 }
 
