@@ -24,7 +24,9 @@ pub type Step {
   claim @remainders.size == @plan.layout.cuts.size
   claim every i, remainder in @remainders {
     if remainder is some(panel) {
-      @plan.layout.cuts[i].offcut is some(offcut) and panel.size == offcut.size()
+      @plan.layout.cuts[i].offcut is some(offcut)
+        and panel.size == offcut.size()
+        and @plan.panel.has_piece_at(offcut, panel)
     }
   }
 
@@ -80,6 +82,14 @@ pub fn Job.fetched(self) -> List<Label> {
 
 // The stock panel that a kept offcut comes from, and where the offcut lies on it.
 pub fn Job.locate(self, source: Source) -> (Label, Rect) {
+  claim every piece: Panel {
+    if frees(@steps, source, piece) {
+      any step in @steps {
+        step.source == :stocked(result.0) and step.plan.panel.has_piece_at(result.1, piece)
+      }
+    }
+  }
+
   claim terminates
   decreases if source is :offcut(index, _) { index } else { 0 }
 

@@ -69,8 +69,22 @@ pub fn Panel.piece(self, rect: Rect) -> Panel {
       == (rect.covers(x, y) and @is_blemished_at(x, y))
   }
 
+  claim if @size.outline().contains(rect) { @has_piece_at(rect, result) }
+
   blemishes = @blemishes.filter_map(blemish => (try blemish.intersection(rect)).relative_to(rect))
   Panel { ..self, size: rect.size(), blemishes }
+}
+
+// Whether `piece` is the part of this panel at `place`, with just the damage that's there.
+pub spec fn Panel.has_piece_at(self, place: Rect, piece: Panel) -> Bool {
+  opaque
+
+  @size.outline().contains(place)
+    and piece == Panel { ..self, size: place.size(), blemishes: piece.blemishes }
+    and every x: Int, y: Int {
+      piece.is_blemished_at(x - place.left, y - place.bottom)
+        == (place.covers(x, y) and @is_blemished_at(x, y))
+    }
 }
 
 pub fn is_name(text: Str) -> Bool {

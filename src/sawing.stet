@@ -125,6 +125,8 @@ pub type Layout { pub readonly whole: Rect, pub readonly cuts: List<Cut>, pub re
     layers(@whole, x, y) == layers(@rest, x, y) + @cuts.sum(cut => cut.removed_layers(x, y))
   }
 
+  claim every cut in @cuts { @whole.contains(cut.piece) } and @whole.contains(@rest)
+
   // Each cut is made in the piece that the one before it left.
   claim every i, cut in @cuts {
     cut.piece == if i == 0 { @whole } else { @cuts[i - 1].rest }

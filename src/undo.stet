@@ -26,14 +26,19 @@ pub spec fn SavedPlan.makes(self, label: Label) -> Bool {
   any remainder in @remainders { remainder.label == label }
 }
 
-// Whether the plan lists just the panels that left the stock, and the labels that came into it.
+// Whether the plan lists just the panels that left the stock, and the pieces of them that came
+// into it.
 pub spec fn SavedPlan.records(self, before: Stock, after: Stock) -> Bool {
   not @is_undone
     and (every taken in @taken {
       before.row(taken.label) == taken.panel and after.row(taken.label) is none
     })
     and (every remainder in @remainders {
-      before.row(remainder.label) is none and after.row(remainder.label) is not none
+      before.row(remainder.label) is none
+        and after.row(remainder.label) is some(piece)
+        and any taken in @taken {
+          taken.label == remainder.origin and taken.panel.has_piece_at(remainder.place, piece)
+        }
     })
     and @leaves_others_alone(before, after)
 }
