@@ -95,6 +95,9 @@ pub fn answer_once(
     }
   }
 
+  // So no panel is ever in stock with a piece of it, as proofs/state.stet shows.
+  claim if (old state).is_valid() { state.is_valid() }
+
   // The stock never grows past README.md's limit.
   claim state.panels.size() <= max((old state.panels).size(), 10_000)
 

@@ -5,6 +5,8 @@ import ./panel { BlemishError, Label, Panel, Stock }
 import ./protocol { RequestId }
 import ./undo { Plans, SavedPlan, Taken }
 
+part proofs/state
+
 const max_panels = 10_000
 
 // A number that the labels can be told to carry on from. They may count on past its limit.
@@ -85,6 +87,10 @@ pub State is saved_state.Stored {
       plans_follow_stock,
     )
     proved require kept_plans_follow_stock
+
+    if not tx.skips_proof {
+      proved require if before.is_valid() { after.is_valid() }
+    }
   }
 }
 
