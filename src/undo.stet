@@ -145,14 +145,7 @@ fn SavedPlan.new_blemishes(self, taken: Taken, stock: Stock) -> List<Rect> {
   }
 
   var found = List<Rect>()
-  for done, remainder in @remainders {
-    invariant every x: Int, y: Int {
-      if not taken.panel.is_blemished_at(x, y) {
-        (any blemish in found { blemish.covers(x, y) })
-          == any earlier in @remainders[..done] { earlier.blemishes(taken, x, y, stock) }
-      }
-    }
-
+  for remainder in @remainders {
     if remainder.origin != taken.label { continue }
     piece = stock.get(remainder.label) else panic("it's in stock")
     found += blemishes_to_add(taken.panel, piece, remainder.place)

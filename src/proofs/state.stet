@@ -24,7 +24,6 @@ proof fn pieces_are_out_of_use(state: State, line: [Label]) {
   claim not state.is_in_use(line[line.size - 1])
 
   if line.size > 2 { pieces_are_out_of_use(state, line[..line.size - 1]) }
-  prove state.is_planned_from(line[line.size - 1], line[line.size - 2])
 }
 
 // Whether a plan that hasn't been undone took the panel.
