@@ -3,7 +3,7 @@
 A UDP server for a shop's racks of leftover plywood and acrylic. A terminal at the saw asks for a
 part. The server picks a panel and an order of straight cuts that avoids the recorded blemishes, and
 replies with the rack, the cuts and new labels for the pieces that are worth keeping. It can also
-plan a whole cut list at once.
+plan a whole cut list at once, and take back a plan that hasn't been sawn.
 
 ## Running it
 
@@ -21,8 +21,8 @@ it's listening, or else the server doesn't start. It's safe to leave the option 
 After the first start, set `DATA_THERE=1` in the server's environment. Without it, a wrong or missing
 data folder starts an empty stock, whose numbers begin again at 1.
 
-Data from before there were jobs still opens. A build from then won't open it afterward, so back up
-first if you may want to go back.
+Data from before there were jobs or UNDO still opens, though an UNDO of a plan from then gets
+`no_such_plan`. A build from then won't open it afterward, so back up first if you may want to go back.
 
 In another bash:
 
@@ -64,10 +64,10 @@ If no number has reached 500, that's:
     cp -a backup-monday data && sync
     DATA_THERE=1 tmp/main --listen 127.0.0.1:7400 --next-label 500
 
-**A restored server has forgotten all that happened since the backup, including its replies and
-jobs.** It takes a repeat of such a request for a new one, and may offer a panel that has already been
-cut. So check the racks by hand before the next CUT or JOB: DROP the panels that are gone, ADD and
-relabel the pieces that it doesn't know, and redo each MARK and MOVE.
+**A restored server has forgotten all that happened since the backup, including its replies, jobs
+and UNDOs.** It takes a repeat of such a request for a new one, and may offer a panel that has already
+been cut. So check the racks by hand before the next CUT, JOB or UNDO: DROP the panels that are gone,
+ADD and relabel the pieces that it doesn't know, and redo each MARK and MOVE.
 
 ## The protocol
 
@@ -80,6 +80,7 @@ an id gets no reply.
 | `JOB id item…` | Plans a cut list, and swaps its panels for their remainders. An item is `material size grain count`, and the counts total 40 at most. |
 | `TRY id item…` | Gives the reply that a JOB would get now, and changes nothing. |
 | `STEP id job-id n` | Reads one step of an accepted job. |
+| `UNDO id plan-id` | Takes back an accepted CUT or JOB that hasn't been sawn. |
 | `ADD id material size grain rack blemish…` | Gives a panel a number. The grain is `length`, `width` or `none`. |
 | `SHOW id number` | Describes a panel. |
 | `MARK id number blemish` | Records another blemish. |
@@ -106,11 +107,13 @@ The reply begins with `OK id`, or is `ERR id reason`:
 |-|-|
 | `no_fit` | No panel can give the part. |
 | `short` | Some of a job's parts can't be had. A line such as `item 2 missing 1` follows for each short item. |
-| `try_again` | It may or may not have been saved, or a STEP's job couldn't be read. Send it again with the same id. |
+| `try_again` | It may or may not have been saved, or a saved job or plan couldn't be read. Send it again with the same id. |
 | `id_reused` | A different request had this id. |
 | `no_such_panel` | That number isn't in stock. |
 | `no_such_job` | That id isn't an accepted JOB's. |
 | `no_such_step` | The job has no step with that number. |
+| `no_such_plan` | That id isn't an accepted CUT's or JOB's. |
+| `too_late` | The plan has been undone, one of its new labels isn't in stock, or a panel would come back with over 16 blemishes. |
 | `full` | The stock would have over 10,000 panels. |
 | `too_many_blemishes` | A panel has 16 at most. ADD it with one rectangle around those that are close. If it's in stock, DROP it first, or a part may be cut from the blemish that was refused. |
 | `blemish_outside` | The blemish isn't wholly on the panel. |
@@ -151,6 +154,25 @@ Parts are planned largest area first, and equal areas in the list's order. Each 
 would be, from the stock and the remainders that the earlier parts leave. No other order is tried, so
 **another order might still fit a job that's `short`.** To choose the order, split the list into
 several jobs.
+
+## Taking back a plan
+
+If no sawing has begun, an UNDO takes back a CUT or a JOB. The server takes your word for that.
+
+    $ ask UNDO saw-3 saw-2
+    OK saw-3
+    back 1
+
+`back` lists the panels in the order that the plan took them. Each is in stock again under its own
+number, in the rack that it came from. The plan's new labels leave the stock, even if they've been
+moved, and their numbers are never used again. If a later plan has taken one, undo that plan first.
+
+A blemish that has been marked on a new label goes onto the panel that comes back, at its place on
+that panel. If that would make over 16, the UNDO gets `too_late`. Then DROP the labels, and ADD the
+panel with one rectangle around the blemishes that are close.
+
+A repeat of an undone CUT or JOB still gets its first reply, and takes no panel. STEP still reads its
+steps too, so **neither shows that a plan has been undone.** To plan it again, use a new id.
 
 ## How it chooses
 
@@ -203,7 +225,8 @@ written from. src/outcome.stet says what each command may do.
 - What's saved is just what the command did, along with its reply. A malformed request changes nothing.
   Nor does a SHOW, which describes the panel that it names.
 - No change gives a new panel a number that has been issued, alters a panel's material, size or grain,
-  takes a blemish off a panel, or alters a saved reply. These are also checked on every save.
+  takes a blemish off a panel, or alters a saved reply. A number only comes back on its own panel, as
+  the plan that took it is undone. These are also checked on every save.
 
 **A job**
 - An accepted job has one step for each part on its list, and no others. Each is a plan as above, for
@@ -218,6 +241,19 @@ written from. src/outcome.stet says what each command may do.
   STEP's reply is written from those alone. Fetching them from the store is only tested.
 - A TRY or a STEP changes nothing. A TRY's reply keeps to the same rules as a JOB's. That they're the
   same reply is only tested.
+
+**An UNDO**
+- Each accepted CUT or JOB is saved with the panels that it took, as they were, and where each new
+  label's piece lies on them. The only later change to that is to mark it as undone, once.
+- An UNDO puts all of those panels back and takes all of those labels out, in the same change as its
+  reply. It touches no other panel, and uses no number. `back` lists just those panels, and their
+  order is only tested.
+- A panel comes back with its number, material, size, grain and rack. It's blemished just where it was
+  before, or where one of the new labels' pieces is now.
+- A refusal changes no panel or plan, and its reason is true, except that an older build's plan gets
+  `no_such_plan`. No plan is undone twice, or while one of its new labels is out of stock.
+- A panel is never in stock with a piece that was planned from it, through any number of plans. That
+  leaves out the plans of older builds, which can't be undone, and a piece that you ADD by hand.
 
 **`--next-label`**
 - The next number becomes N, or the one that was due if that's higher, and no panel or saved reply
@@ -250,6 +286,6 @@ unanswered and unsaved.
 - How far a search gets before it settles, that a full stock is searched in time, and that each reply
   fits in one datagram.
 - That requests are answered at all, that terminals can ask at once, and that a reply that was sent
-  survives a crash, a power cut or a failing disk. A skip does too, and a job survives whole or not
-  at all.
+  survives a crash, a power cut or a failing disk. A skip does too, and a job or an UNDO survives
+  whole or not at all.
 - That a copy of the data folder can be put back, and that `--next-label` then keeps numbers unique.
