@@ -201,18 +201,21 @@ send one again.
 The proofs begin with a request that has been read, and end with the values that its reply is
 written from. src/outcome.stet says what each command may do.
 
+They only cover what the data folder remembers. After a restore, or a start with the wrong folder, a
+number can be issued twice, a repeat can take a second panel, and a sawn panel can be back in stock.
+
 **A plan**
 - The part, the offcuts and the saw cuts cover the panel exactly, with no gap or overlap. Each total
   for the `area` line counts what it names, and they add up.
 - The part has the size and material that were asked for, follows its grain, and has no recorded
   blemish on it.
 - Each cut runs right across the piece that the last one left, between the offcut and the piece that
-  holds the part. It's as wide as the shop's blade, unless it only shaves an edge. There's just one
+  holds the part. It's as wide as `--blade`, unless it only shaves an edge. There's just one
   cut for each side of the part that isn't at the panel's edge.
-- A piece's worth is its sound area times that of its largest clear rectangle. Damaged area never adds
-  to it, and marking the same damage again leaves it as it was. That the search then compares the
+- A piece's worth is its sound area times the area of its largest clear rectangle. Damaged area never
+  adds to it, and marking the same damage again leaves it as it was. That the search then compares the
   right worths is only tested.
-- An offcut is kept if and only if it has a clear square of the shop's least size. It has its panel's
+- An offcut is kept if and only if it has a clear square of `--min-side`. It has its panel's
   material, grain and rack, and just the blemishes that were on that part of the panel.
 
 **The stock**
@@ -225,8 +228,8 @@ written from. src/outcome.stet says what each command may do.
 - What's saved is just what the command did, along with its reply. A malformed request changes nothing.
   Nor does a SHOW, which describes the panel that it names.
 - No change gives a new panel a number that has been issued, alters a panel's material, size or grain,
-  takes a blemish off a panel, or alters a saved reply. A number only comes back on its own panel, as
-  the plan that took it is undone. These are also checked on every save.
+  takes a blemish off a panel, or alters a saved reply. A number that has left the stock only returns
+  by an UNDO, and on the same panel. These are also checked on every save.
 
 **A job**
 - An accepted job has one step for each part on its list, and no others. Each is a plan as above, for
@@ -243,13 +246,15 @@ written from. src/outcome.stet says what each command may do.
   same reply is only tested.
 
 **An UNDO**
-- Each accepted CUT or JOB is saved with the panels that it took, as they were, and where each new
-  label's piece lies on them. The only later change to that is to mark it as undone, once.
+- Each accepted CUT or JOB is saved with its new labels, and with the panels that it took, as they
+  were. The only later change to that record is to mark it as undone, once.
 - An UNDO puts all of those panels back and takes all of those labels out, in the same change as its
   reply. It touches no other panel, and uses no number. `back` lists just those panels, and their
   order is only tested.
-- A panel comes back with its number, material, size, grain and rack. It's blemished just where it was
-  before, or where one of the new labels' pieces is now.
+- A panel comes back with its number, material, size, grain, rack and blemishes. It gains any blemish
+  that was marked on a new label cut from it, and no other.
+- Such a blemish is placed by where the label's piece lay. For a job, what's proved is that this place
+  has the piece's size and earlier blemishes. That it's the very place in the steps is only tested.
 - A refusal changes no panel or plan, and its reason is true, except that an older build's plan gets
   `no_such_plan`. No plan is undone twice, or while one of its new labels is out of stock.
 - A panel is never in stock with a piece that was planned from it, through any number of plans. That
@@ -263,9 +268,10 @@ written from. src/outcome.stet says what each command may do.
 
 **Repeats**
 - A repeat of a command whose reply was saved changes nothing, and gets that reply. A different
-  command with its id changes nothing, and gets `id_reused`.
-- If the server finishes with a request, it has tried to send one reply, to the request's sender. For
-  a well-formed command, it's the one that was saved, or else `try_again`.
+  command with its id changes nothing, and gets `id_reused`. Telling a repeat from a different command
+  by its words is only tested.
+- Once the server has dealt with a request, it tries to send one reply, and only to the sender. A
+  well-formed command gets its saved reply, `id_reused` or `try_again`. Even a repeat may get `try_again`.
 
 **Panics**
 - Reading a datagram and writing a command's reply never panic. The search for one part always ends,
