@@ -47,3 +47,61 @@ README.md or NOTES.md names each of these gaps. Each was seen, and could hurt. T
 
 One harmless difference from the documents: an ADD that gets `blemish_outside` or `too_many_blemishes`
 is treated as malformed, so its id can be used again. A MARK with the same refusal uses up its id.
+
+## 2027-01-08, at bc8ef8c: one bug, which needs a damaged data file
+
+This looked where the review above didn't, again on the built server.
+
+- Which plan is best, against a separate model of README.md's rules: about 80,000 CUTs on small stocks,
+  with many ties, blades and `--min-side`s. About 17,500 jobs, 11,700 of them `short`, matched their
+  TRYs and the same parts cut one by one. Nothing differed.
+- A long history of 400,000 commands, and then 40 kills while more were saved. All 61,000 repeats that
+  I sent matched. A start took 0.03 s, and memory stayed under 60 MB.
+- The `.table` files in `data/store`, which only appear after a few thousand large jobs, or some
+  170,000 small commands. With one cut short, emptied or missing, or the whole `store` out of date, the
+  server refused to start. A changed bit gave no wrong reply, but see the bug.
+- Writes that fail and later work again, a pause of 12 s during a CUT, odd option values, IPv6, signals,
+  and README.md's backup steps done twice. Real power cuts and a really full disk weren't tried.
+
+### Bug: a command gets no reply if its saved plan or reply can't be read
+
+**Input.** `ADD a oak 2440x1220 length A`. For N from 1 to 2,499, send `JOB jN oak 100x100 any 40` and
+`UNDO uN jN`. Stop the server, flip one bit in the one `data/store/*.table`, and start it again. Then,
+for each N, send `STEP s jN 1`, the same JOB again, and `UNDO vN jN`. Which N is hit depends on the bit.
+
+**Right answer.** `ERR id try_again` for those that are hit. README.md gives that reason when "a saved job
+or plan couldn't be read".
+
+**What it did.** Only STEP says so. The others get nothing, however often they're sent and after a
+restart too, while the log has `task stopped: Panic … with code damaged_row`.
+
+- With the bit in the file's middle byte, `STEP s j221 1` got `try_again`, but the repeat of JOB `j221`
+  got no reply.
+- With it 60,000 bytes from the end, 17 UNDOs got no reply, such as `UNDO v7 j7`. In another run, the
+  same happened to 31 plans that hadn't been undone, whose panels then couldn't be brought back.
+- Cutting the file short while the server ran silenced a repeated JOB and an UNDO too.
+
+I saw no wrong change to the stock. But a terminal is told to resend until it's answered, and can't tell
+this from a dead server.
+
+### For the owner to decide
+
+These follow from the documented rules, and add to the seven above. Each was seen.
+
+8. **Allowing any grain can make a job `short`.** With one oak 2440x1220 of grain `length`,
+   `TRY t oak 800x600 length 6` is `OK`, but `TRY t oak 800x600 any 6` has `item 1 missing 2`. So it is with
+   nine 800x400s, and twelve 600x400s miss one. Unlike gap 5, there's just one item, so README.md's
+   advice to choose another order can't help. Acrylic can only be asked for with `any`.
+9. **A job scraps a strip that its next part needs.** With an oak 1000x190, `JOB j oak 1000x90 length 2`
+   has `item 1 missing 1`, since the 1000x97 that's left is under `--min-side`. With a 2440x1220 in stock
+   too, it cuts into that sheet. Should a job be able to hold a piece that's too narrow to label?
+10. **README.md's backup command does the wrong thing the second time.** It asks for a new folder, but
+    `cp -a data backup-monday` succeeds on the next Monday too, and puts the copy in `backup-monday/data`.
+    The restore steps then bring back the first Monday's stock, with no warning. In my run, a panel that
+    had been cut before the second backup was in stock again.
+11. **A damaged `.table` can go unnoticed, and in the end stops all changes.** With the bug's middle bit
+    flipped, the server started as usual, so a backup by `cp` would keep the damage. Only the log shows
+    it, once the store reads that part. After 70,000 more jobs, every command that I sent got `try_again`.
+
+Harmless: a label number that's too large for 64 bits gets `bad_label` and not `no_such_panel`, though
+NOTES.md allows a whole number any number of digits.
