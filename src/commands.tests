@@ -218,6 +218,49 @@ test "forty parts can come from one strip" {
     == "OK j\nsteps 40 labels 0\nfetch 1\narea 411700 part 400000 keep 0 scrap 0 kerf 11700\n"
 }
 
+test "a job holds a strip that's too narrow to label, if a later part needs it" {
+  var state = State.new()
+  _ = send(edit state, "ADD a oak 1000x190 length A")
+  has_sheet = each(false, true)
+  if has_sheet { _ = send(edit state, "ADD b oak 2440x1220 length A") }
+
+  expect send(edit state, "JOB j oak 1000x90 length 2")
+    == "OK j\nsteps 2 labels 0\nfetch 1\narea 190000 part 180000 keep 0 scrap 4000 kerf 6000\n"
+  expect send(edit state, "STEP s j 1") == """
+    OK s
+    step 1 of 2 item 1
+    take 1 oak 1000x190 length A
+    part 1000x90@0,0
+    cut top 1000x3@0,90 leaves 1000x90
+    keep 1000x97@0,93
+    hold step-2 oak 1000x97 length A
+    area 190000 part 90000 keep 97000 scrap 0 kerf 3000
+
+    """
+  expect send(edit state, "STEP s j 2")
+    .starts_with("OK s\nstep 2 of 2 item 1\ntake step-2 oak 1000x97 length A\n")
+  expect send(edit state, "ADD c oak 9x9 length A")
+    .starts_with("OK c\npanel {if has_sheet { 3 } else { 2 }} ")
+}
+
+test "a narrow strip that no later step cuts is scrap" {
+  var state = State.new()
+  _ = send(edit state, "ADD a oak 1000x190 length A")
+  expect send(edit state, "TRY t oak 1000x90 length 3") == "ERR t short\nitem 1 missing 1\n"
+  expect send(edit state, "JOB j oak 1000x90 length 1")
+    == "OK j\nsteps 1 labels 0\nfetch 1\narea 190000 part 90000 keep 0 scrap 97000 kerf 3000\n"
+  expect send(edit state, "STEP s j 1").contains("\nscrap 1000x97@0,93\n")
+  expect send(edit state, "CUT c oak 1000x90 length") == "ERR c no_fit\n"
+}
+
+test "small parts come from a small panel's strips, and leave the sheet whole" {
+  var state = State.new()
+  _ = send(edit state, "ADD a oak 2440x1220 length A")
+  _ = send(edit state, "ADD b oak 1200x300 length A")
+  expect send(edit state, each("TRY t oak 50x50 any 40", "TRY t oak 300x60 length 10"))
+    .contains("\nfetch 2\n")
+}
+
 test "a job only gets full for what it leaves at its end, and only if it isn't short" {
   var state = State.new()
   _ = send(edit state, "ADD a oak 803x803 length A")
