@@ -52,12 +52,15 @@ spec fn are_in_turn(steps: [Step], items: [Item]) -> Bool {
 
 spec fn area_of(item: Item) -> Int { item.part.size.length * item.part.size.width }
 
-// Whether the piece is there at the end of the item's turn, before any later item has had one.
+// Whether the piece is there at the end of the item's turn, before any later item has had one. Any
+// offcut counts, whether or not it's large enough to label.
 spec fn is_left_for(item: Int, piece: Piece, steps: [Step], items: [Item], stock: Stock) -> Bool {
   is_there = match piece.source {
     :stocked(_) => piece.is_in(stock)
-    :offcut(parent, _) =>
-      frees(steps, piece.source, piece.panel) and not goes_before(items, item, steps[parent].item)
+    :offcut(parent, cut) => parent < steps.size
+      and steps[parent].plan.layout.cuts.get(cut)?.offcut is some(offcut)
+      and piece.panel == steps[parent].plan.panel.piece(offcut)
+      and not goes_before(items, item, steps[parent].item)
   }
 
   is_there and every step in steps {

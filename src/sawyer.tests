@@ -283,72 +283,120 @@ fn Sawyer.cut(edit self, need: Need) {
   }
 }
 
-// Makes the plan's cuts, checks each of its lines, and returns how good it was.
-fn Sawyer.follow(edit self, reply: Str, need: Need) -> Rank {
-  lines = reply.lines().map(line => line.words().list())
+// One cut. Its offcut may be empty.
+data Pass { side: Text, kerf: Region, rest: Region, offcut: Region }
+
+// How a part is sawn from the board that has this number.
+data Sawing { label: Int, board: Board, part: Region, passes: List<Pass> }
+
+// Takes just the board, the part's place and the order of the sides from a plan, and makes the
+// cuts.
+fn read_plan(plan: Str, boards: Map<Int, Board>) -> Sawing {
+  lines = plan.lines().map(line => line.words().list())
   label = lines[0][1].to_int() else panic("no label")
-  board = @boards.swap_remove(label) else panic("it isn't in the racks")
+  board = boards.get(label) else panic("it isn't in the racks")
   part = region_of(lines[1][1])
-  expect board.places_for(need).has(part)
 
-  var expected = "take {label} {board.text()}\npart {part.text()}\n"
-  var in_hand = board.outline, loss = board.worth(), kept = 0, scrap = 0, dust = 0
-  cuts = lines.filter(line => line[0] == "cut")
-  for line in cuts {
-    (rest, offcut) = saw(in_hand, part, line[1])
-    kerf = kerf_between(rest, offcut, in_hand, line[1])
-    expected.add("cut {line[1]} {kerf.text()} leaves {rest.length}x{rest.width}\n")
+  var in_hand = board.outline, passes = List<Pass>()
+  for line in lines.filter(line => line[0] == "cut") {
+    side = line[1]
+    (rest, offcut) = saw(in_hand, part, side)
+    passes.push(Pass { side, kerf: kerf_between(rest, offcut, in_hand, side), rest, offcut })
     in_hand = rest
-    dust += kerf.area()
+  }
 
-    piece = board.piece(offcut)
-    if piece.is_usable() {
-      @shelve(piece)
-      @origins[@labels] = Origin { label, place: offcut }
-      expected.add("keep {offcut.text()}\nlabel {@labels} {piece.text()}\n")
+  expect in_hand == part
+  Sawing { label, board, part, passes }
+}
+
+fn Sawing.dust(self) -> Int { @passes.sum(pass => pass.kerf.area()) }
+
+// What the plan should say. `tags` has an item for each pass, such as "label 3" or "hold step-2",
+// which is none for scrap.
+fn Sawing.text(self, name: Str, tags: [Text?]) -> Text {
+  var text = "take {name} {@board.text()}\npart {@part.text()}\n", kept = 0, scrap = 0
+  for i, pass in @passes {
+    Pass { side, kerf, rest, offcut } = pass
+    text.add("cut {side} {kerf.text()} leaves {rest.length}x{rest.width}\n")
+    if tags[i] is some(tag) {
+      text.add("keep {offcut.text()}\n{tag} {@board.piece(offcut).text()}\n")
       kept += offcut.area()
-      loss -= piece.worth()
     } else if offcut.area() > 0 {
-      expected.add("scrap {offcut.text()}\n")
+      text.add("scrap {offcut.text()}\n")
       scrap += offcut.area()
     }
   }
 
-  expect in_hand == part
-  expect reply
-    == "{expected}area {board.outline.area()} part {part.area()} keep {kept} scrap {scrap} kerf {dust}\n"
-  Rank { loss, cuts: cuts.size, area: board.outline.area(), label }
+  area = @board.outline.area()
+  "{text}area {area} part {@part.area()} keep {kept} scrap {scrap} kerf {@dust()}\n"
 }
 
-// One part of a job, as a CUT planned it. `origin` is the stock panel that it comes from.
-data Turn { item: Int, taken: Int, origin: Int, lines: List<List<Text>> }
-
-fn number_in(word: Str) -> Int { word.to_int() else panic("not a number") }
-
-fn Turn.labels(self) -> List<Int> {
-  @lines.filter(line => line[0] == "label").map(line => number_in(line[1]))
+// Returns the offcut's number.
+fn Sawyer.shelve_offcut(edit self, sawing: Sawing, offcut: Region) -> Int {
+  @shelve(sawing.board.piece(offcut))
+  @origins[@labels] = Origin { label: sawing.label, place: offcut }
+  @labels
 }
 
-// The figure after that word in the `area` line.
-fn Turn.figure(self, word: Str) -> Int {
-  line = @lines[@lines.size - 1]
-  number_in(line[(line.find(Text(word)) else panic("no such figure")) + 1])
+// Makes the plan's cuts, checks each of its lines, and returns how good it was.
+fn Sawyer.follow(edit self, reply: Str, need: Need) -> Rank {
+  sawing = read_plan(reply, @boards)
+  Sawing { label, board, part, passes } = sawing
+  expect board.places_for(need).has(part)
+  _ = @boards.swap_remove(label)
+
+  var tags = List<Text?>(), loss = board.worth()
+  for pass in passes {
+    piece = board.piece(pass.offcut)
+    if piece.is_usable() {
+      tags.push("label {@shelve_offcut(sawing, pass.offcut)}")
+      loss -= piece.worth()
+    } else {
+      tags.push(none)
+    }
+  }
+
+  expect reply == sawing.text("{label}", tags)
+  Rank { loss, cuts: passes.size, area: board.outline.area(), label }
 }
 
-// Asks for each part with a CUT of its own, so every remainder gets a number.
+// How a CUT saws the part in a new shop that has just these boards, in the same order.
+fn cut_from(boards: Map<Int, Board>, need: Need) -> Sawing? {
+  var shop = Sawyer {}
+  labels = boards.keys().sorted()
+  for label in labels { shop.add(boards.get(label) else panic("no board")) }
+
+  racks = copy shop.boards
+  shop.cut(need)
+  reply = shop.history[labels.size].reply
+  sawing = read_plan(try reply.strip_prefix("OK {labels.size}\n"), racks)
+  Sawing { ..sawing, label: labels[sawing.label - 1] }
+}
+
+// One part of a job. `origin` is the stock panel that it comes from, and `offcuts` has the number
+// that the twin shop gave to each pass's offcut.
+data Turn { item: Int, origin: Int, sawing: Sawing, offcuts: List<Int?> }
+
+fn Turn.is_fetched(self) -> Bool { @sawing.label == @origin }
+
+// Saws each part as a CUT would, but numbers and shelves every offcut, however small.
 fn Sawyer.cut_in_turn(edit self, needs: [(Need, Int)]) -> List<Turn> {
   var turns = List<Turn>()
   items = List.filled_by(needs.size, i => i)
   for item in items.sorted_by(i => -needs[i].0.length * needs[i].0.width) {
     (need, count) = needs[item]
     for _ in 0..count {
-      @cut(need)
-      reply = @history[@history.size - 1].reply
-      if reply.starts_with("ERR ") { continue }
-      lines = reply.lines()[1..].map(line => line.words().map(word => Text(word)))
-      taken = number_in(lines[0][1])
-      origin = turns.first_where(turn => turn.labels().has(taken))?.origin else taken
-      turns.push(Turn { item, taken, origin, lines })
+      sawing = cut_from(@boards, need) else continue
+      _ = @boards.swap_remove(sawing.label)
+      var offcuts = List<Int?>()
+      for pass in sawing.passes {
+        offcuts.push(
+          if pass.offcut.area() > 0 { @shelve_offcut(sawing, pass.offcut) } else { none }
+        )
+      }
+
+      origin = turns.first_where(turn => turn.offcuts.has(sawing.label))?.origin else sawing.label
+      turns.push(Turn { item, origin, sawing, offcuts })
     }
   }
 
@@ -372,7 +420,7 @@ fn Sawyer.job(edit self, needs: [(Need, Int)]) {
   if shortfall.is_empty() {
     (boards, labels_before) = (copy @boards, @labels)
     expect reply == @follow_job(id, turns, twin)
-    taken = turns.filter(turn => turn.taken == turn.origin).map(turn => turn.taken)
+    taken = turns.filter(turn => turn.is_fetched()).map(turn => turn.origin)
     @promises[id] = Promise { taken, boards, labels_before, labels_after: @labels }
   } else {
     expect reply == "short\n{shortfall}"
@@ -382,46 +430,47 @@ fn Sawyer.job(edit self, needs: [(Need, Int)]) {
 
 // Checks each step and updates the racks. Returns what the job's reply should be.
 fn Sawyer.follow_job(edit self, id: Int, turns: [Turn], twin: Sawyer) -> Text {
-  firsts = turns.filter(turn => turn.taken == turn.origin)
+  firsts = turns.filter(turn => turn.is_fetched())
   steps = firsts.flat_map(first => turns.filter(turn => turn.origin == first.origin))
-  var labeled = 0, kept = 0
+  var labeled = 0, kept = 0, scrap = 0
   for index, step in steps {
-    var expected = "OK s\nstep {index + 1} of {steps.size} item {step.item + 1}\n"
-    for line in step.lines {
-      var words = copy line
-      if line[0] == "take" and step.taken != step.origin { words[1] = "step-{index + 1}" }
-      if line[0] == "label" {
-        if steps.find_where(later => later.taken == number_in(line[1])) is some(later) {
-          words[0] = "hold"
-          words[1] = "step-{later + 1}"
-        } else {
-          board = twin.boards.get(number_in(line[1])) else panic("it isn't in the racks")
-          @shelve(board)
-          @origins[@labels] = twin.origin_on(step.origin, number_in(line[1]))
-          words[1] = "{@labels}"
-          labeled += 1
-          kept += board.outline.area()
-        }
+    var tags = List<Text?>.filled(step.offcuts.size, none)
+    for i, offcut in step.offcuts {
+      number = offcut else continue
+      if steps.find_where(later => later.sawing.label == number) is some(later) {
+        tags[i] = "hold step-{later + 1}"
+        continue
       }
 
-      expected.add("{words.join(" ")}\n")
+      board = twin.boards.get(number) else panic("it isn't in the racks")
+      if board.is_usable() {
+        @shelve(board)
+        @origins[@labels] = twin.origin_on(step.origin, number)
+        tags[i] = "label {@labels}"
+        labeled += 1
+        kept += board.outline.area()
+      } else {
+        scrap += board.outline.area()
+      }
     }
 
+    name = if step.is_fetched() { "{step.origin}" } else { "step-{index + 1}" }
+    heading = "step {index + 1} of {steps.size} item {step.item + 1}"
     request = "STEP s {id} {index + 1}"
+    expected = "OK s\n{heading}\n{step.sawing.text(name, tags)}"
     expect ask(edit @server, request) == expected
     @history.push(Exchange { request, reply: expected })
   }
 
-  for first in firsts { _ = @boards.swap_remove(first.taken) }
+  for first in firsts { _ = @boards.swap_remove(first.origin) }
 
-  area = firsts.sum(first => first.figure("area"))
-  [part, scrap, kerf] = ["part", "scrap", "kerf"].map(
-    word => steps.sum(step => step.figure(word))
-  )[..] else panic("three figures")
+  area = firsts.sum(first => first.sawing.board.outline.area())
+  part = steps.sum(step => step.sawing.part.area())
+  kerf = steps.sum(step => step.sawing.dust())
   expect area == part + kept + scrap + kerf
   """
     steps {steps.size} labels {labeled}
-    fetch {firsts.map(first => "{first.taken}").join(" ")}
+    fetch {firsts.map(first => "{first.origin}").join(" ")}
     area {area} part {part} keep {kept} scrap {scrap} kerf {kerf}
 
     """
@@ -626,6 +675,22 @@ test "a job settles ties between its remainders and the stock as CUTs would" (se
       Need { material: "oak", length: 2 + rng.below(5), width: 2, grain: "length" },
       1 + rng.below(3),
     )
+  }))
+
+  sawyer.check_stock()
+}
+
+// Most of the offcuts are too narrow to label, and most of the parts would fit on one.
+test "a job's thin parts come from any offcut, as they would from a panel like it" (seed: u32) {
+  set_time_limit(120s)
+  var sawyer = Sawyer {}, rng = random.new(seed)
+  for _ in 0..4 {
+    sawyer.add(Board { ..random_board(edit rng, max_width: 5), material: "oak" })
+  }
+
+  sawyer.job(List.filled_by(3, _ => {
+    need = Need { ..random_need(edit rng), material: "oak", width: 1 + rng.below(2) }
+    (need, 1 + rng.below(3))
   }))
 
   sawyer.check_stock()
