@@ -13,7 +13,7 @@
    after a power cut.
 5. Every cut is one that a saw can make: straight, and right across the piece in hand.
 6. I'm never told that nothing fits while a panel in the racks could give my part. In a job, a
-   part is never missing while a piece that's left at its turn could give it.
+   part is never missing while a stock panel or any offcut that's left at its turn could give it.
 7. A label's number never means two different pieces. Its material, size and grain never change.
 8. A request changes only the panels that it's about, and a refusal changes none and is true.
 9. Damaged area never adds to a piece's worth, and marking the same damage again changes no worth.
@@ -43,7 +43,7 @@ those. Rule 7 then depends on a `--next-label` above every number that was ever 
 - Whole millimeters are the only unit. Round the blade's width up.
 - A refusal is remembered like any other reply, so asking afresh takes a new id.
 - Of plans that lose the same worth, the one with fewer cuts wins, then the smaller panel by whole
-  area, then the lower number. A job's own remainders count as the highest numbers, oldest first.
+  area, then the lower number. A job's own offcuts count as the highest numbers, oldest first.
 - A malformed request and `try_again` aren't remembered, so their id can still be used.
 - A remainder goes back in the rack that its panel came from, until it's moved.
 - Verbs, grains and materials ignore case, but ids and racks don't. A retransmission has to have the

@@ -146,14 +146,17 @@ oak 1200x400:
 pieces that get labels. Each part has one step, and the steps that come from one panel are together.
 Items and steps are numbered from 1.
 
-A remainder that the job cuts again is *held*, and never gets a number. Its `hold` line names the step
+An offcut that the job cuts again is *held*, and never gets a number. Its `hold` line names the step
 that cuts it, which begins with `take step-2`. That step's positions are on the held piece, so don't
 turn it in between, or else mark its bottom left corner.
 
 Parts are planned largest area first, and equal areas in the list's order. Each is planned as a CUT
-would be, from the stock and the remainders that the earlier parts leave. No other order is tried, so
+would be, from the stock and every offcut that the earlier parts leave. No other order is tried, so
 **another order might still fit a job that's `short`.** To choose the order, split the list into
 several jobs.
+
+An offcut that fails `--min-side` is worth nothing to the step that frees it, but then competes for
+the job's later parts as a stock panel like it would. If no later step cuts it, it's scrap.
 
 ## Taking back a plan
 

@@ -205,7 +205,7 @@ fn cut_all(edit state: State, shop: Shop, items: CutList) -> Outcome fails Refus
   if missing.any(count => count > 0) { return :short(missing) }
 
   job = Job(planned)
-  kept: List<Panel?> = job.leftovers.map(piece => piece.panel)
+  kept = job.leftovers.map(piece => if shop.keeps(piece.panel) { piece.panel } else { none })
   proof grouping_keeps_every_part(planned, job, items, shop, state.panels)
   new_labels = state.replace_panels(job.fetched(), kept)
   labeled = LabeledJob { job, new_labels }

@@ -32,7 +32,6 @@ pub spec fn are_for(steps: [Step], items: [Item], shop: Shop, stock: Stock) -> B
 
 spec fn is_sawn_from(step: Step, shop: Shop, stock: Stock) -> Bool {
   step.plan.layout.is_made_by(shop.blade)
-    and step.keeps_usable_offcuts(shop)
     and if step.source is :stocked(label) { stock.row(label) == step.plan.panel }
 }
 
@@ -149,7 +148,6 @@ fn next_step(
     step.item == item
       and step.plan.part == part
       and step.plan.layout.is_made_by(shop.blade)
-      and step.keeps_usable_offcuts(shop)
       and is_at_hand(Piece { source: step.source, panel: step.plan.panel }, old candidates, steps)
   } else {
     every piece: Piece, spot: Rect {
@@ -160,7 +158,7 @@ fn next_step(
   // Of equals, the first is chosen.
   pieces = shortlist.of(edit candidates, steps, part, effort_limit) + leftovers(steps)
   (index, plan) = try shop.choose(pieces.map(piece => piece.panel), part, effort_limit)
-  Step(shop, item, pieces[index].source, plan)
+  Step(item, pieces[index].source, plan)
 }
 
 spec fn is_at_hand(piece: Piece, candidates: [Candidate], steps: [Step]) -> Bool {

@@ -41,10 +41,10 @@ test "in a tie, a remainder ranks after a numbered panel, and after an older rem
     == [:stocked(Label(1)), :stocked(Label(2)), :stocked(Label(3)), :offcut(0, 0), :offcut(1, 0)]
 }
 
-test "a part isn't cut from scrap, though it would fit" {
+test "a part is cut from any offcut that it fits, even one that's too small to label" {
   items = [oak(600), oak(50)]
-  expect missing(items, plan(shop, strips([702]), items)) == [0, 1]
-  expect missing(items, plan(shop, strips([703]), items)) == [0, 0]
+  expect missing(items, plan(shop, strips([652]), items)) == [0, 1]
+  expect missing(items, plan(shop, strips([each(653, 702, 703)]), items)) == [0, 0]
 }
 
 test "planning goes on without a part that can't be had" {

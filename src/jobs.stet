@@ -1,7 +1,7 @@
 // The steps that saw a cut list, and the pieces that they leave.
 import ./geometry { Rect }
 import ./panel { Label, Panel, Stock }
-import ./planner { Plan, Shop }
+import ./planner { Plan }
 
 // Where a piece comes from. An offcut is named by the positions of the step and the cut that free
 // it, which count from 0.
@@ -13,44 +13,35 @@ pub spec fn Piece.is_in(self, stock: Stock) -> Bool {
   @source is :stocked(label) and stock.row(label) == @panel
 }
 
-// Saws one part, for the item at that position in the list. `remainders` has an item for each of
-// the plan's cuts, which is none unless its offcut is kept.
+// Saws one part, for the item at that position in the list. `offcuts` has an item for each of the
+// plan's cuts, which is none if it only shaves an edge. A later step may cut any of them, even one
+// that's too small to label.
 pub type Step {
   pub readonly item: Size,
   pub readonly source: Source,
   pub readonly plan: Plan,
-  pub readonly remainders: List<Panel?>,
+  pub readonly offcuts: List<Panel?>,
 }
-  claim @remainders.size == @plan.layout.cuts.size
-  claim every i, remainder in @remainders {
-    if remainder is some(panel) {
-      @plan.layout.cuts[i].offcut is some(offcut)
-        and panel.size == offcut.size()
-        and @plan.panel.has_piece_at(offcut, panel)
-    }
-  }
-
-pub fn Step.new(shop: Shop, item: Size, source: Source, take plan: Plan) -> Step {
-  claim result.item == item and result.source == source and result.plan == plan
-  claim result.keeps_usable_offcuts(shop)
-
-  Step { item, source, remainders: plan.layout.cuts.map(cut => shop.remainder(plan, cut)), plan }
-}
-
-pub spec fn Step.keeps_usable_offcuts(self, shop: Shop) -> Bool {
-  opaque
-
-  every i, cut in @plan.layout.cuts {
-    if cut.offcut is some(offcut) and shop.is_usable(@plan.panel.piece(offcut)) {
-      @remainders[i] == @plan.panel.piece(offcut)
+  claim @offcuts.size == @plan.layout.cuts.size
+  claim every i, offcut in @offcuts {
+    if @plan.layout.cuts[i].offcut is some(place) {
+      offcut is some(panel)
+        and panel == @plan.panel.piece(place)
+        and @plan.panel.has_piece_at(place, panel)
     } else {
-      @remainders[i] is none
+      offcut is none
     }
   }
+
+pub fn Step.new(item: Size, source: Source, take plan: Plan) -> Step {
+  claim result.item == item and result.source == source and result.plan == plan
+
+  offcuts = plan.layout.cuts.map(cut => cut.offcut.map(place => plan.panel.piece(place)))
+  Step { item, source, plan, offcuts }
 }
 
-// The steps are in the order that they're shown, and so are the pieces that they leave to be
-// labeled.
+// The steps are in the order that they're shown, and so are the offcuts that they leave to be
+// labeled or scrapped.
 pub type Job { pub readonly steps: List<Step>, pub readonly leftovers: List<Piece> }
   claim are_linked(@steps)
   claim are_leftovers(@leftovers, @steps)
@@ -80,7 +71,7 @@ pub fn Job.fetched(self) -> List<Label> {
   @steps.filter_map(step => if step.source is :stocked(label) { label } else { none })
 }
 
-// The stock panel that a kept offcut comes from, and where the offcut lies on it.
+// The stock panel that an offcut comes from, and where the offcut lies on it.
 pub fn Job.locate(self, source: Source) -> (Label, Rect) {
   claim every piece: Panel {
     if frees(@steps, source, piece) {
@@ -95,7 +86,7 @@ pub fn Job.locate(self, source: Source) -> (Label, Rect) {
 
   :offcut(index, cut) = source else panic("it isn't an offcut")
   step = @steps[index]
-  offcut = step.plan.layout.cuts[cut].offcut else panic("it isn't kept")
+  offcut = step.plan.layout.cuts[cut].offcut else panic("that cut has no offcut")
   if step.source is :stocked(label) { return (label, offcut) }
 
   // allow(deep-input): each call goes to an earlier step, and a job has forty at most.
@@ -103,12 +94,12 @@ pub fn Job.locate(self, source: Source) -> (Label, Rect) {
   (label, offcut.placed_in(held))
 }
 
-// Whether one of the steps keeps this panel, as that offcut.
+// Whether one of the steps frees this panel, as that offcut.
 pub spec fn frees(steps: [Step], source: Source, panel: Panel) -> Bool {
   source is :offcut(index, cut)
     and index < steps.size
-    and cut < steps[index].remainders.size
-    and steps[index].remainders[cut] == panel
+    and cut < steps[index].offcuts.size
+    and steps[index].offcuts[cut] == panel
 }
 
 pub spec fn takes(steps: [Step], source: Source) -> Bool {
@@ -127,7 +118,7 @@ pub spec fn are_linked(steps: [Step]) -> Bool {
   }
 }
 
-// Whether these are just the kept offcuts that no step cuts again, and each of them once.
+// Whether these are just the offcuts that no step cuts again, and each of them once.
 pub spec fn are_leftovers(pieces: [Piece], steps: [Step]) -> Bool {
   (every piece: Piece {
     pieces.has(piece)
@@ -135,13 +126,13 @@ pub spec fn are_leftovers(pieces: [Piece], steps: [Step]) -> Bool {
   }) and are_distinct(pieces)
 }
 
-// All the area that the steps keep is either cut again or left over.
+// All the area that the steps cut off is either cut again or left over.
 pub spec fn is_balanced(pieces: [Piece], steps: [Step]) -> Bool {
-  steps.sum(step => step.kept_area())
+  steps.sum(step => step.offcut_area())
     == steps.sum(step => step.held_area()) + pieces.sum(piece => piece.panel.area())
 }
 
-pub spec fn Step.kept_area(self) -> Int { @remainders.sum(remainder => remainder?.area() else 0) }
+pub spec fn Step.offcut_area(self) -> Int { @offcuts.sum(offcut => offcut?.area() else 0) }
 
 pub spec fn Step.held_area(self) -> Int {
   if @source is :stocked(_) { 0 } else { @plan.panel.area() }
@@ -151,7 +142,7 @@ pub spec fn Step.held_area(self) -> Int {
 pub spec fn Step.is_renumbered(self, original: Step) -> Bool {
   @item == original.item
     and @plan == original.plan
-    and @remainders == original.remainders
+    and @offcuts == original.offcuts
     and if @source is :stocked(_) {
       @source == original.source
     } else {
@@ -169,11 +160,11 @@ pub fn leftovers(steps: [Step]) -> List<Piece> {
   for index, step in steps {
     invariant are_leftovers(left, steps[..index])
 
-    // Each step takes its held piece off the pile, and adds what it keeps.
+    // Each step takes its held piece off the pile, and adds its offcuts.
     invariant is_balanced(left, steps[..index])
 
     remove_taken(edit left, step)
-    add_remainders(edit left, index, step.remainders)
+    add_offcuts(edit left, index, step.offcuts)
   }
 
   left
@@ -197,7 +188,7 @@ fn remove_taken(edit left: List<Piece>, step: Step) {
   if left.find_where(piece => piece.source == step.source) is some(at) { _ = left.remove(at) }
 }
 
-fn add_remainders(edit left: List<Piece>, index: Size, remainders: [Panel?]) {
+fn add_offcuts(edit left: List<Piece>, index: Size, offcuts: [Panel?]) {
   proved require are_distinct(left)
   proved require every piece in left { piece.source is :offcut(earlier, _) and earlier < index }
   claim are_distinct(left)
@@ -206,16 +197,15 @@ fn add_remainders(edit left: List<Piece>, index: Size, remainders: [Panel?]) {
       == ((old left).has(piece)
         or (piece.source is :offcut(parent, cut)
           and parent == index
-          and cut < remainders.size
-          and remainders[cut] == piece.panel))
+          and cut < offcuts.size
+          and offcuts[cut] == piece.panel))
   }
 
   claim left.sum(piece => piece.panel.area())
-    == (old left).sum(piece => piece.panel.area())
-      + remainders.sum(remainder => remainder?.area() else 0)
+    == (old left).sum(piece => piece.panel.area()) + offcuts.sum(offcut => offcut?.area() else 0)
 
-  for cut, remainder in remainders {
-    if remainder is some(panel) { left.push(Piece { source: :offcut(index, cut), panel }) }
+  for cut, offcut in offcuts {
+    if offcut is some(panel) { left.push(Piece { source: :offcut(index, cut), panel }) }
   }
 }
 

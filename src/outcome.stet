@@ -2,7 +2,7 @@
 // is promised, and commands.stet is proved to keep to them.
 import ./cut_list { Item, max_parts }
 import ./geometry { Rect }
-import ./jobs { count_for, frees, Job, Step, takes }
+import ./jobs { count_for, Job, Step, takes }
 import ./panel { BlemishError, Label, Panel, Stock }
 import ./part { gives, Part }
 import ./planner { Plan, Shop }
@@ -15,14 +15,14 @@ import ./undo { Plans, Remainder, SavedPlan, Taken }
 pub data LabeledPlan { label: Label, plan: Plan, new_labels: List<Label?> }
   where new_labels.size == plan.layout.cuts.size
 
-// `new_labels` has an item for each of the job's leftovers.
+// `new_labels` has an item for each of the job's leftovers, which is none unless it's kept.
 pub data LabeledJob { job: Job, new_labels: List<Label?> }
   where job.steps.size <= max_parts and new_labels.size == job.leftovers.size
 
 // What a plan calls a piece: its number, or else the position of the step that it's held for.
 pub type Tag = label(Label) | held(Size)
 
-// Returns none unless the offcut of that step's cut is kept.
+// Returns none unless the offcut of that step's cut is held or labeled.
 pub fn LabeledJob.offcut_tag(self, index: Size, cut: Size) -> Tag? {
   // It's held for the one step that cuts it, or else has the number of the leftover that it is.
   claim if result is some(:held(later)) {
@@ -35,8 +35,11 @@ pub fn LabeledJob.offcut_tag(self, index: Size, cut: Size) -> Tag? {
     }
   }
 
-  claim if not @new_labels.has(none) {
-    (result is not none) == any panel: Panel { frees(@job.steps, :offcut(index, cut), panel) }
+  // An offcut is only shown as scrap if no step cuts it and it has no number.
+  claim if result is none {
+    not takes(@job.steps, :offcut(index, cut)) and every i, piece in @job.leftovers {
+      if piece.source == :offcut(index, cut) { @new_labels[i] is none }
+    }
   }
 
   if @job.steps.find_where(step => step.source == :offcut(index, cut)) is some(later) {
@@ -109,10 +112,12 @@ fn LabeledJob.saved(self) -> SavedPlan {
     if step.source is :stocked(label) { Taken { label, panel: step.plan.panel } } else { none }
   })
 
-  remainders = List.filled_by(@new_labels.size, index => {
-    (origin, place) = @job.locate(@job.leftovers[index].source)
-    Remainder { label: @new_labels[index] else panic("every leftover has a label"), origin, place }
-  })
+  var remainders = List<Remainder>()
+  for index, piece in @job.leftovers {
+    label = @new_labels[index] else continue
+    (origin, place) = @job.locate(piece.source)
+    remainders.push(Remainder { label, origin, place })
+  }
 
   SavedPlan { taken, remainders }
 }
@@ -187,7 +192,9 @@ pub spec fn may_refuse(
     }
     (:full, :job(items)) => any job: Job {
       gives_all(job, items, shop, stock)
-        and stock.size() - job.steps.count(step => step.source is :stocked(_)) + job.leftovers.size
+        and stock.size()
+            - job.steps.count(step => step.source is :stocked(_))
+            + job.leftovers.count(piece => shop.is_usable(piece.panel))
           > 10_000
     }
     (:full, :add(_)) => stock.size() + 1 > 10_000
@@ -257,7 +264,11 @@ pub spec fn LabeledJob.is_right(
   gives_all(@job, items, shop, before)
     and are_new_and_distinct(@new_labels, before)
     and (every i, piece in @job.leftovers {
-      @new_labels[i] is some(label) and after.row(label) == piece.panel
+      if shop.is_usable(piece.panel) {
+        @new_labels[i] is some(label) and after.row(label) == piece.panel
+      } else {
+        @new_labels[i] is none
+      }
     })
     and every label: Label {
       if takes(@job.steps, :stocked(label)) {

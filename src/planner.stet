@@ -115,7 +115,7 @@ pub spec fn Shop.is_usable(self, panel: Panel) -> Bool {
   }
 }
 
-fn Shop.keeps(self, remainder: Panel) -> Bool {
+pub fn Shop.keeps(self, remainder: Panel) -> Bool {
   claim result == @is_usable(remainder)
 
   @has_clear_square(remainder.size.outline(), clear_areas.of(remainder))

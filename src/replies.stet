@@ -77,7 +77,8 @@ fn plan_lines(taken: Tag, plan: Plan, tags: [Tag?]) -> Text {
 fn job_lines(labeled: LabeledJob) -> Text {
   LabeledJob { job, new_labels } = labeled
   fetched = numbers_text(job.fetched())
-  "steps {job.steps.size} labels {new_labels.size}\nfetch {fetched}\n{job_areas(job).line()}"
+  labels = new_labels.count(label => label is not none)
+  "steps {job.steps.size} labels {labels}\nfetch {fetched}\n{job_areas(job, new_labels).line()}"
 }
 
 fn missing_lines(missing: [Int]) -> Text {
@@ -95,45 +96,48 @@ fn Areas.line(self) -> Text {
   "area {@panel} part {@part} keep {@kept} scrap {@scrap} kerf {@kerf}\n"
 }
 
-// A held piece counts neither as a panel nor as kept.
-fn job_areas(job: Job) -> Areas {
-  proved require job.steps.size <= max_parts
+// A held piece counts neither as a panel nor as kept. `new_labels` has an item for each leftover.
+fn job_areas(job: Job, new_labels: [Label?]) -> Areas {
+  proved require job.steps.size <= max_parts and new_labels.size == job.leftovers.size
   claim result.part + result.kept + result.scrap + result.kerf == result.panel
 
   // The sum would hold even if a piece were counted under the wrong word.
   claim result.panel
     == job.steps.sum(step => if step.source is :stocked(_) { step.plan.panel.area() } else { 0 })
   claim result.part == job.steps.sum(step => step.plan.layout.rest.area())
-  claim result.kept == job.leftovers.sum(piece => piece.panel.area())
+  claim result.kept == range_list(0, job.leftovers.size)
+    .sum(i => if new_labels[i] is none { 0 } else { job.leftovers[i].panel.area() })
   claim result.kerf == job.steps.sum(step => step.plan.layout.cuts.sum(cut => cut.kerf.area()))
 
   var total = Areas { panel: 0, part: 0 }
   for done, step in job.steps {
-    invariant total.part + total.kept + total.scrap + total.kerf == total.panel
-    invariant total.kept
-      == job.steps[..done].sum(earlier => earlier.kept_area())
+    invariant total.panel - total.part - total.kerf
+      == job.steps[..done].sum(earlier => earlier.offcut_area())
         - job.steps[..done].sum(earlier => earlier.held_area())
     invariant 0 <= total.panel <= done * max_area
       and 0 <= total.part <= done * max_area
-      and 0 <= total.scrap <= done * max_area
       and 0 <= total.kerf <= done * max_area
 
     areas = step_areas(step)
-    if step.source is :stocked(_) { total.panel += areas.panel } else { total.kept -= areas.panel }
-    total.kept += areas.kept
+    if step.source is :stocked(_) { total.panel += areas.panel }
     total.part += areas.part
-    total.scrap += areas.scrap
     total.kerf += areas.kerf
+  }
+
+  for index, piece in job.leftovers {
+    area = piece.panel.area()
+    if new_labels[index] is none { total.scrap += area } else { total.kept += area }
   }
 
   total
 }
 
 fn step_areas(step: Step) -> Areas {
-  claim result.panel == step.plan.panel.area() and result.kept == step.kept_area()
-  claim result.part >= 0 and result.kept >= 0 and result.scrap >= 0 and result.kerf >= 0
+  claim result.panel == step.plan.panel.area()
+  claim result.part + result.kerf + step.offcut_area() == result.panel
+  claim result.part >= 0 and result.kerf >= 0
 
-  areas_of(step.plan.layout, step.remainders)
+  areas_of(step.plan.layout, step.offcuts)
 }
 
 // `keeps` has an item for each cut, which is none unless its offcut is kept.
