@@ -261,6 +261,27 @@ test "small parts come from a small panel's strips, and leave the sheet whole" {
     .contains("\nfetch 2\n")
 }
 
+test "parts of any grain all come from one sheet, if they would with a grain" {
+  var state = State.new()
+  for i in 0..each(1, 2) { _ = send(edit state, "ADD a{i} oak 2440x1220 length A") }
+  expect send(edit state, "{each("TRY", "JOB")} j oak 800x600 any 6")
+    .starts_with("OK j\nsteps 6 labels 0\nfetch 1\n")
+}
+
+test "a list that no way can give is short by what the usual way misses" {
+  var state = State.new()
+  _ = send(edit state, "ADD a oak 2440x1220 length A")
+  expect send(edit state, "TRY t oak 800x600 any 7") == "ERR t short\nitem 1 missing 3\n"
+}
+
+test "acrylic parts are laid along a sheet's length or its width, however they're written" {
+  var state = State.new()
+  (sheet, size, count) = each(("2440x1220", "600x800", 6), ("1220x2440", "800x400", 9))
+  _ = send(edit state, "ADD a pmma {sheet} none A")
+  expect send(edit state, "JOB j pmma {size} any {count}")
+    .starts_with("OK j\nsteps {count} labels 0\n")
+}
+
 test "a job only gets full for what it leaves at its end, and only if it isn't short" {
   var state = State.new()
   _ = send(edit state, "ADD a oak 803x803 length A")
