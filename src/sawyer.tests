@@ -373,6 +373,17 @@ fn cut_from(boards: Map<Int, Board>, need: Need) -> Sawing? {
   Sawing { ..sawing, label: labels[sawing.label - 1] }
 }
 
+// The same, with the part's longer side along the board's "length" or its "width". A CUT has to lay
+// it so if that side needs the grain, and every board's grain runs that way.
+fn cut_along(boards: Map<Int, Board>, need: Need, way: Str) -> Sawing? {
+  var grained = copy boards
+  for _, edit board in grained { board.grain = way }
+
+  longer = if need.length >= need.width { "length" } else { "width" }
+  sawing = try cut_from(grained, Need { ..need, grain: longer })
+  Sawing { ..sawing, board: boards.get(sawing.label) else panic("no board") }
+}
+
 // One part of a job. `origin` is the stock panel that it comes from, and `offcuts` has the number
 // that the twin shop gave to each pass's offcut.
 data Turn { item: Int, origin: Int, sawing: Sawing, offcuts: List<Int?> }
@@ -380,13 +391,15 @@ data Turn { item: Int, origin: Int, sawing: Sawing, offcuts: List<Int?> }
 fn Turn.is_fetched(self) -> Bool { @sawing.label == @origin }
 
 // Saws each part as a CUT would, but numbers and shelves every offcut, however small.
-fn Sawyer.cut_in_turn(edit self, needs: [(Need, Int)]) -> List<Turn> {
+fn Sawyer.cut_in_turn(edit self, needs: [(Need, Int)], way: Str) -> List<Turn> {
   var turns = List<Turn>()
   items = List.filled_by(needs.size, i => i)
   for item in items.sorted_by(i => -needs[i].0.length * needs[i].0.width) {
     (need, count) = needs[item]
     for _ in 0..count {
-      sawing = cut_from(@boards, need) else continue
+      is_laid = need.grain == "any" and way != "usual"
+      found = if is_laid { cut_along(@boards, need, way) } else { cut_from(@boards, need) }
+      sawing = found else continue
       _ = @boards.swap_remove(sawing.label)
       var offcuts = List<Int?>()
       for pass in sawing.passes {
@@ -403,10 +416,33 @@ fn Sawyer.cut_in_turn(edit self, needs: [(Need, Int)]) -> List<Turn> {
   turns
 }
 
+// One way to cut a list, and the twin shop that has tried it.
+data Trial { twin: Sawyer, turns: List<Turn> }
+
+// The worth of the boards fetched, less that of the offcuts that get labels.
+fn Trial.loss(self) -> Int {
+  fetched = @turns.filter(turn => turn.is_fetched()).sum(turn => turn.sawing.board.worth())
+  left = @turns.flat_map(turn => turn.offcuts).filter_map(number => @twin.boards.get(try number))
+  fetched - left.filter(board => board.is_usable()).sum(board => board.worth())
+}
+
+fn Sawyer.best_trial(self, needs: [(Need, Int)]) -> Trial {
+  var trials = List<Trial>()
+  for way in ["usual", "length", "width"] {
+    var twin = copy self
+    turns = twin.cut_in_turn(needs, way)
+    trials.push(Trial { twin, turns })
+    if needs.all(((need, _)) => need.grain != "any") { break }
+  }
+
+  whole = trials.filter(trial => trial.turns.size == needs.sum(((_, count)) => count))
+  copy (whole.sorted_by(trial => trial.loss()).first() else trials[0])
+}
+
 // A twin shop cuts the parts one by one, and the job has to be those CUTs, regrouped and renamed.
 fn Sawyer.job(edit self, needs: [(Need, Int)]) {
-  var twin = copy self, shortfall = ""
-  turns = twin.cut_in_turn(needs)
+  Trial { twin, turns } = @best_trial(needs)
+  var shortfall = ""
   for item, (_, count) in needs {
     missing = count - turns.count(turn => turn.item == item)
     if missing > 0 { shortfall.add("item {item + 1} missing {missing}\n") }
@@ -694,6 +730,66 @@ test "a job's thin parts come from any offcut, as they would from a panel like i
   }))
 
   sawyer.check_stock()
+}
+
+// There are enough long parts to fill a board, so it matters which way they lie.
+test "a job takes the best of its three ways, whatever the boards' grain" (seed: u32) {
+  set_time_limit(120s)
+  var sawyer = Sawyer {}, rng = random.new(seed)
+  for _ in 0..4 {
+    sawyer.add(Board { ..random_board(edit rng), material: "oak" })
+  }
+
+  sawyer.job(List.filled_by(2, i => {
+    need = Need { ..random_need(edit rng), material: "oak", length: 1 + rng.below(3) }
+    if i == 0 { (Need { ..need, grain: "any" }, 2 + rng.below(4)) } else { (need, 1) }
+  }))
+
+  sawyer.check_stock()
+}
+
+// Sends the list to a copy of the server. Returns the worth that its racks lose, or none if it's
+// short. This goes by the stock alone, and not by how a job is planned.
+fn Sawyer.loss_from(self, list: Str) -> Int? {
+  var server = copy @server
+  if ask(edit server, "JOB j {list}").starts_with("ERR ") { return none }
+  stock_worth(@server) - stock_worth(server)
+}
+
+fn stock_worth(server: State) -> Int {
+  server.panels.all().to_list().sum(((_, panel)) => {
+    outline = Region { x: 0, y: 0, length: panel.size.length, width: panel.size.width }
+    knots = panel.blemishes.map(rect => Region {
+      x: rect.left,
+      y: rect.bottom,
+      length: rect.right - rect.left,
+      width: rect.top - rect.bottom,
+    })
+
+    Board { material: "", outline, grain: "", rack: "", knots }.worth()
+  })
+}
+
+test "allowing any grain never gives fewer parts or loses more than asking for one" (seed: u32) {
+  set_time_limit(120s)
+  var sawyer = Sawyer {}, rng = random.new(seed)
+  for _ in 0..4 {
+    sawyer.add(Board { ..random_board(edit rng), material: "oak", grain: "length" })
+  }
+
+  // Each part's longer side is written first.
+  items = List.filled_by(1 + rng.below(2), _ => {
+    width = 1 + rng.below(3)
+    "oak {width + rng.below(4)}x{width} GRAIN {1 + rng.below(5)}"
+  })
+
+  list = items.join(" ")
+  free = sawyer.loss_from(list.replace("GRAIN", "any"))
+  for grain in ["length", "width"] {
+    if sawyer.loss_from(list.replace("GRAIN", grain)) is some(bound) {
+      expect free is some(loss) and loss <= bound
+    }
+  }
 }
 
 // Most of these steps pick a label that's in stock, or one of the latest plans that stand.
