@@ -50,6 +50,8 @@ those. Rule 7 then depends on a `--next-label` above every number that was ever 
   same arguments, letter for letter.
 - A blemish can't be unmarked, nor a size corrected. DROP the panel and ADD it again.
 - A panel that's smaller than `--min-side` can still be added, and is used like any other.
+- A job's second and third ways never turn an `any` part back to make it fit. They go by the panel's
+  length and width as written, whatever its grain, and a held piece keeps its panel's.
 - A CUT or a JOB gets `full` if its best plan would overfill the stock. No lesser plan is tried.
 - A cut list with an unfinished item is `bad_arguments`, whatever else is wrong. Otherwise its first
   bad word is named, and the total of its counts is checked last.

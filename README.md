@@ -158,6 +158,12 @@ several jobs.
 An offcut that fails `--min-side` is worth nothing to the step that frees it, but then competes for
 the job's later parts as a stock panel like it would. If no later step cuts it, it's scrap.
 
+A list that has `any` items is planned three ways: as above, then with every `any` part's longer side
+along its panel's length, and then with it along the width. Of the ways that give every part, the job
+takes the one that loses the least worth, which is that of the panels fetched, less that of the new
+labels. A tie goes to the earlier way, and only the chosen way decides `full`. If none gives every
+part, the reply is the first way's `short`. **Some other layout may still do better.**
+
 ## Taking back a plan
 
 If no sawing has begun, an UNDO takes back a CUT or a JOB. The server takes your word for that.
@@ -196,8 +202,9 @@ A job's parts share about the effort of one CUT, so they settle sooner. Each of 
 about a fortieth as many blemished panels, and may not reach a large remainder of the job's own. It
 never settles without a plan. Forty parts on a full stock usually take about a second. The slowest
 that we found took 4.5 seconds, with 16 blemishes on every panel and one part that none could give.
-Other requests wait meanwhile, and each copy of a TRY searches afresh, so wait a few seconds before you
-send one again.
+A list that's planned three ways can take three times as long, and the slowest that we found took 7.5
+seconds. Other requests wait meanwhile, and each copy of a TRY searches afresh, so wait a few seconds
+before you send one again.
 
 ## What's proved
 

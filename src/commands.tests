@@ -303,6 +303,18 @@ test "a job only gets full for what it leaves at its end, and only if it isn't s
     .starts_with("OK m\nsteps 3 labels 3\nfetch 3 10002 10001\n")
 }
 
+test "a job gets full if its best way would overfill the stock, though another way wouldn't" {
+  var state = State.new()
+  _ = send(edit state, "ADD a oak 1200x600 length A")
+  expect send(edit state, "TRY t oak 500x200 any 2").starts_with("OK t\nsteps 2 labels 2\n")
+
+  filler = panel.Panel { ..state.panel(Label(1)), material: "ash" }
+  for _ in 1..10_000 { _ = state.add_panel(filler) }
+
+  expect send(edit state, "JOB j oak 500x200 any 2") == "ERR j full\n"
+  expect send(edit state, "JOB k oak 500x200 width 2").starts_with("OK k\nsteps 2 labels 1\n")
+}
+
 test "a STEP has to name an accepted job and one of its steps, but may have any id" {
   var state = State.new()
   _ = send(edit state, "ADD a oak 1200x400 length A")

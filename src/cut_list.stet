@@ -1,9 +1,9 @@
 // Plans a whole cut list, one part at a time.
 import ./geometry { Rect }
 import ./jobs { are_linked, count_for, frees, leftovers, Piece, Step, takes }
-import ./panel { Stock }
+import ./panel { Grain, Stock }
 import ./part { gives, Part }
-import ./planner { Shop, usual_effort_limit }
+import ./planner { Shop, usual_effort_limit, worth_of }
 import ./shortlist { Candidate }
 
 part proofs/cut_list
@@ -25,7 +25,7 @@ pub spec fn are_sound(steps: [Step], items: [Item], shop: Shop, stock: Stock) ->
 pub spec fn are_for(steps: [Step], items: [Item], shop: Shop, stock: Stock) -> Bool {
   every step in steps {
     step.item < items.size
-      and step.plan.part == items[step.item].part
+      and gives(step.plan.panel, step.plan.layout.rest, items[step.item].part)
       and is_sawn_from(step, shop, stock)
   }
 }
@@ -83,7 +83,57 @@ pub spec fn had_its_turn(item: Int, steps: [Step], items: [Item], stock: Stock) 
 }
 
 // Returns the steps in the order that they were planned. A part that can't be had gets none.
+//
+// If some parts need no grain, this tries three ways, and takes the one that gives every part and
+// loses the least. If there's no such way, it takes the usual one.
 pub fn plan(shop: Shop, stock: Stock, items: CutList) -> List<Step> {
+  claim are_sound(result, items, shop, stock)
+  claim every item in 0..items.size { had_its_turn(item, result, items, stock) }
+
+  // The ways share these, so that no panel is measured twice.
+  var candidates = shortlist.candidates(stock)
+  usual = plan_in_turn(shop, stock, edit candidates, items)
+  if items.all(item => item.part.grain is not none) { return usual }
+
+  // A part that's turned to suit itself alone can leave no room for the others.
+  along = plan_in_turn(shop, stock, edit candidates, laid_along(items, :length))
+  across = plan_in_turn(shop, stock, edit candidates, laid_along(items, :width))
+  whole = [usual, along, across].filter(steps => missing(items, steps).all(count => count == 0))
+
+  // Of equals, the first is chosen.
+  whole.min_by(steps => loss(shop, steps)) else usual
+}
+
+// The same list, but each part that needs no grain has its longer side along that side of its
+// panel.
+fn laid_along(items: CutList, side: Grain) -> CutList {
+  items.map(item => {
+    if item.part.grain is none {
+      Item { ..item, part: Part { ..item.part, long_side: side } }
+    } else {
+      item
+    }
+  })
+}
+
+// The worth of the panels that the steps fetch, less that of the offcuts that will get labels.
+fn loss(shop: Shop, steps: [Step]) -> Int {
+  proved require are_linked(steps)
+
+  fetched = steps.filter(step => step.source is :stocked(_))
+  kept = leftovers(steps).filter(piece => shop.keeps(piece.panel))
+  fetched.sum(step => worth_of(step.plan.panel)) - kept.sum(piece => worth_of(piece.panel))
+}
+
+// Plans each part as a CUT would, from the stock and what the earlier parts leave.
+fn plan_in_turn(
+  shop: Shop,
+  stock: Stock,
+  edit candidates: [Candidate],
+  items: CutList,
+) -> List<Step> {
+  proved require shortlist.are_all_of(stock, candidates)
+  claim shortlist.are_all_of(stock, candidates)
   claim are_sound(result, items, shop, stock)
   claim every item in 0..items.size { had_its_turn(item, result, items, stock) }
 
@@ -91,7 +141,7 @@ pub fn plan(shop: Shop, stock: Stock, items: CutList) -> List<Step> {
   effort_limit = usual_effort_limit / items.sum(item => item.count)
   order = largest_first(items)
 
-  var steps = List<Step>(), candidates = shortlist.candidates(stock)
+  var steps = List<Step>()
   for done, item in order {
     invariant every earlier in order[..done] { had_its_turn(earlier, steps, items, stock) }
     invariant every k in done..order.size {

@@ -3,14 +3,16 @@ import ./clear_areas
 import ./geometry { Dimensions, Rect }
 import ./panel { Grain, Material, Panel }
 
-// With no `grain`, it may be turned either way.
-pub data Part { material: Material, size: Dimensions, grain: Grain? }
+// With no `grain`, it may be turned either way, unless `long_side` names the side of its panel that
+// its longer side has to lie along. No request asks for that, but a job tries it.
+pub data Part { material: Material, size: Dimensions, grain: Grain?, long_side: Grain? = none }
 
 // Whether sawing `spot` out of the panel would give just the part that was asked for.
 pub spec fn gives(panel: Panel, spot: Rect, part: Part) -> Bool {
   panel.material == part.material
     and (spot.size() == part.size or spot.size() == part.size.turned())
     and follows_grain(panel, spot.size(), part)
+    and lies_as_asked(spot.size(), part)
     and clear_areas.is_clear(panel, spot)
 }
 
@@ -23,6 +25,10 @@ spec fn follows_grain(panel: Panel, piece: Dimensions, part: Part) -> Bool {
   }
 }
 
+spec fn lies_as_asked(piece: Dimensions, part: Part) -> Bool {
+  part.long_side is not some(side) or side_of(piece, side) == max(piece.length, piece.width)
+}
+
 spec fn side_of(size: Dimensions, side: Grain) -> Int {
   if side is :length { size.length } else { size.width }
 }
@@ -33,14 +39,21 @@ pub fn Part.footprints(self, panel: Panel) -> List<Dimensions> {
     result.has(size)
       == (panel.material == @material
         and (size == @size or size == @size.turned())
-        and follows_grain(panel, size, self))
+        and follows_grain(panel, size, self)
+        and lies_as_asked(size, self))
   }
 
   if panel.material != @material { return [] }
-  match (@grain, panel.grain) {
+  sizes: List<Dimensions> = match (@grain, panel.grain) {
     (none, _) => [@size, @size.turned()]
     (some(_), none) => []
     (some(needed), some(actual)) => [if needed == actual { @size } else { @size.turned() }]
+  }
+
+  match @long_side {
+    none => sizes
+    some(:length) => sizes.filter(size => size.length >= size.width)
+    some(:width) => sizes.filter(size => size.width >= size.length)
   }
 }
 

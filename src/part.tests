@@ -24,6 +24,13 @@ test "a part is turned only to follow the grain, or if it needs none" {
   expect Part { ..across, material: "ash" }.footprints(oak(:width)).is_empty()
 }
 
+test "a part can be laid with its longer side along the panel's length or its width" {
+  part = Part { material: "oak", size: each(shelf, shelf.turned()), grain: none }
+  panel = oak(each(none, Grain.length, Grain.width))
+  expect Part { ..part, long_side: :length }.footprints(panel) == [shelf]
+  expect Part { ..part, long_side: :width }.footprints(panel) == [shelf.turned()]
+}
+
 test "a part is tried in each corner, unless it would only fit against its grain" {
   expect corners_of_spots(oak(:length), :length) == [(0, 0), (300, 0), (0, 100), (300, 100)]
   expect corners_of_spots(oak(:width), :length).is_empty()

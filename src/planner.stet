@@ -60,6 +60,8 @@ fn worth(piece: Rect, surface: Surface) -> Int {
   surface.sound_area(piece) * largest
 }
 
+pub fn worth_of(panel: Panel) -> Int { worth(panel.size.outline(), Surface(clear_areas.of(panel))) }
+
 // Damaged area never adds to a piece's worth. However large a piece is, it's worth no more than
 // another that has all of its sound square millimeters.
 pub proof fn damage_adds_no_worth(panel: Panel, piece: Rect, other_panel: Panel, other: Rect) {
