@@ -44,6 +44,7 @@ those. Rule 7 then depends on a `--next-label` above every number that was ever 
 - A refusal is remembered like any other reply, so asking afresh takes a new id.
 - Of plans that lose the same worth, the one with fewer cuts wins, then the smaller panel by whole
   area, then the lower number. A job's own offcuts count as the highest numbers, oldest first.
+- A JOB or a TRY is given up on after 30 seconds, and any other command after 10.
 - A malformed request and `try_again` aren't remembered, so their id can still be used.
 - A remainder goes back in the rack that its panel came from, until it's moved.
 - Verbs, grains and materials ignore case, but ids and racks don't. A retransmission has to have the

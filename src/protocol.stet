@@ -55,6 +55,8 @@ pub fn read_request(datagram: [u8]) -> Request? {
 // Two requests are the same if this is, however their words were spaced.
 pub fn Request.text(self) -> Text { "{@verb.name} {@arguments.join(" ")}" }
 
+pub fn Request.has_cut_list(self) -> Bool { @verb is :job | :try }
+
 pub fn Request.action(self) -> Action fails Mistake | BlemishError {
   claim never panics
 

@@ -20,13 +20,16 @@ const max_requests_at_once = 64
 // How long a request may take to get its turn, search and save. A shutdown waits for it too.
 const time_limit = 10s
 
+// A cut list may be planned three ways.
+const cut_list_time_limit = 3 * time_limit
+
 data Datagram { sender: net.Peer, bytes: List<u8> }
 
 // Runs until it's canceled or the socket fails.
 pub fn serve(socket: net.Socket, shop: Shop) {
   tasks.workers<Datagram>(
     max_tasks: max_requests_at_once,
-    limits: tasks.request_limits,
+    limits: tasks.Limits { cpu: :per_slice(cut_list_time_limit) },
     () => next_datagram(socket),
     datagram => handle_datagram(socket, shop, datagram),
   )
@@ -58,7 +61,8 @@ fn handle_datagram(socket: net.Socket, shop: Shop, datagram: Datagram) {
   claim if protocol.read_request(datagram.bytes) is not none { Udp.reply called }
 
   request = protocol.read_request(datagram.bytes) else return
-  reply = tasks.uncanceled(time_limit, () => respond(shop, request))
+  limit = if request.has_cut_list() { cut_list_time_limit } else { time_limit }
+  reply = tasks.uncanceled(limit, () => respond(shop, request))
 
   // If this is lost, the terminal asks again.
   _ = tasks.uncanceled(1s, () => Udp.reply(socket, datagram.sender, reply))

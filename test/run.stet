@@ -69,15 +69,29 @@ fn cut_list(side: Int) -> Text {
   List.filled_by(40, i => "oak {side + i}x{side} any 1").join(" ")
 }
 
-// The server gives up on a request after ten seconds, which forty whole searches would far exceed.
-fn check_hard_jobs(socket: net.Socket) {
+// The server gives up on a cut list after thirty seconds, which forty whole searches would far
+// exceed.
+fn check_hard_jobs(socket: net.Socket, server: exec.Child) {
   // No panel has a place for these, so no search can settle.
   short = ask(socket, "TRY t {cut_list(9_000)}", "ERR t short\n")
   if short.count(" missing 1\n") != 40 { panic("every part should be missing: {short}") }
 
   // Each panel has few places for these, so setting it up is most of the work.
   _ = ask(socket, "TRY t {cut_list(5_000)}", "ERR t full\n")
-  _ = ask(socket, "JOB many {cut_list(100)}", "OK many\nsteps 40 ")
+
+  // This outlasts the ten seconds that other commands have, as it might on a slow machine.
+  _ = tasks.all(
+    () => ask(socket, "JOB many {cut_list(100)}", "OK many\nsteps 40 "),
+    () => pause(server, 10s),
+  )
+}
+
+// First gives the server a moment to begin its search.
+fn pause(server: exec.Child, time: Duration) {
+  _ = tasks.sleep(200ms)
+  if Exec.signal(server, :stop, false) is not :done { panic("the server didn't pause") }
+  _ = tasks.sleep(time)
+  if Exec.signal(server, :cont, false) is not :done { panic("the server didn't resume") }
 }
 
 // The largest plan takes forty panels with sixteen blemishes each, and makes 160 labels.
@@ -103,7 +117,7 @@ fn main() {
   add_hard_panels(socket, 9_975)
   _ = ask(socket, "CUT large oak 9000x9000 any", "ERR large no_fit\n")
   plan = ask(socket, "CUT small oak 100x90 any", "OK small\ntake 206 ")
-  check_hard_jobs(socket)
+  check_hard_jobs(socket, server)
   step = ask(socket, "STEP s many 40", "OK s\nstep 40 of 40 ")
 
   _ = exec.stop(server, :kill, 10s)
