@@ -580,6 +580,39 @@ test "an undone CUT's panel is back for good, and can be marked and cut again" {
   })
 }
 
+test "an undone job's steps aren't shown, even after a restart" {
+  with_server(() => {
+    _ = send("office", "ADD a oak 1200x400 length A")
+    reply = send("saw", "JOB j oak 600x400 length 1")
+    expect send("saw", "STEP s j 1").starts_with("OK s\n")
+    expect send("saw", "UNDO u j") == "OK u\nback 1\n"
+
+    for _ in 0..2 {
+      for number in ["0", "1", "9", "99999999999999999999"] {
+        expect send("saw", "STEP s j {number}") == "ERR s undone\n"
+      }
+
+      expect send("saw", "STEP s j -1") == "ERR s bad_arguments\n"
+      expect send("saw", "JOB j oak 600x400 length 1") == reply and labels_in_stock() == [1]
+      restart()
+    }
+
+    expect send("saw", "CUT c oak 1000x400 length").starts_with("OK c\ntake 1 ")
+    expect send("saw", "STEP s j 1") == "ERR s undone\n"
+  })
+}
+
+test "a job's steps read as before if its UNDO is too late" {
+  with_server(() => {
+    _ = send("office", "ADD a oak 1200x400 length A")
+    _ = send("saw", "JOB j oak 600x400 length 1")
+    step = send("saw", "STEP s j 1")
+    expect step.starts_with("OK s\n") and send("office", "DROP d 2") == "OK d\n"
+    expect send("saw", "UNDO u j") == "ERR u too_late\n"
+    expect send("saw", "STEP s j 1") == step
+  })
+}
+
 test "a job's panels go back to their racks, after a move and a change of options" {
   with_server(() => {
     _ = send("office", "ADD a pmma 500x500 none B")
