@@ -36,12 +36,15 @@ pub fn preview(state: State, shop: Shop, id: RequestId, items: CutList) -> Text 
 
 // `number` counts from 1.
 pub fn read_step(state: State, id: RequestId, job_id: Str, number: Size) -> Text {
-  // The reply depends on nothing but the job's receipt, which never changes.
+  // The reply depends on nothing but the job's receipt, which never changes, and whether the job
+  // has been undone.
   claim if RequestId.of(job_id) is some(key)
       and state.receipts.row(key) is some(receipt)
       and receipt.steps.size > 0 {
     result
-      == if 1 <= number <= receipt.steps.size {
+      == if state.plans.row(key) is some(plan) and plan.is_undone {
+        replies.refusal(id, "undone")
+      } else if 1 <= number <= receipt.steps.size {
         replies.ok(id, receipt.steps[number - 1])
       } else {
         replies.refusal(id, "no_such_step")

@@ -194,6 +194,7 @@ type Sawyer {
   marks: Map<Int, List<Region>> = Map(),  // These are the knots found since a label was made.
   promises: Map<Int, Promise> = Map(),
   undone: Set<Int> = Set(),
+  steps: Map<Int, List<Text>> = Map(),  // These are the replies to STEP for each accepted job.
 }
 
 fn ask(edit server: State, line: Str) -> Text {
@@ -492,11 +493,10 @@ fn Sawyer.follow_job(edit self, id: Int, turns: [Turn], twin: Sawyer) -> Text {
 
     name = if step.is_fetched() { "{step.origin}" } else { "step-{index + 1}" }
     heading = "step {index + 1} of {steps.size} item {step.item + 1}"
-    request = "STEP s {id} {index + 1}"
-    expected = "OK s\n{heading}\n{step.sawing.text(name, tags)}"
-    expect ask(edit @server, request) == expected
-    @history.push(Exchange { request, reply: expected })
+    @steps.get_or_insert(id, []).push("OK s\n{heading}\n{step.sawing.text(name, tags)}")
   }
+
+  @check_steps()
 
   for first in firsts { _ = @boards.swap_remove(first.origin) }
 
@@ -510,6 +510,17 @@ fn Sawyer.follow_job(edit self, id: Int, turns: [Turn], twin: Sawyer) -> Text {
     area {area} part {part} keep {kept} scrap {scrap} kerf {kerf}
 
     """
+}
+
+// Every job's steps read the same until it's undone, and then none is shown.
+fn Sawyer.check_steps(self) {
+  for id, steps in @steps {
+    for number in 0..=steps.size + 1 {
+      shown = steps.get(number - 1) else "ERR s no_such_step\n"
+      expect commands.read_step(@server, "s", "{id}", number)
+        == if @undone.has(id) { "ERR s undone\n" } else { shown }
+    }
+  }
 }
 
 // Where a piece lay on a board that it came from, by however many cuts.
@@ -564,6 +575,7 @@ fn Sawyer.stocks_an_origin_of(self, label: Int) -> Bool {
 }
 
 fn Sawyer.check_stock(self) {
+  @check_steps()
   for label in 1..=@labels {
     expect not (@server.panels.has(panel.Label(label)) and @stocks_an_origin_of(label))
     expected =
