@@ -23,7 +23,8 @@
     number is used.
 12. A job's parts, labeled pieces, scrap and saw cuts add up exactly to the panels fetched, and every
     held piece is cut by just one later step.
-13. An accepted job's steps read the same for good, whatever later happens to the stock or the options.
+13. An accepted job's steps read the same until it's undone, whatever else happens to the stock or the
+    options. STEP never shows a step of an undone job.
 14. An UNDO is all or nothing, even through a power cut.
 15. A panel is never in stock together with a piece that was planned from it.
 

@@ -79,7 +79,7 @@ an id gets no reply.
 | `CUT id material size grain` | Plans a part, and swaps the panel for its remainders. The grain is `length`, `width` or `any`. |
 | `JOB id item…` | Plans a cut list, and swaps its panels for their remainders. An item is `material size grain count`, and the counts total 40 at most. |
 | `TRY id item…` | Gives the reply that a JOB would get now, and changes nothing. |
-| `STEP id job-id n` | Reads one step of an accepted job. |
+| `STEP id job-id n` | Reads one step of an accepted job that hasn't been undone. |
 | `UNDO id plan-id` | Takes back an accepted CUT or JOB that hasn't been sawn. |
 | `ADD id material size grain rack blemish…` | Gives a panel a number. The grain is `length`, `width` or `none`. |
 | `SHOW id number` | Describes a panel. |
@@ -112,6 +112,7 @@ The reply begins with `OK id`, or is `ERR id reason`:
 | `no_such_panel` | That number isn't in stock. |
 | `no_such_job` | That id isn't an accepted JOB's. |
 | `no_such_step` | The job has no step with that number. |
+| `undone` | The job has been undone, so none of its steps is shown. |
 | `no_such_plan` | That id isn't an accepted CUT's or JOB's. |
 | `too_late` | The plan has been undone, one of its new labels isn't in stock, or a panel would come back with over 16 blemishes. |
 | `full` | The stock would have over 10,000 panels. |
@@ -180,8 +181,9 @@ A blemish that has been marked on a new label goes onto the panel that comes bac
 that panel. If that would make over 16, the UNDO gets `too_late`. Then DROP the labels, and ADD the
 panel with one rectangle around the blemishes that are close.
 
-A repeat of an undone CUT or JOB still gets its first reply, and takes no panel. STEP still reads its
-steps too, so **neither shows that a plan has been undone.** To plan it again, use a new id.
+A STEP of an undone job gets `undone`, whatever its step number. But a repeat of an undone CUT or JOB
+still gets its first reply, and takes no panel, so **a repeat doesn't show that a plan has been
+undone.** To plan it again, use a new id.
 
 ## How it chooses
 
@@ -251,7 +253,8 @@ number can be issued twice, a repeat can take a second panel, and a sawn panel c
   its turn could give it, however soon the search settles. A job only gets `full` if there's a way to
   cut its whole list that would leave over 10,000 panels, though another way might not.
 - Its steps are saved in the same change as its reply and the stock, and no change alters them. A
-  STEP's reply is written from those alone. Fetching them from the store is only tested.
+  STEP of an undone job gets `undone`, and any other's reply is written from those steps alone.
+  Fetching them from the store is only tested.
 - A TRY or a STEP changes nothing. A TRY's reply keeps to the same rules as a JOB's. That they're the
   same reply is only tested.
 

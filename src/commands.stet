@@ -55,6 +55,7 @@ pub fn read_step(state: State, id: RequestId, job_id: Str, number: Size) -> Text
 
   steps = state.saved_steps(job_id)
   if steps.is_empty() { return replies.refusal(id, "no_such_job") }
+  if state.is_undone(job_id) { return replies.refusal(id, "undone") }
   replies.ok(id, steps.get(number - 1) else return replies.refusal(id, "no_such_step"))
 }
 

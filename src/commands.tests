@@ -433,15 +433,28 @@ test "an UNDO only gets full if it would add to a full stock, and isn't too late
   expect send(edit state, "UNDO x e") == "OK x\nback 1\n"
 }
 
-test "an undone job keeps its reply, its steps and its numbers" {
+test "an undone job keeps its reply and its numbers, but not its steps" {
   var state = State.new()
   _ = send(edit state, "ADD a oak 1200x400 length A")
   reply = send(edit state, two_shelves)
-  step = send(edit state, "STEP s j 2")
   expect send(edit state, "UNDO u j") == "OK u\nback 1\n"
-  expect send(edit state, two_shelves) == reply and send(edit state, "STEP s j 2") == step
+  expect send(edit state, two_shelves) == reply
+  expect send(edit state, "STEP s j 2") == "ERR s undone\n"
   expect send(edit state, "ADD b oak 9x9 length A").starts_with("OK b\npanel 3 ")
   expect stock_of(state) == [1, 3]
+}
+
+test "an undone CUT is still no job, and a job from before plans were saved still has its steps" {
+  var state = State.new()
+  _ = send(edit state, "ADD a oak 1200x400 length A")
+  _ = send(edit state, "CUT c oak 600x400 length")
+  expect send(edit state, "UNDO u c") == "OK u\nback 1\n"
+  expect send(edit state, "STEP s c 1") == "ERR s no_such_job\n"
+
+  _ = send(edit state, two_shelves)
+  step = send(edit state, "STEP s j 2")
+  state.plans.remove("j")
+  expect step.starts_with("OK ") and send(edit state, "STEP s j 2") == step
 }
 
 test "a blemish that was marked on a new label comes back through each UNDO" {

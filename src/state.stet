@@ -119,6 +119,11 @@ pub fn State.saved_steps(self, id: Str) -> List<Text> {
   @receipts.get(RequestId.of(id) else return [])?.steps else []
 }
 
+// An older build's job has no saved plan, and can't have been undone.
+pub fn State.is_undone(self, id: Str) -> Bool {
+  @plans.get(RequestId.of(id) else return false)?.is_undone else false
+}
+
 // The rules keep every new number at or above this, and never let it fall.
 pub spec fn State.label_due(self) -> Int { @labels_issued + 1 }
 
