@@ -47,7 +47,11 @@ In another bash:
 To back up, stop the server, copy its whole data folder to a new one, and start it again. Keep the
 copy on another disk.
 
-    cp -a data backup-monday && sync
+    mkdir backup-monday.part && cp -a data/. backup-monday.part && sync &&
+      mv -T backup-monday.part backup-monday && sync
+
+The copy only gets its name once it's whole. If that name is taken, the commands stop with an error and
+leave the earlier backup alone, so give each backup a new name.
 
 To restore:
 
@@ -55,14 +59,22 @@ To restore:
 2. Choose an N above every number that was ever handed out, including those of pieces that have since
    been cut or dropped. The server can't check this, so leave a wide margin. An N from an earlier
    restore won't do again.
-3. Move the data folder aside, so that old and new files aren't mixed, and put the copy in its place.
+3. Copy the backup, move any data folder aside, and put the copy in its place.
 4. Start the server with `--next-label N`.
 
 If no number has reached 500, that's:
 
-    mv data data-before-restore
-    cp -a backup-monday data && sync
-    DATA_THERE=1 tmp/main --listen 127.0.0.1:7400 --next-label 500
+    n=500 && mkdir data-before-$n &&
+      mkdir data.part && cp -a backup-monday/. data.part && sync &&
+      { test ! -e data || mv -T data data-before-$n; } &&
+      mv -T data.part data && sync &&
+      DATA_THERE=1 tmp/main --listen 127.0.0.1:7400 --next-label $n
+
+The folder that's moved aside is named for N, so these stop with an error if that N has been tried
+before. Choose a higher one.
+
+Both sets of commands need GNU's `mv`. After an error in either, delete any `.part` folder before you
+try again, since it's only a copy. If `data` is a link, give a restore the real folder's name.
 
 **A restored server has forgotten all that happened since the backup, including its replies, jobs
 and UNDOs.** It takes a repeat of such a request for a new one, and may offer a panel that has already
@@ -308,3 +320,4 @@ unanswered and unsaved.
   survives a crash, a power cut or a failing disk. A skip does too, and a job or an UNDO survives
   whole or not at all.
 - That a copy of the data folder can be put back, and that `--next-label` then keeps numbers unique.
+  test/backup.stet runs the commands above again and again, and makes each of them fail in turn.
