@@ -3,7 +3,7 @@ import exec
 import io
 import net
 import settings
-import ./support/terminal { ask, start_server }
+import ./support/terminal { ask, start_server, stop_server }
 
 const readme: Str = embed "../README.md"
 
@@ -17,10 +17,6 @@ fn shown_steps() -> (Text, Text) {
 }
 
 fn bash(script: Str) -> exec.Command { exec.any_command(["bash", "-c", script]) }
-
-fn stop(server: exec.Child) {
-  if exec.stop(server, :term, 20s) is not :exited(0) { panic("the server didn't stop cleanly") }
-}
 
 fn stock(socket: net.Socket) -> List<Int> {
   [1, 2, 500].filter(label => ask(socket, "SHOW s {label}", "").starts_with("OK "))
@@ -41,12 +37,12 @@ fn check_real_server(backup: Str, restore: Str, port: net.Port) {
   :ok(socket) = Udp.connect("127.0.0.1", port) else panic("no socket")
   first = start_server(port)
   _ = ask(socket, "ADD a oak 1200x400 length A", "OK ")
-  stop(first)
+  stop_server(first)
   if exec.run(bash(backup)).code() != 0 { panic("the first backup failed") }
 
   second = start_server(port)
   _ = ask(socket, "CUT c oak 600x400 length", "OK c\ntake 1 ")
-  stop(second)
+  stop_server(second)
   backed_up = if exec.run(bash(backup)).code() == 0 { 2 } else { 1 }
 
   for round in 0..3 {
@@ -57,7 +53,7 @@ fn check_real_server(backup: Str, restore: Str, port: net.Port) {
 
     if stock(socket) != [backed_up] { panic("a restore didn't give the backup's stock") }
     _ = ask(socket, "ADD b{round} ash 900x400 length A", "OK b{round}\npanel 500 ")
-    stop(server)
+    stop_server(server)
   }
 }
 

@@ -4,7 +4,7 @@ import exec
 import net
 import settings
 import tasks
-import ./support/terminal { ask, ask_all, start_server }
+import ./support/terminal { ask, ask_all, start_server, stop_server }
 
 const batch_size = 25
 
@@ -94,5 +94,5 @@ fn main() {
   _ = ask(socket, "STEP s many 40", step)
   _ = ask(socket, "UNDO v many", "OK v\nback ")
   _ = ask(socket, "UNDO w small", "OK w\nback 206\n")
-  if exec.stop(restarted, :term, 20s) is not :exited(0) { panic("the server didn't stop cleanly") }
+  stop_server(restarted)
 }

@@ -12,6 +12,10 @@ pub fn start_server(port: net.Port) -> exec.Child {
   server
 }
 
+pub fn stop_server(server: exec.Child) {
+  if exec.stop(server, :term, 20s) is not :exited(0) { panic("the server didn't stop cleanly") }
+}
+
 // Sends the requests together, and returns the replies in the order that they came.
 pub fn ask_all(socket: net.Socket, requests: [Text]) -> List<Text> {
   for request in requests {
