@@ -1,6 +1,7 @@
 // These tests run the real main on a simulated network, disk and clock.
 import io
 import random
+import sim
 import tasks
 import server/scenarios {
   checkpoint, power_loss, program_is_running, run_command, send_sigterm, set_disk_fault, start,
@@ -678,5 +679,67 @@ test "a MARK that races an UNDO is either refused, or kept on the panel" {
     blemish = if mark == "ERR m no_such_panel\n" { "" } else { "blemish 9x9@613,10\n" }
     expect undo == "OK u\nback 1\n"
     expect send("saw", "SHOW s 1") == "OK s\npanel 1 oak 900x400 length A\n{blemish}"
+  })
+}
+
+// Panel 2n + 1 is all of its material, and a CUT or a JOB swaps it for panel 2n + 2. A third of the
+// plans are undone. Returns the requests and their replies.
+fn make_plan(n: Int) -> List<(Text, Text)> {
+  part = "m{n} 600x400 length"
+  var requests: List<Text> = [
+    "ADD a{n} m{n} 900x400 length A{" 1x1@0,0".repeat(16)}",
+    if n % 2 == 0 { "JOB p{n} {part} 1" } else { "CUT p{n} {part}" },
+  ]
+
+  if n % 3 == 0 { requests.push("UNDO u{n} p{n}") }
+  requests.push("STEP s p{n} 1")
+  requests.map(request => (request, send("saw", request)))
+}
+
+// Asks again for all that was saved of a plan, and then tries to undo it.
+fn check_damaged_plan(n: Int, history: [(Text, Text)]) {
+  terminal = "saw-{n}"
+  for (request, first) in history {
+    id = request.words().get(1) else panic("no id")
+    reply = send(terminal, request)
+    expect reply == first or reply == "ERR {id} try_again\n"
+  }
+
+  was_undone = n % 3 == 0
+  undo = send(terminal, "UNDO v{n} p{n}")
+  expect undo == "ERR v{n} try_again\n"
+    or undo == if was_undone { "ERR v{n} too_late\n" } else { "OK v{n}\nback {2 * n + 1}\n" }
+
+  stock =
+    [2 * n + 1, 2 * n + 2].filter(label => send(terminal, "SHOW s {label}").starts_with("OK "))
+  expect stock == [if was_undone or undo.starts_with("OK ") { 2 * n + 1 } else { 2 * n + 2 }]
+}
+
+test "wherever the saved rows are damaged, a request gets its right reply or changes nothing" {
+  set_time_limit(120s)
+  twentieths = each(0..20)
+  with_server(() => {
+    histories = List.filled_by(24, n => make_plan(n))
+
+    // Within a day, the store moves the rows from its log to a table.
+    wait(24h, jumps: 10)
+    send_sigterm()
+    table = io.walk("data", _ => true).first_where(entry => entry.name.ends_with(".table"))
+      else panic("the store wrote no table")
+    var bytes = io.read(table.path)
+    bytes[bytes.size * twentieths / 20] ^= 1
+    io.save(table.path, bytes)
+
+    sim.allow_panics(1_000)  // A task that reads a damaged row is stopped.
+    since = checkpoint()
+    restart()
+
+    // The store reads the first rows as it opens, since its own are among them.
+    if not program_is_running() {
+      expect twentieths < 5 and since.exit_codes() == [4]
+      return
+    }
+
+    _ = tasks.map_index(histories.size, n => check_damaged_plan(n, histories[n]))
   })
 }
