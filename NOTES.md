@@ -27,6 +27,7 @@
     options. STEP never shows a step of an undone job.
 14. An UNDO is all or nothing, even through a power cut.
 15. A panel is never in stock together with a piece that was planned from it.
+16. A request that can't read its saved data is answered, and changes nothing.
 
 A restore forgets the replies, plans and skips since its backup, so rules 4, 10, 13 and 15 don't cover
 those. Rule 7 then depends on a `--next-label` above every number that was ever handed out.

@@ -119,7 +119,7 @@ The reply begins with `OK id`, or is `ERR id reason`:
 |-|-|
 | `no_fit` | No panel can give the part. |
 | `short` | Some of a job's parts can't be had. A line such as `item 2 missing 1` follows for each short item. |
-| `try_again` | It may or may not have been saved, or a saved job or plan couldn't be read. Send it again with the same id. |
+| `try_again` | It may or may not have been saved, or a saved reply or plan couldn't be read. Send it again with the same id. |
 | `id_reused` | A different request had this id. |
 | `no_such_panel` | That number isn't in stock. |
 | `no_such_job` | That id isn't an accepted JOB's. |
@@ -131,6 +131,10 @@ The reply begins with `OK id`, or is `ERR id reason`:
 | `too_many_blemishes` | A panel has 16 at most. ADD it with one rectangle around those that are close. If it's in stock, DROP it first, or a part may be cut from the blemish that was refused. |
 | `blemish_outside` | The blemish isn't wholly on the panel. |
 | `bad_arguments`, `bad_material`, `bad_size`, `bad_grain`, `bad_count`, `bad_rack`, `bad_label`, `bad_blemish` | The request is malformed. |
+
+If a data file is damaged, a request that needs the damaged part gets `try_again` every time, and changes
+nothing. The log names the file. Restore a backup from before the damage, since in the end it stops all
+changes.
 
 ## Cut lists
 
@@ -304,8 +308,8 @@ number can be issued twice, a repeat can take a second panel, and a sawn panel c
   of recursion. The rest of a job's planning isn't covered.
 
 The proofs take the store's word for how its tables work and that it saves a change, and suppose that
-memory and time don't run out. They don't rule out a panic elsewhere, which would leave that request
-unanswered and unsaved.
+memory and time don't run out. They don't rule out a panic elsewhere, after which that request
+gets `try_again`.
 
 ## What's only tested
 
@@ -319,5 +323,6 @@ unanswered and unsaved.
 - That requests are answered at all, that terminals can ask at once, and that a reply that was sent
   survives a crash, a power cut or a failing disk. A skip does too, and a job or an UNDO survives
   whole or not at all.
+- That a request whose saved reply or plan is damaged gets `try_again`, and changes nothing.
 - That a copy of the data folder can be put back, and that `--next-label` then keeps numbers unique.
   test/backup.stet runs the commands above again and again, and makes each of them fail in turn.

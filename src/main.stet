@@ -20,7 +20,8 @@ import ./talk
 // changes nothing but the next number.
 claim never uses saved_state.Database.change except [talk.save_and_answer, save_skip]
 claim never uses talk.save_and_answer except [talk.respond]
-claim never uses talk.respond except [talk.handle_datagram]
+claim never uses talk.respond except [talk.respond_or_put_off]
+claim never uses talk.respond_or_put_off except [talk.handle_datagram]
 claim never uses Udp.reply except [talk.handle_datagram]
 
 // Finds the best leftover panel for a part, and labels what the cuts leave behind.

@@ -48,12 +48,13 @@ fn handle_datagram(socket: net.Socket, shop: Shop, datagram: Datagram) {
   // Only the sender is answered, and only once.
   claim Udp.reply.calls.size <= 1
   claim before Udp.reply(_, receiver, bytes) {
-    receiver == datagram.sender and any respond(_, _) returned text { bytes == text.bytes }
+    receiver == datagram.sender
+      and any respond_or_put_off(_, _) returned text { bytes == text.bytes }
   }
 
   // What's answered is this datagram's request, for this shop.
-  claim respond.calls.size <= 1
-  claim before respond(used_shop, request) {
+  claim respond_or_put_off.calls.size <= 1
+  claim before respond_or_put_off(used_shop, request) {
     used_shop == shop and protocol.read_request(datagram.bytes) == request
   }
 
@@ -62,10 +63,24 @@ fn handle_datagram(socket: net.Socket, shop: Shop, datagram: Datagram) {
 
   request = protocol.read_request(datagram.bytes) else return
   limit = if request.has_cut_list() { cut_list_time_limit } else { time_limit }
-  reply = tasks.uncanceled(limit, () => respond(shop, request))
+  reply = tasks.uncanceled(limit, () => respond_or_put_off(shop, request))
 
   // If this is lost, the terminal asks again.
   _ = tasks.uncanceled(1s, () => Udp.reply(socket, datagram.sender, reply))
+}
+
+// A change that reads a damaged row doesn't fail. It stops its whole task, and saves nothing. So
+// the request gets a task of its own, and is answered whatever stops that.
+fn respond_or_put_off(shop: Shop, request: Request) -> Text {
+  claim respond.calls.size <= 1
+  claim before respond(used_shop, asked) { used_shop == shop and asked == request }
+  claim result == replies.refusal(request.id, "try_again")
+    or any respond(_, _) returned reply { reply == result }
+
+  tasks.isolated(() => respond(shop, request)) catch stop {
+    Log.line("can't finish a request: {stop}")
+    replies.refusal(request.id, "try_again")
+  }
 }
 
 fn respond(shop: Shop, request: Request) -> Text {

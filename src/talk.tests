@@ -13,10 +13,9 @@ test "a job that can't be read isn't said not to exist" {
   }
 }
 
-// The request has a task of its own, as it does in `serve`.
 fn reply_to(line: Str) -> Text {
   request = protocol.read_request(line) else panic("it isn't a request")
-  tasks.isolated(() => respond(Shop { blade: 3, min_side: 100 }, request))
+  respond_or_put_off(Shop { blade: 3, min_side: 100 }, request)
 }
 
 test "a plan that can't be read isn't said not to exist, and the UNDO's id isn't used up" {
