@@ -1,9 +1,7 @@
 # Notes
 
 ## Open questions about the spec
-- What should an UNDO do if one of the plan's new labels has been MARKed since? The ticket doesn't
-  say, and by rule 3 the blemish can't just leave with the label. So it's recorded on the panel that
-  comes back, where it lies on that panel. If that would make more than 16, the UNDO gets `too_late`.
+None.
 
 ## Rules that must always hold
 1. The part, the remainders, the scrap and the saw cuts add up exactly to the panel that was cut.
