@@ -93,7 +93,7 @@ pub fn plan(shop: Shop, stock: Stock, items: CutList) -> List<Step> {
   // The ways share these, so that no panel is measured twice.
   var candidates = shortlist.candidates(stock)
   usual = plan_in_turn(shop, stock, edit candidates, items)
-  if items.all(item => item.part.grain is not none) { return usual }
+  if not items.any(item => item.part.can_turn()) { return usual }
 
   // A part that's turned to suit itself alone can leave no room for the others.
   along = plan_in_turn(shop, stock, edit candidates, laid_along(items, :length))
@@ -104,16 +104,8 @@ pub fn plan(shop: Shop, stock: Stock, items: CutList) -> List<Step> {
   whole.min_by(steps => loss(shop, steps)) else usual
 }
 
-// The same list, but each part that needs no grain has its longer side along that side of its
-// panel.
 fn laid_along(items: CutList, side: Grain) -> CutList {
-  items.map(item => {
-    if item.part.grain is none {
-      Item { ..item, part: Part { ..item.part, long_side: side } }
-    } else {
-      item
-    }
-  })
+  items.map(item => Item { ..item, part: item.part.laid_along(side) })
 }
 
 // The worth of the panels that the steps fetch, less that of the offcuts that will get labels.

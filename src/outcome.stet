@@ -114,6 +114,21 @@ fn LabeledJob.saved(self) -> SavedPlan {
 
   var remainders = List<Remainder>()
   for index, piece in @job.leftovers {
+    invariant every remainder in remainders {
+      any i in 0..index {
+        @new_labels[i] == remainder.label and any fetched in taken {
+          fetched.label == remainder.origin
+            and fetched.panel.has_piece_at(remainder.place, @job.leftovers[i].panel)
+        }
+      }
+    }
+
+    invariant every i in 0..index {
+      if @new_labels[i] is some(done) {
+        any remainder in remainders { remainder.label == done }
+      }
+    }
+
     label = @new_labels[index] else continue
     (origin, place) = @job.locate(piece.source)
     remainders.push(Remainder { label, origin, place })

@@ -33,6 +33,17 @@ spec fn side_of(size: Dimensions, side: Grain) -> Int {
   if side is :length { size.length } else { size.width }
 }
 
+pub fn Part.can_turn(self) -> Bool { @grain is none and @long_side is none }
+
+// The same part, with its longer side along that side of its panel if it may lie either way.
+pub fn Part.laid_along(self, side: Grain) -> Part {
+  claim every panel: Panel, spot: Rect {
+    if gives(panel, spot, result) { gives(panel, spot, self) }
+  }
+
+  if @can_turn() { Part { ..self, long_side: side } } else { self }
+}
+
 // The ways that the part may lie on this panel, whether or not there's room.
 pub fn Part.footprints(self, panel: Panel) -> List<Dimensions> {
   claim every size: Dimensions {

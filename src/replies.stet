@@ -114,6 +114,9 @@ fn job_areas(job: Job, new_labels: [Label?]) -> Areas {
     invariant total.panel - total.part - total.kerf
       == job.steps[..done].sum(earlier => earlier.offcut_area())
         - job.steps[..done].sum(earlier => earlier.held_area())
+    invariant total.part == job.steps[..done].sum(earlier => earlier.plan.layout.rest.area())
+    invariant total.kerf
+      == job.steps[..done].sum(earlier => earlier.plan.layout.cuts.sum(cut => cut.kerf.area()))
     invariant 0 <= total.panel <= done * max_area
       and 0 <= total.part <= done * max_area
       and 0 <= total.kerf <= done * max_area
@@ -124,18 +127,25 @@ fn job_areas(job: Job, new_labels: [Label?]) -> Areas {
     total.kerf += areas.kerf
   }
 
+  var kept = 0, scrap = 0
   for index, piece in job.leftovers {
+    invariant kept >= 0
+      and scrap >= 0
+      and kept + scrap == job.leftovers[..index].sum(earlier => earlier.panel.area())
+
     area = piece.panel.area()
-    if new_labels[index] is none { total.scrap += area } else { total.kept += area }
+    if new_labels[index] is none { scrap += area } else { kept += area }
   }
 
-  total
+  Areas { ..total, kept, scrap }
 }
 
 fn step_areas(step: Step) -> Areas {
   claim result.panel == step.plan.panel.area()
   claim result.part + result.kerf + step.offcut_area() == result.panel
-  claim result.part >= 0 and result.kerf >= 0
+  claim result.part == step.plan.layout.rest.area()
+  claim result.kerf == step.plan.layout.cuts.sum(cut => cut.kerf.area())
+  claim 0 <= result.part <= max_area and 0 <= result.kerf <= max_area
 
   areas_of(step.plan.layout, step.offcuts)
 }
