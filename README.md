@@ -217,7 +217,7 @@ each has 8, or 2,500 if each has 4. With an awkward pattern of 16, it can be aft
 order goes by whole area, so a search that settles may not have reached a large ruined sheet.
 
 A job's parts share about the effort of one CUT, so they settle sooner. Each of forty gets through
-about a fortieth as many blemished panels, and may not reach a large remainder of the job's own. It
+about a fortieth as many blemished panels, and may not reach a large offcut of the job's own. It
 never settles without a plan. Forty parts on a full stock usually take about a second. The slowest
 that we found took 4.5 seconds, with 16 blemishes on every panel and one part that none could give.
 A list that's planned three ways can take three times as long, and the slowest that we found took 7.5
@@ -243,8 +243,8 @@ number can be issued twice, a repeat can take a second panel, and a sawn panel c
 - A piece's worth is its sound area times the area of its largest clear rectangle. Damaged area never
   adds to it, and marking the same damage again leaves it as it was. That the search then compares the
   right worths is only tested.
-- An offcut is kept if and only if it has a clear square of `--min-side`. It has its panel's
-  material, grain and rack, and just the blemishes that were on that part of the panel.
+- A CUT's offcut is kept if and only if it has a clear square of `--min-side`. Any offcut has its
+  panel's material, grain and rack, and just the blemishes that were on that part of the panel.
 
 **The stock**
 - A CUT takes out its panel, and puts in each kept offcut under a new number of its own. ADD, MARK,
@@ -261,13 +261,16 @@ number can be issued twice, a repeat can take a second panel, and a sawn panel c
 
 **A job**
 - An accepted job has one step for each part on its list, and no others. Each is a plan as above, for
-  a panel that was in stock or an offcut that an earlier step kept.
-- No piece is cut twice. A kept offcut is either held for the one later step that cuts it, or put in
-  stock under a new number of its own. The fetched panels are taken out, and no other is touched.
+  a panel that was in stock or an offcut of an earlier step.
+- No piece is cut twice. An offcut of any size is held if a later step cuts it. Any other is put in
+  stock under a new number of its own if it has a clear square of `--min-side`, and else gets no
+  number. The fetched panels are taken out, and no other is touched.
 - The totals for its `area` line count what they name, and add up exactly to the panels fetched.
-- A job that's refused uses no panel or number. A part is only missing if no piece that was left at
-  its turn could give it, however soon the search settles. A job only gets `full` if there's a way to
-  cut its whole list that would leave over 10,000 panels, though another way might not.
+- A job that's refused uses no panel or number. A part is only missing if no stock panel or offcut
+  that was left at its turn could give it, however small the offcut, and however soon the search
+  settles. A job only gets `full` if there's a way to cut its whole list that would leave over 10,000
+  panels, though another way might not.
+- All of that holds whichever of the three ways is taken. That it's the best of them is only tested.
 - Its steps are saved in the same change as its reply and the stock, and no change alters them. A
   STEP of an undone job gets `undone`, and any other's reply is written from those steps alone.
   Fetching them from the store is only tested.
@@ -308,8 +311,8 @@ number can be issued twice, a repeat can take a second panel, and a sawn panel c
   of recursion. The rest of a job's planning isn't covered.
 
 The proofs take the store's word for how its tables work and that it saves a change, and suppose that
-memory and time don't run out. They don't rule out a panic elsewhere, after which that request
-gets `try_again`.
+memory and time don't run out. They don't rule out a panic elsewhere, or a saved row that can't be
+read. Any request may then get `try_again` in place of the reply that's described above.
 
 ## What's only tested
 
@@ -317,7 +320,8 @@ gets `try_again`.
 - The text of each reply. A slow model follows the replies to random mixes of commands.
 - Which plan is best, and how ties are settled, against that model.
 - That a job's parts get the plans that CUTs would, and the order of its steps and new numbers. The
-  model has a twin shop cut the parts one by one.
+  model has a twin shop cut the parts one by one, in each of the three ways.
+- That a list with `any` items does no worse than it would with all of those parts laid one way.
 - How far a search gets before it settles, that a full stock is searched in time, and that each reply
   fits in one datagram.
 - That requests are answered at all, that terminals can ask at once, and that a reply that was sent
