@@ -220,7 +220,7 @@ A job's parts share about the effort of one CUT, so they settle sooner. Each of 
 about a fortieth as many blemished panels, and may not reach a large offcut of the job's own. It
 never settles without a plan. Forty parts on a full stock usually take about a second. The slowest
 that we found took 4.5 seconds, with 16 blemishes on every panel and one part that none could give.
-A list that's planned three ways can take three times as long, and the slowest that we found took 7.5
+A list that's planned three ways can take three times as long, and the slowest that we found took 8
 seconds. Other requests wait meanwhile, and each copy of a TRY searches afresh, so wait a few seconds
 before you send one again.
 
