@@ -1,17 +1,10 @@
+import ./fixtures { oak, send }
 import ./undo
 
-const shop = Shop { blade: 3, min_side: 100 }
-
-// Handles a request as talk.stet does, but without a disk.
-fn send(edit state: State, line: Str) -> Text {
-  request = protocol.read_request(line) else panic("it isn't a request")
-  action = request.action() catch _ { panic("it's malformed") }
-  match action {
-    :show(label) => show(state, request.id, label)
-    :preview(items) => preview(state, shop, request.id, items)
-    :step(job_id, number) => read_step(state, request.id, job_id, number)
-    :command(command) => answer_once(edit state, shop, request.id, request.text(), command)
-  }
+// Adds copies of the panel in ash, until the stock has its 10,000.
+fn fill_with_ash(edit state: State, like: Panel) {
+  filler = Panel { ..like, material: "ash" }
+  for _ in state.panels.size()..10_000 { _ = state.add_panel(filler) }
 }
 
 test "a panel can be marked and moved" {
@@ -98,10 +91,7 @@ test "a part isn't cut from the wrong material or against its grain" {
 test "a full stock refuses whatever would add to it" {
   var state = State.new()
   _ = send(edit state, "ADD a oak 900x900 width B")
-  filler = state.panel(Label(1))
-  for _ in 1..10_000 {
-    _ = state.add_panel(panel.Panel { ..filler, material: "ash" })
-  }
+  fill_with_ash(edit state, oak(900, 900, grain: :width))
 
   expect send(edit state, "ADD b oak 900x900 width B") == "ERR b full\n"
   expect send(edit state, "CUT c oak 400x400 any") == "ERR c full\n"
@@ -285,10 +275,7 @@ test "acrylic parts are laid along a sheet's length or its width, however they'r
 test "a job only gets full for what it leaves at its end, and only if it isn't short" {
   var state = State.new()
   _ = send(edit state, "ADD a oak 803x803 length A")
-  filler = state.panel(Label(1))
-  for _ in 1..10_000 {
-    _ = state.add_panel(panel.Panel { ..filler, material: "ash" })
-  }
+  fill_with_ash(edit state, oak(803, 803))
 
   expect send(edit state, "JOB i oak 400x400 length 1 elm 9x9 any 1")
     == "ERR i short\nitem 2 missing 1\n"
@@ -308,9 +295,7 @@ test "a job gets full if its best way would overfill the stock, though another w
   _ = send(edit state, "ADD a oak 1200x600 length A")
   expect send(edit state, "TRY t oak 500x200 any 2").starts_with("OK t\nsteps 2 labels 2\n")
 
-  filler = panel.Panel { ..state.panel(Label(1)), material: "ash" }
-  for _ in 1..10_000 { _ = state.add_panel(filler) }
-
+  fill_with_ash(edit state, oak(1200, 600))
   expect send(edit state, "JOB j oak 500x200 any 2") == "ERR j full\n"
   expect send(edit state, "JOB k oak 500x200 width 2").starts_with("OK k\nsteps 2 labels 1\n")
 }
@@ -420,9 +405,8 @@ test "a plan that made no label is undone just once" {
 test "an UNDO only gets full if it would add to a full stock, and isn't too late" {
   var state = State.new()
   _ = send(edit state, "ADD a oak 400x400 length A")
-  filler = panel.Panel { ..state.panel(Label(1)), material: "ash" }
   _ = send(edit state, "CUT c oak 400x400 length")
-  for _ in 0..10_000 { _ = state.add_panel(filler) }
+  fill_with_ash(edit state, oak(400, 400))
 
   expect send(edit state, "UNDO u c") == "ERR u full\n"
   _ = send(edit state, "DROP d 2")

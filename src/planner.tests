@@ -1,27 +1,12 @@
+import ./fixtures { oak, rect, usual_shop }
 import ./geometry { Dimensions, Offset }
-
-const shop = Shop { blade: 3, min_side: 100 }
-
-fn rect(length: Length, width: Length, x: Offset, y: Offset) -> Rect {
-  Dimensions { length, width }.at(x, y) else panic("it's too large")
-}
-
-fn oak(length: Length, width: Length, blemishes: List<Rect> = []) -> Panel {
-  Panel {
-    material: "oak",
-    size: Dimensions { length, width },
-    grain: :length,
-    rack: "A",
-    blemishes,
-  }
-}
 
 const shelf = Part { material: "oak", size: Dimensions { length: 600, width: 400 }, grain: :length }
 
-fn chosen(panels: [Panel]) -> Size? { shop.choose(panels, shelf)?.0 }
+fn chosen(panels: [Panel]) -> Size? { usual_shop.choose(panels, shelf)?.0 }
 
 fn layout_on(panel: Panel, part: Part = shelf) -> Layout {
-  (_, plan) = shop.choose([panel], part) else panic("it doesn't fit")
+  (_, plan) = usual_shop.choose([panel], part) else panic("it doesn't fit")
   plan.layout
 }
 
@@ -48,7 +33,7 @@ test "of two like panels the first is used, unless the other is blemished" {
 test "a knotty strip is used before a clean one, though its largest clear rectangle is narrow" {
   block = Part { ..shelf, size: Dimensions { length: 100, width: 150 } }
   strips = [oak(2400, 150), oak(2400, 150, [rect(40, 40, 1200, 95)])]
-  expect shop.choose(strips, block)?.0 == 1
+  expect usual_shop.choose(strips, block)?.0 == 1
 }
 
 test "there's no plan if every panel is too small, too blemished or has the wrong grain" {
@@ -78,14 +63,14 @@ test "a part that needs no grain is turned if that saves material" {
 }
 
 test "a remainder is kept only if it has a clear square of the least size" {
-  expect shop.keeps(oak(100, 100)) and not shop.keeps(oak(2000, 99))
-  expect shop.keeps(oak(200, 100, [rect(1, 1, 99, 50)]))
-  expect not shop.keeps(oak(200, 100, [rect(2, 1, 99, 50)]))
+  expect usual_shop.keeps(oak(100, 100)) and not usual_shop.keeps(oak(2000, 99))
+  expect usual_shop.keeps(oak(200, 100, [rect(1, 1, 99, 50)]))
+  expect not usual_shop.keeps(oak(200, 100, [rect(2, 1, 99, 50)]))
 }
 
 test "a search that runs out of effort settles for the smallest panel that fits" {
   panels = [oak(900, 400), oak(500, 500), oak(699, 499), oak(650, 450, [rect(9, 9, 300, 200)])]
-  expect shop.choose(panels, shelf, effort_limit: 0)?.0 == 2
+  expect usual_shop.choose(panels, shelf, effort_limit: 0)?.0 == 2
   expect chosen(panels) == 0
 }
 
@@ -96,5 +81,5 @@ test "the usual effort finds the best panel behind a hundred that have sixteen k
 
   // This is the largest, so it's searched last, and the block is all that it's good for.
   ruined = oak(1300, 800, [rect(1290, 800, 10, 0), rect(10, 790, 0, 10)])
-  expect shop.choose(List.filled(100, oak(1200, 800, knots)) + [ruined], block)?.0 == 100
+  expect usual_shop.choose(List.filled(100, oak(1200, 800, knots)) + [ruined], block)?.0 == 100
 }

@@ -1,4 +1,4 @@
-fn request_in(line: Str) -> Request { read_request(line) else panic("it isn't a request") }
+import ./fixtures { request_in }
 
 fn mistake_in(line: Str) -> Mistake? {
   _ = request_in(line).action() catch Mistake(mistake) { return mistake }

@@ -2,8 +2,8 @@
 // best plan by trying every position. It shares no geometry with the server.
 import random
 import ./commands
+import ./fixtures
 import ./planner { Shop }
-import ./protocol
 import ./state { State }
 import ./panel
 
@@ -198,15 +198,7 @@ type Sawyer {
 }
 
 fn ask(edit server: State, line: Str) -> Text {
-  request = protocol.read_request(line) else panic("not a request")
-  shop = Shop { blade, min_side }
-  match request.action() catch _ { panic("malformed") } {
-    :command(command) =>
-      commands.answer_once(edit server, shop, request.id, request.text(), command)
-    :show(label) => commands.show(server, request.id, label)
-    :step(job_id, number) => commands.read_step(server, request.id, job_id, number)
-    :preview(items) => commands.preview(server, shop, request.id, items)
-  }
+  fixtures.send(edit server, line, Shop { blade, min_side })
 }
 
 // Sends every request twice, as if the first reply had been lost. Returns it without its id.

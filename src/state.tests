@@ -1,18 +1,11 @@
 // These tests break each rule in `State.rules` on purpose, which the commands never do.
-import ./geometry { Dimensions, Rect }
+import ./fixtures { oak }
+import ./geometry { Rect }
 import ./undo { Remainder }
 
 const knot = Rect { left: 1, bottom: 1, right: 3, top: 3 }
 
-fn sample() -> Panel {
-  Panel {
-    material: "oak",
-    size: Dimensions { length: 9, width: 8 },
-    grain: :length,
-    rack: "A",
-    blemishes: [knot],
-  }
-}
+fn sample() -> Panel { oak(9, 8, [knot]) }
 
 fn plan_taking(number: Int, remainders: [Remainder] = []) -> SavedPlan {
   SavedPlan { taken: [Taken { label: Label(number), panel: sample() }], remainders }

@@ -1,11 +1,11 @@
 import ./clear_areas
+import ./fixtures { oak }
 import ./geometry { Dimensions }
-import ./panel { Panel }
 
 const size = Dimensions { length: 100, width: 100 }
 
 fn square_with(blemishes: List<Rect>) -> Surface {
-  Surface(clear_areas.of(Panel { material: "oak", size, grain: none, rack: "A", blemishes }))
+  Surface(clear_areas.of(oak(size.length, size.width, blemishes)))
 }
 
 expect square_with([]).sound_area(size.outline()) == 10_000

@@ -1,8 +1,11 @@
 import system { FakeDisk }
 import server/saved_state
 import server/saved_state_disk
+import ./fixtures { request_in, usual_shop }
 
 with Fs, Disk, FileInfo, FileControl = FakeDisk.new()
+
+fn reply_to(line: Str) -> Text { respond_or_put_off(usual_shop, request_in(line)) }
 
 test "a job that can't be read isn't said not to exist" {
   var opened = saved_state_disk.open_in(database, "data")
@@ -11,11 +14,6 @@ test "a job that can't be read isn't said not to exist" {
     expect read_step("s", "unreadable", 1) == "ERR s try_again\n"
     expect read_step("s", "other", 1) == "ERR s no_such_job\n"
   }
-}
-
-fn reply_to(line: Str) -> Text {
-  request = protocol.read_request(line) else panic("it isn't a request")
-  respond_or_put_off(Shop { blade: 3, min_side: 100 }, request)
 }
 
 test "a plan that can't be read isn't said not to exist, and the UNDO's id isn't used up" {

@@ -1,4 +1,5 @@
-import ./geometry { Dimensions, Offset }
+import ./fixtures { oak }
+import ./geometry { Offset }
 
 fn spot(x: Offset, y: Offset) -> Rect { Rect { left: x, bottom: y, right: x + 20, top: y + 20 } }
 
@@ -7,10 +8,7 @@ const old_knot = spot(390, 200)
 
 const offcut = Rect { left: 400, bottom: 100, right: 1200, top: 400 }
 
-fn sheet(blemishes: [Rect] = [old_knot]) -> Panel {
-  size = Dimensions { length: 1200, width: 400 }
-  Panel { material: "oak", size, grain: :length, rack: "A", blemishes }
-}
+fn sheet(blemishes: [Rect] = [old_knot]) -> Panel { oak(1200, 400, blemishes) }
 
 // It took panels 2 and 1, and made label 3 from panel 1.
 fn sample_plan() -> SavedPlan {
