@@ -1,5 +1,6 @@
-// Runs the built server on real sockets, with a full stock of the panels that are slowest to
-// search.
+// Checks that the built server answers its largest requests in time and in one datagram, with a
+// full stock of the panels that are slowest to search, and that it remembers them after it's
+// killed.
 import exec
 import net
 import settings
@@ -7,6 +8,10 @@ import tasks
 import ./support/terminal { ask, ask_all, start_server, stop_server }
 
 const batch_size = 25
+
+// Before the hard panels are added, `check_longest_reply` uses the numbers for a panel and its four
+// remainders, and `check_largest_undo` those for forty such panels.
+const first_hard_panel = (1 + 4) + 40 * (1 + 4) + 1
 
 // The longest names, and a part in the middle of the largest panel, which leaves four remainders.
 fn check_longest_reply(socket: net.Socket) {
@@ -82,17 +87,19 @@ fn main() {
   check_largest_undo(socket)
   add_hard_panels(socket, 9_975)
   _ = ask(socket, "CUT large oak 9000x9000 any", "ERR large no_fit\n")
-  plan = ask(socket, "CUT small oak 100x90 any", "OK small\ntake 206 ")
+
+  // The hard panels are all alike, so the one with the lowest number is cut.
+  plan = ask(socket, "CUT small oak 100x90 any", "OK small\ntake {first_hard_panel} ")
   check_hard_jobs(socket, server)
   step = ask(socket, "STEP s many 40", "OK s\nstep 40 of 40 ")
 
   _ = exec.stop(server, :kill, 10s)
   restarted = start_server(port)
   _ = ask(socket, "CUT small oak 100x90 any", plan)
-  _ = ask(socket, "SHOW s 206", "ERR s no_such_panel\n")
-  _ = ask(socket, "SHOW s 207", "OK s\n")
+  _ = ask(socket, "SHOW s {first_hard_panel}", "ERR s no_such_panel\n")
+  _ = ask(socket, "SHOW s {first_hard_panel + 1}", "OK s\n")
   _ = ask(socket, "STEP s many 40", step)
   _ = ask(socket, "UNDO v many", "OK v\nback ")
-  _ = ask(socket, "UNDO w small", "OK w\nback 206\n")
+  _ = ask(socket, "UNDO w small", "OK w\nback {first_hard_panel}\n")
   stop_server(restarted)
 }
