@@ -80,6 +80,16 @@ test "a cut that only shaves an edge leaves no piece" {
     """
 }
 
+test "a panel that's too small to have been kept is cut like any other, and comes back whole" {
+  var state = State.new()
+  _ = send(edit state, "ADD a oak 90x90 length A")
+  plan = send(edit state, "CUT c oak 40x90 length")
+  expect plan.starts_with("OK c\ntake 1 ")
+  expect plan.ends_with("\nscrap 47x90@43,0\narea 8100 part 3600 keep 0 scrap 4230 kerf 270\n")
+  expect send(edit state, "UNDO u c") == "OK u\nback 1\n"
+  expect send(edit state, "SHOW s 1") == "OK s\npanel 1 oak 90x90 length A\n"
+}
+
 test "a part isn't cut from the wrong material or against its grain" {
   var state = State.new()
   _ = send(edit state, "ADD a oak 900x500 width B")
@@ -243,6 +253,18 @@ test "a narrow strip that no later step cuts is scrap" {
   expect send(edit state, "CUT c oak 1000x90 length") == "ERR c no_fit\n"
 }
 
+test "a narrow strip keeps its blemish while it's held, and never uses a number" {
+  var state = State.new()
+  _ = send(edit state, "ADD a oak 1000x190 length A 20x20@490,130")
+  expect send(edit state, "TRY t oak 1000x90 length 2") == "ERR t short\nitem 1 missing 1\n"
+  expect send(edit state, "JOB j oak 1000x90 length 1 oak 400x90 length 2")
+    == "OK j\nsteps 3 labels 0\nfetch 1\narea 190000 part 162000 keep 0 scrap 22018 kerf 5982\n"
+  expect send(edit state, "UNDO u j") == "OK u\nback 1\n"
+  expect send(edit state, "SHOW s 1")
+    == "OK s\npanel 1 oak 1000x190 length A\nblemish 20x20@490,130\n"
+  expect send(edit state, "ADD b oak 9x9 length A").starts_with("OK b\npanel 2 ")
+}
+
 test "small parts come from a small panel's strips, and leave the sheet whole" {
   var state = State.new()
   _ = send(edit state, "ADD a oak 2440x1220 length A")
@@ -262,6 +284,15 @@ test "a list that no way can give is short by what the usual way misses" {
   var state = State.new()
   _ = send(edit state, "ADD a oak 2440x1220 length A")
   expect send(edit state, "TRY t oak 800x600 any 7") == "ERR t short\nitem 1 missing 3\n"
+}
+
+test "no way turns a part that needs its grain" {
+  var state = State.new()
+  _ = send(edit state, "ADD a oak 2440x1220 length A")
+  expect send(edit state, "TRY t oak 800x600 any 5 oak 600x800 width 1")
+    == "OK t\nsteps 6 labels 0\nfetch 1\narea 2976800 part 2880000 keep 0 scrap 71327 kerf 25473\n"
+  expect send(edit state, "TRY t oak 800x600 any 5 oak 800x600 width 1")
+    == "ERR t short\nitem 1 missing 1\nitem 2 missing 1\n"
 }
 
 test "acrylic parts are laid along a sheet's length or its width, however they're written" {

@@ -16,10 +16,39 @@ test "a malformed request is told why, and anything else gets no reply" {
   })
 }
 
+test "a request may have 1,400 bytes, and a number may have leading zeros" {
+  with_server(() => {
+    _ = send("office", "ADD a oak 1200x400 length A")
+    shown = "OK s\npanel 1 oak 1200x400 length A\n"
+    expect send("saw", "SHOW s 1".pad_end(1_400)) == shown
+    expect send("saw", "SHOW s 1".pad_end(1_401)) == ""
+    expect send("saw", "SHOW s 001") == shown
+    expect send("saw", "SHOW s 0") == "ERR s no_such_panel\n"
+  })
+}
+
 test "a malformed request doesn't use up its id" {
   with_server(() => {
     expect send("saw", "ADD a oak 5x0 none B") == "ERR a bad_size\n"
     expect send("saw", "ADD a oak 5x5 none B") == "OK a\npanel 1 oak 5x5 none B\n"
+  })
+}
+
+test "a blemish that's refused uses up a MARK's id, but not an ADD's" {
+  with_server(() => {
+    expect send("saw", "ADD b oak 900x600 length A 30x20@871,580") == "ERR b blemish_outside\n"
+    expect send("saw", "ADD b oak 900x600 length A") == "OK b\npanel 1 oak 900x600 length A\n"
+    expect send("saw", "MARK m 1 30x20@871,580") == "ERR m blemish_outside\n"
+    expect send("saw", "MARK m 1 30x20@870,580") == "ERR m id_reused\n"
+  })
+}
+
+test "a repeat may change the case of its verb, but not of its arguments" {
+  with_server(() => {
+    added = "OK b\npanel 1 oak 1200x400 length A\n"
+    expect send("saw", "ADD b OAK 1200X400 LENGTH A") == added
+    expect send("saw", "add b OAK 1200X400 LENGTH A") == added
+    expect send("saw", "ADD b oak 1200X400 LENGTH A") == "ERR b id_reused\n"
   })
 }
 

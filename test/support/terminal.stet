@@ -3,9 +3,14 @@ import exec
 import net
 import tasks
 
-pub fn start_server(port: net.Port) -> exec.Child {
+pub fn server_command(port: net.Port, options: List<Text> = []) -> exec.Command {
   program = Env.get("PROGRAM") else panic("PROGRAM isn't set")
-  command = exec.any_program(program, ["--listen", "127.0.0.1:{port}"])
+  listen: List<Text> = ["--listen", "127.0.0.1:{port}"]
+  exec.any_program(program, listen + options)
+}
+
+pub fn start_server(port: net.Port) -> exec.Child {
+  command = server_command(port)
   :started(server) = exec.start(command, exec.Start { output: :pipe, error: :inherit })
     else panic("the server didn't start")
   if Exec.stream(server, :output)?.next() is none { panic("the server didn't start") }
