@@ -6,17 +6,18 @@ import ./panel { BlemishError, Label, Panel }
 import ./part { Part }
 import ./planner { Shop }
 import ./protocol { Command, RequestId }
+import ./refusals { Refusal }
 import ./replies
-import ./state { Receipt, Refusal, State }
+import ./state { Receipt, State }
 
 pub fn show(state: State, id: RequestId, label: Label) -> Text {
   claim if state.panels.row(label) is some(stocked) {
     result == replies.ok(id, replies.panel_lines(label, stocked))
   } else {
-    result == replies.refusal(id, Refusal.no_such_panel.name)
+    result == replies.refusal(id, :no_such_panel)
   }
 
-  panel = state.panel(label) catch refusal { return replies.refusal(id, refusal.name) }
+  panel = state.panel(label) catch reason { return replies.refusal(id, reason) }
   replies.ok(id, replies.panel_lines(label, panel))
 }
 
@@ -35,7 +36,7 @@ pub fn preview(state: State, shop: Shop, id: RequestId, items: CutList) -> Text 
 }
 
 // `number` counts from 1.
-pub fn read_step(state: State, id: RequestId, job_id: Str, number: Size) -> Text {
+pub fn show_step(state: State, id: RequestId, job_id: Str, number: Size) -> Text {
   // The reply depends on nothing but the job's receipt, which never changes, and whether the job
   // has been undone.
   claim if RequestId.of(job_id) is some(key)
@@ -43,20 +44,20 @@ pub fn read_step(state: State, id: RequestId, job_id: Str, number: Size) -> Text
       and receipt.steps.size > 0 {
     result
       == if state.plans.row(key) is some(plan) and plan.is_undone {
-        replies.refusal(id, "undone")
+        replies.refusal(id, :undone)
       } else if 1 <= number <= receipt.steps.size {
         replies.ok(id, receipt.steps[number - 1])
       } else {
-        replies.refusal(id, "no_such_step")
+        replies.refusal(id, :no_such_step)
       }
   } else {
-    result == replies.refusal(id, "no_such_job")
+    result == replies.refusal(id, :no_such_job)
   }
 
   steps = state.saved_steps(job_id)
-  if steps.is_empty() { return replies.refusal(id, "no_such_job") }
-  if state.is_undone(job_id) { return replies.refusal(id, "undone") }
-  replies.ok(id, steps.get(number - 1) else return replies.refusal(id, "no_such_step"))
+  if steps.is_empty() { return replies.refusal(id, :no_such_job) }
+  if state.is_undone(job_id) { return replies.refusal(id, :undone) }
+  replies.ok(id, steps.get(number - 1) else return replies.refusal(id, :no_such_step))
 }
 
 // Returns the reply. `request` is the text that `command` was read from.
@@ -76,7 +77,7 @@ pub fn answer_once(
   claim if earlier is some(receipt) {
     identical(state, old state)
       and result
-        == if receipt.request == request { receipt.reply } else { replies.refusal(id, "id_reused") }
+        == if receipt.request == request { receipt.reply } else { replies.refusal(id, :id_reused) }
   }
 
   // Any other leaves a receipt for just what it was told.
@@ -106,7 +107,7 @@ pub fn answer_once(
   claim state.panels.size() <= max((old state.panels).size(), 10_000)
 
   if state.receipts.get(id) is some(receipt) {
-    return if receipt.request == request { receipt.reply } else { replies.refusal(id, "id_reused") }
+    return if receipt.request == request { receipt.reply } else { replies.refusal(id, :id_reused) }
   }
 
   outcome = carry_out(edit state, shop, command)
@@ -127,7 +128,7 @@ spec fn saves_plans(
 ) -> Bool {
   match outcome {
     :planned(_) | :accepted(_) => after.has_planned(id, before)
-    :undone(_) => command is :undo(plan_id)
+    :taken_back(_) => command is :undo(plan_id)
       and RequestId.of(plan_id) is some(key)
       and after.has_undone(key, before)
     else => identical(after.plans, before.plans) and after.has_only_new_numbers(before)
@@ -138,7 +139,7 @@ fn carry_out(edit state: State, shop: Shop, command: Command) -> Outcome {
   claim result.is_right(command, shop, old state.plans, old state.panels, state.panels)
   claim if result is :short(_) | :refused(_) { identical(state, old state) }
   claim state.panels.size() <= max((old state.panels).size(), 10_000)
-  claim if result is :undone(_) {
+  claim if result is :taken_back(_) {
     command is :undo(plan_id)
       and RequestId.of(plan_id) is some(key)
       and state.has_undone(key, old state)
@@ -168,7 +169,7 @@ fn run(edit state: State, shop: Shop, command: Command) -> Outcome fails Refusal
       state.remove_panel(label)
       :dropped
     }
-    :undo(plan_id) => :undone(state.take_back(plan_id))
+    :undo(plan_id) => :taken_back(state.take_back(plan_id))
   }
 }
 

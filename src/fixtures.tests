@@ -33,7 +33,7 @@ pub fn send(edit state: State, line: Str, shop: Shop = usual_shop) -> Text {
   match action {
     :show(label) => commands.show(state, request.id, label)
     :preview(items) => commands.preview(state, shop, request.id, items)
-    :step(job_id, number) => commands.read_step(state, request.id, job_id, number)
+    :step(job_id, number) => commands.show_step(state, request.id, job_id, number)
     :command(command) => commands.answer_once(edit state, shop, request.id, request.text(), command)
   }
 }

@@ -7,7 +7,8 @@ import ./panel { BlemishError, Label, Panel, Stock }
 import ./part { gives, Part }
 import ./planner { Plan, Shop }
 import ./protocol { Command, RequestId }
-import ./state { Refusal, undo_may_be_refused }
+import ./refusals { Refusal }
+import ./state { undo_may_be_refused }
 import ./undo { Plans, Remainder, SavedPlan, Taken }
 
 // `label` is the panel to cut, and `new_labels` has an item for each of the plan's cuts, which is
@@ -56,7 +57,7 @@ pub type Outcome =
   | short(List<Int>)       // This is how many parts each item of a cut list is missing.
   | stocked(Label, Panel)  // This is the panel as an ADD, a MARK or a MOVE left it.
   | dropped
-  | undone(List<Label>)  // These are the panels that are back in stock.
+  | taken_back(List<Label>)  // These are the panels that are back in stock.
   | refused(Refusal)
   | not_marked(BlemishError)
 
@@ -161,7 +162,7 @@ pub spec fn Outcome.is_right(
       and before.row(label) is not none
       and after.row(label) is none
       and after.differs_only_at(before, label)
-    :undone(labels) => command is :undo(plan_id)
+    :taken_back(labels) => command is :undo(plan_id)
       and RequestId.of(plan_id) is some(id)
       and plans.row(id) is some(plan)
       and plan.is_taken_back(before, after)

@@ -3,16 +3,22 @@ import ./cut_list { max_parts }
 import ./geometry { Dimensions, Rect }
 import ./jobs { Job, Step }
 import ./outcome { LabeledJob, LabeledPlan, Outcome, Tag }
-import ./panel { Label, Panel }
+import ./panel { BlemishError, Label, Panel }
 import ./planner { max_area, Plan }
-import ./protocol { RequestId }
+import ./protocol { Mistake, RequestId }
+import ./refusals { Refusal }
 import ./sawing { Cut, Layout }
 
 // Each line of `body` ends with a newline.
 pub fn ok(id: RequestId, body: Str) -> Text { "OK {id}\n{body}" }
 
-// `reason` is the name of a case.
-pub fn refusal(id: RequestId, reason: Str) -> Text { "ERR {id} {reason}\n" }
+pub fn refusal(id: RequestId, reason: Refusal) -> Text { error_line(id, reason.name) }
+
+pub fn malformed(id: RequestId, mistake: Mistake) -> Text { error_line(id, mistake.name) }
+
+pub fn blemish_error(id: RequestId, reason: BlemishError) -> Text { error_line(id, reason.name) }
+
+fn error_line(id: RequestId, name: Str) -> Text { "ERR {id} {name}\n" }
 
 pub fn to_command(id: RequestId, outcome: Outcome) -> Text {
   claim never panics
@@ -20,12 +26,12 @@ pub fn to_command(id: RequestId, outcome: Outcome) -> Text {
   match outcome {
     :planned(labeled) => ok(id, cut_lines(labeled))
     :accepted(labeled) => ok(id, job_lines(labeled))
-    :short(missing) => refusal(id, "short") + missing_lines(missing)
+    :short(missing) => refusal(id, :short) + missing_lines(missing)
     :stocked(label, panel) => ok(id, panel_lines(label, panel))
     :dropped => ok(id, "")
-    :undone(labels) => ok(id, "back {numbers_text(labels)}\n")
-    :refused(reason) => refusal(id, reason.name)
-    :not_marked(reason) => refusal(id, reason.name)
+    :taken_back(labels) => ok(id, "back {numbers_text(labels)}\n")
+    :refused(reason) => refusal(id, reason)
+    :not_marked(reason) => blemish_error(id, reason)
   }
 }
 

@@ -3,6 +3,7 @@ import server/saved_state
 import server/store
 import ./panel { BlemishError, Label, Panel, Stock }
 import ./protocol { RequestId }
+import ./refusals { Refusal }
 import ./undo { Plans, SavedPlan, Taken }
 
 part proofs/state
@@ -11,9 +12,6 @@ const max_panels = 10_000
 
 // A number that the labels can be told to carry on from. They may count on past its limit.
 pub type NextLabel = Int where 1 <= it <= 1_000_000_000
-
-// Why a well-formed request wasn't carried out. The terminal gets the case's name.
-pub type Refusal = no_fit | no_such_panel | no_such_plan | too_late | full
 
 // The reply is kept as it was sent, so a repeat doesn't depend on the stock, the options or the
 // build. So is the text of an accepted job's steps. No other request has any.

@@ -29,6 +29,8 @@ data Datagram { sender: net.Peer, bytes: List<u8> }
 pub fn serve(socket: net.Socket, shop: Shop) {
   tasks.workers<Datagram>(
     max_tasks: max_requests_at_once,
+    // A search never waits, so only this can stop one that runs away. A worker gets its limit
+    // before its request is read, so every request has to have the longest that any needs.
     limits: tasks.Limits { cpu: :per_slice(cut_list_time_limit) },
     () => next_datagram(socket),
     datagram => handle_datagram(socket, shop, datagram),
@@ -74,13 +76,18 @@ fn handle_datagram(socket: net.Socket, shop: Shop, datagram: Datagram) {
 fn respond_or_put_off(shop: Shop, request: Request) -> Text {
   claim respond.calls.size <= 1
   claim before respond(used_shop, asked) { used_shop == shop and asked == request }
-  claim result == replies.refusal(request.id, "try_again")
+  claim result == replies.refusal(request.id, :try_again)
     or any respond(_, _) returned reply { reply == result }
 
   tasks.isolated(() => respond(shop, request)) catch stop {
-    Log.line("can't finish a request: {stop}")
-    replies.refusal(request.id, "try_again")
+    put_off(request.id, "can't finish a request: {stop}")
   }
+}
+
+// Logs what went wrong, and tells the terminal to send its request again.
+fn put_off(id: RequestId, problem: LogLine) -> Text {
+  Log.line(problem)
+  replies.refusal(id, :try_again)
 }
 
 fn respond(shop: Shop, request: Request) -> Text {
@@ -120,10 +127,10 @@ fn respond(shop: Shop, request: Request) -> Text {
   }
 
   action = request.action() catch e {
-    return replies.refusal(request.id, match e {
-      Mistake(mistake) => mistake.name
-      BlemishError(mistake) => mistake.name
-    })
+    return match e {
+      Mistake(mistake) => replies.malformed(request.id, mistake)
+      BlemishError(reason) => replies.blemish_error(request.id, reason)
+    }
   }
 
   match action {
@@ -138,16 +145,15 @@ fn respond(shop: Shop, request: Request) -> Text {
 fn read_step(id: RequestId, job_id: Str, number: Size) -> Text {
   store.read_state(
     database.state(),
-    state => commands.read_step(state, id, job_id, number),
+    state => commands.show_step(state, id, job_id, number),
   ) catch e {
-    Log.line("can't read a job: {e}")
-    replies.refusal(id, "try_again")
+    put_off(id, "can't read a job: {e}")
   }
 }
 
 fn save_and_answer(shop: Shop, request: Request, command: Command) -> Text {
   // The reply is the one that was saved, or else it promises nothing.
-  claim result == replies.refusal(request.id, "try_again")
+  claim result == replies.refusal(request.id, :try_again)
     or any Database<State>.change<Text>(_, _) returned saved {
       saved == result and any commands.answer_once(_, _, _, _, _) returned reply { reply == result }
     }
@@ -169,7 +175,6 @@ fn save_and_answer(shop: Shop, request: Request, command: Command) -> Text {
 
     commands.answer_once(edit state, shop, request.id, request.text(), command)
   }) catch e {
-    Log.line("can't save a change: {e}")
-    replies.refusal(request.id, "try_again")
+    put_off(request.id, "can't save a change: {e}")
   }
 }

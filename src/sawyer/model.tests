@@ -294,7 +294,7 @@ fn Sawyer.check_steps(self) {
   for id, steps in @steps {
     for number in 0..=steps.size + 1 {
       shown = steps.get(number - 1) else "ERR s no_such_step\n"
-      expect commands.read_step(@server, "s", "{id}", number)
+      expect commands.show_step(@server, "s", "{id}", number)
         == if @undone.has(id) { "ERR s undone\n" } else { shown }
     }
   }
