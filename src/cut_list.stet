@@ -1,10 +1,11 @@
 // Plans a whole cut list, one part at a time.
 import ./geometry { Rect }
 import ./jobs { are_linked, count_for, frees, leftovers, Piece, Step, takes }
-import ./panel { Grain, Stock }
-import ./part { gives, Part }
+import ./panel { Stock }
+import ./part { Part }
 import ./planner { Shop, usual_effort_limit, worth_of }
 import ./shortlist { Candidate }
+import ./ways { Way }
 
 part proofs/cut_list
 
@@ -21,11 +22,11 @@ pub spec fn are_sound(steps: [Step], items: [Item], shop: Shop, stock: Stock) ->
   are_linked(steps) and are_for(steps, items, shop, stock) and are_in_turn(steps, items)
 }
 
-// Whether each step gives its item's part, from a piece that's really there.
+// Whether each step's plan is for its item's part, and cuts it from a piece that's really there.
 pub spec fn are_for(steps: [Step], items: [Item], shop: Shop, stock: Stock) -> Bool {
   every step in steps {
     step.item < items.size
-      and gives(step.plan.panel, step.plan.layout.rest, items[step.item].part)
+      and step.plan.part == items[step.item].part
       and is_sawn_from(step, shop, stock)
   }
 }
@@ -67,8 +68,9 @@ spec fn is_left_for(item: Int, piece: Piece, steps: [Step], items: [Item], stock
   }
 }
 
-// Whether the item has all of its parts, or else no piece that was left at its turn could give one.
-pub spec fn had_its_turn(item: Int, steps: [Step], items: [Item], stock: Stock) -> Bool {
+// Whether the item has all of its parts, or else no piece that was left at its turn could give one
+// that's laid this way.
+pub spec fn had_its_turn(item: Int, steps: [Step], items: [Item], stock: Stock, way: Way) -> Bool {
   opaque
 
   0 <= item < items.size
@@ -76,7 +78,7 @@ pub spec fn had_its_turn(item: Int, steps: [Step], items: [Item], stock: Stock) 
     and if count_for(steps, item) < items[item].count {
       every piece: Piece, spot: Rect {
         if is_left_for(item, piece, steps, items, stock) {
-          not gives(piece.panel, spot, items[item].part)
+          not way.gives(piece.panel, spot, items[item].part)
         }
       }
     }
@@ -88,24 +90,20 @@ pub spec fn had_its_turn(item: Int, steps: [Step], items: [Item], stock: Stock) 
 // loses the least. If there's no such way, it takes the usual one.
 pub fn plan(shop: Shop, stock: Stock, items: CutList) -> List<Step> {
   claim are_sound(result, items, shop, stock)
-  claim every item in 0..items.size { had_its_turn(item, result, items, stock) }
+  claim every item in 0..items.size { had_its_turn(item, result, items, stock, :usual) }
 
   // The ways share these, so that no panel is measured twice.
   var candidates = shortlist.candidates(stock)
-  usual = plan_in_turn(shop, stock, edit candidates, items)
-  if not items.any(item => item.part.can_turn()) { return usual }
+  usual = plan_in_turn(shop, stock, edit candidates, items, :usual)
+  if items.all(item => item.part.grain is not none) { return usual }
 
   // A part that's turned to suit itself alone can leave no room for the others.
-  along = plan_in_turn(shop, stock, edit candidates, laid_along(items, :length))
-  across = plan_in_turn(shop, stock, edit candidates, laid_along(items, :width))
+  along = plan_in_turn(shop, stock, edit candidates, items, :along_length)
+  across = plan_in_turn(shop, stock, edit candidates, items, :along_width)
   whole = [usual, along, across].filter(steps => missing(items, steps).all(count => count == 0))
 
   // Of equals, the first is chosen.
   whole.min_by(steps => loss(shop, steps)) else usual
-}
-
-fn laid_along(items: CutList, side: Grain) -> CutList {
-  items.map(item => Item { ..item, part: item.part.laid_along(side) })
 }
 
 // The worth of the panels that the steps fetch, less that of the offcuts that will get labels.
@@ -123,11 +121,13 @@ fn plan_in_turn(
   stock: Stock,
   edit candidates: [Candidate],
   items: CutList,
+  way: Way,
 ) -> List<Step> {
   proved require shortlist.are_all_of(stock, candidates)
   claim shortlist.are_all_of(stock, candidates)
   claim are_sound(result, items, shop, stock)
-  claim every item in 0..items.size { had_its_turn(item, result, items, stock) }
+  claim every item in 0..items.size { had_its_turn(item, result, items, stock, way) }
+  claim every step in result { way.allows(step.plan.part, step.plan.layout.rest.size()) }
 
   // The parts share the effort that a CUT has to itself.
   effort_limit = usual_effort_limit / items.sum(item => item.count)
@@ -135,7 +135,7 @@ fn plan_in_turn(
 
   var steps = List<Step>()
   for done, item in order {
-    invariant every earlier in order[..done] { had_its_turn(earlier, steps, items, stock) }
+    invariant every earlier in order[..done] { had_its_turn(earlier, steps, items, stock, way) }
     invariant every k in done..order.size {
       every step in steps { goes_before(items, step.item, order[k]) }
     }
@@ -146,16 +146,24 @@ fn plan_in_turn(
       invariant count_for(steps, item) == planned
 
       // If one is missing, then so are the rest, since they'd have the same pieces to choose from.
-      step = next_step(shop, edit candidates, steps, item, items[item].part, effort_limit) else {
-        proof nothing_was_left(item, steps, items, stock, candidates)
+      step = next_step(
+        shop,
+        edit candidates,
+        steps,
+        item,
+        items[item].part,
+        way,
+        effort_limit,
+      ) else {
+        proof nothing_was_left(item, steps, items, stock, candidates, way)
         break
       }
 
       // This step comes too late to change what was left for an earlier item.
       prove every earlier in order[..done] {
-        had_its_turn(earlier, steps + [step], items, stock)
+        had_its_turn(earlier, steps + [step], items, stock, way)
       } by {
-        later_step_changes_no_turn(earlier, steps, step, items, stock)
+        later_step_changes_no_turn(earlier, steps, step, items, stock, way)
       }
 
       steps.push(step)
@@ -181,6 +189,7 @@ fn next_step(
   steps: [Step],
   item: Size,
   part: Part,
+  way: Way,
   effort_limit: Int,
 ) -> Step? {
   proved require are_linked(steps)
@@ -189,17 +198,18 @@ fn next_step(
   claim if result is some(step) {
     step.item == item
       and step.plan.part == part
+      and way.allows(part, step.plan.layout.rest.size())
       and step.plan.layout.is_made_by(shop.blade)
       and is_at_hand(Piece { source: step.source, panel: step.plan.panel }, old candidates, steps)
   } else {
     every piece: Piece, spot: Rect {
-      if is_at_hand(piece, old candidates, steps) { not gives(piece.panel, spot, part) }
+      if is_at_hand(piece, old candidates, steps) { not way.gives(piece.panel, spot, part) }
     }
   }
 
   // Of equals, the first is chosen.
-  pieces = shortlist.of(edit candidates, steps, part, effort_limit) + leftovers(steps)
-  (index, plan) = try shop.choose(pieces.map(piece => piece.panel), part, effort_limit)
+  pieces = shortlist.of(edit candidates, steps, part, way, effort_limit) + leftovers(steps)
+  (index, plan) = try shop.choose(pieces.map(piece => piece.panel), part, way, effort_limit)
   Step(item, pieces[index].source, plan)
 }
 

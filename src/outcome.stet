@@ -306,7 +306,7 @@ pub spec fn gives_all(job: Job, items: [Item], shop: Shop, stock: Stock) -> Bool
 pub spec fn is_short_by(missing: [Int], items: [Item], shop: Shop, stock: Stock) -> Bool {
   missing.size == items.size and (any count in missing { count > 0 }) and any steps: List<Step> {
     cut_list.are_sound(steps, items, shop, stock) and every i, item in items {
-      cut_list.had_its_turn(i, steps, items, stock)
+      cut_list.had_its_turn(i, steps, items, stock, :usual)
         and missing[i] == item.count - count_for(steps, i)
     }
   }

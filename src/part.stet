@@ -2,17 +2,16 @@
 import ./clear_areas
 import ./geometry { Dimensions, Rect }
 import ./panel { Grain, Material, Panel }
+import ./ways { Way }
 
-// With no `grain`, it may be turned either way, unless `long_side` names the side of its panel that
-// its longer side has to lie along. No request asks for that, but a job tries it.
-pub data Part { material: Material, size: Dimensions, grain: Grain?, long_side: Grain? = none }
+// With no `grain`, it may be turned either way.
+pub data Part { material: Material, size: Dimensions, grain: Grain? }
 
 // Whether sawing `spot` out of the panel would give just the part that was asked for.
 pub spec fn gives(panel: Panel, spot: Rect, part: Part) -> Bool {
   panel.material == part.material
     and (spot.size() == part.size or spot.size() == part.size.turned())
     and follows_grain(panel, spot.size(), part)
-    and lies_as_asked(spot.size(), part)
     and clear_areas.is_clear(panel, spot)
 }
 
@@ -25,62 +24,41 @@ spec fn follows_grain(panel: Panel, piece: Dimensions, part: Part) -> Bool {
   }
 }
 
-spec fn lies_as_asked(piece: Dimensions, part: Part) -> Bool {
-  part.long_side is not some(side) or side_of(piece, side) == max(piece.length, piece.width)
-}
-
 spec fn side_of(size: Dimensions, side: Grain) -> Int {
   if side is :length { size.length } else { size.width }
 }
 
-pub fn Part.can_turn(self) -> Bool { @grain is none and @long_side is none }
-
-// The same part, with its longer side along that side of its panel if it may lie either way.
-pub fn Part.laid_along(self, side: Grain) -> Part {
-  claim every panel: Panel, spot: Rect {
-    if gives(panel, spot, result) { gives(panel, spot, self) }
-  }
-
-  if @can_turn() { Part { ..self, long_side: side } } else { self }
-}
-
-// The ways that the part may lie on this panel, whether or not there's room.
-pub fn Part.footprints(self, panel: Panel) -> List<Dimensions> {
+// The sizes that the part may take up on this panel, whether or not there's room.
+pub fn Part.footprints(self, panel: Panel, way: Way) -> List<Dimensions> {
   claim every size: Dimensions {
     result.has(size)
       == (panel.material == @material
         and (size == @size or size == @size.turned())
         and follows_grain(panel, size, self)
-        and lies_as_asked(size, self))
+        and way.allows(self, size))
   }
 
   if panel.material != @material { return [] }
-  sizes: List<Dimensions> = match (@grain, panel.grain) {
-    (none, _) => [@size, @size.turned()]
+  match (@grain, panel.grain) {
+    (none, _) => way.footprints(@size)
     (some(_), none) => []
     (some(needed), some(actual)) => [if needed == actual { @size } else { @size.turned() }]
-  }
-
-  match @long_side {
-    none => sizes
-    some(:length) => sizes.filter(size => size.length >= size.width)
-    some(:width) => sizes.filter(size => size.width >= size.length)
   }
 }
 
 // The places worth trying, which are the corners of the panel's clear areas. Anywhere else, the
 // part would split good material in two, which is seldom better.
-pub fn Part.spots(self, panel: Panel, areas: [Rect]) -> List<Rect> {
+pub fn Part.spots(self, panel: Panel, areas: [Rect], way: Way) -> List<Rect> {
   proved require every spot: Rect {
     clear_areas.holds(areas, spot) == clear_areas.is_clear(panel, spot)
   }
 
-  claim every spot in result { gives(panel, spot, self) }
+  claim every spot in result { way.gives(panel, spot, self) }
   claim every spot: Rect {
-    if gives(panel, spot, self) { not result.is_empty() }
+    if way.gives(panel, spot, self) { not result.is_empty() }
   }
 
-  @footprints(panel).flat_map(size => areas.flat_map(area => corners(area, size)))
+  @footprints(panel, way).flat_map(size => areas.flat_map(area => corners(area, size)))
 }
 
 fn corners(area: Rect, size: Dimensions) -> List<Rect> {

@@ -5,24 +5,25 @@ const shelf = Dimensions { length: 600, width: 400 }
 fn sheet(grain: Grain?, blemishes: [Rect] = []) -> Panel { oak(900, 500, blemishes, grain) }
 
 fn corners_of_spots(panel: Panel, grain: Grain?) -> List<(Int, Int)> {
-  spots = Part { material: "oak", size: shelf, grain }.spots(panel, clear_areas.of(panel))
+  spots = Part { material: "oak", size: shelf, grain }.spots(panel, clear_areas.of(panel), :usual)
   spots.map(spot => (Int(spot.left), Int(spot.bottom)))
 }
 
 test "a part is turned only to follow the grain, or if it needs none" {
   across = Part { material: "oak", size: shelf, grain: :width }
-  expect across.footprints(sheet(:width)) == [shelf]
-  expect across.footprints(sheet(:length)) == [shelf.turned()]
-  expect across.footprints(sheet(none)).is_empty()
-  expect Part { ..across, grain: none }.footprints(sheet(:length)) == [shelf, shelf.turned()]
-  expect Part { ..across, material: "ash" }.footprints(sheet(:width)).is_empty()
+  expect across.footprints(sheet(:width), :usual) == [shelf]
+  expect across.footprints(sheet(:length), :usual) == [shelf.turned()]
+  expect across.footprints(sheet(none), :usual).is_empty()
+  expect Part { ..across, grain: none }.footprints(sheet(:length), :usual)
+    == [shelf, shelf.turned()]
+  expect Part { ..across, material: "ash" }.footprints(sheet(:width), :usual).is_empty()
 }
 
 test "a part can be laid with its longer side along the panel's length or its width" {
   part = Part { material: "oak", size: each(shelf, shelf.turned()), grain: none }
   panel = sheet(each(none, Grain.length, Grain.width))
-  expect Part { ..part, long_side: :length }.footprints(panel) == [shelf]
-  expect Part { ..part, long_side: :width }.footprints(panel) == [shelf.turned()]
+  expect part.footprints(panel, :along_length) == [shelf]
+  expect part.footprints(panel, :along_width) == [shelf.turned()]
 }
 
 test "a part is tried in each corner, unless it would only fit against its grain" {

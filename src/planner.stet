@@ -5,6 +5,7 @@ import ./panel { Panel }
 import ./part { gives, Part }
 import ./sawing { Blade, Cut, cut_beside, Layout, Side, uncut_sides }
 import ./surface { covers, covers_what_is_sound, Surface, total_grows }
+import ./ways { Way }
 
 part proofs/planner
 
@@ -183,18 +184,18 @@ Cost is Ordered
 data Option { spot: Rect, cost: Cost }
 
 // Adds the work that it takes to `effort`.
-fn Shop.best_option(self, panel: Panel, part: Part, edit effort: Int) -> Option? {
+fn Shop.best_option(self, panel: Panel, part: Part, way: Way, edit effort: Int) -> Option? {
   claim if result is some(option) {
-    gives(panel, option.spot, part)
+    way.gives(panel, option.spot, part)
   } else {
-    every spot: Rect { not gives(panel, spot, part) }
+    every spot: Rect { not way.gives(panel, spot, part) }
   }
 
   // This spares most panels the search for clear areas.
-  if not part.footprints(panel).any(size => size.fits_in(panel.size)) { return none }
+  if not part.footprints(panel, way).any(size => size.fits_in(panel.size)) { return none }
 
   areas = clear_areas.of(panel)
-  spots = part.spots(panel, areas)
+  spots = part.spots(panel, areas, way)
   if spots.is_empty() { return none }
 
   add_effort(edit effort, spots, areas)
@@ -218,6 +219,7 @@ fn add_effort(edit effort: Int, spots: [Rect], areas: [Rect]) { effort += spots.
 fn Shop.plan_at(self, panel: Panel, spot: Rect, part: Part) -> Plan {
   proved require gives(panel, spot, part)
   claim result.panel == panel and result.part == part and result.layout.is_made_by(@blade)
+  claim result.layout.rest == spot
 
   surface = Surface(clear_areas.of(panel))
   var layout = Layout(panel.size.outline())
@@ -237,6 +239,7 @@ pub fn Shop.choose(
   self,
   panels: [Panel],
   part: Part,
+  way: Way = :usual,
   effort_limit: Int = usual_effort_limit,
 ) -> (Size, Plan)? {
   // Every search ends with an answer. `best_order` recurses just once for each side of the part.
@@ -244,13 +247,16 @@ pub fn Shop.choose(
   claim never panics except ["deep recursion", add_effort]
 
   claim if result is some((index, plan)) {
-    panels.get(index) == plan.panel and plan.part == part and plan.layout.is_made_by(@blade)
+    panels.get(index) == plan.panel
+      and plan.part == part
+      and way.allows(part, plan.layout.rest.size())
+      and plan.layout.is_made_by(@blade)
   }
 
   // If any panel could give the part, there's a plan.
   claim if result is none {
     every panel in panels {
-      every spot: Rect { not gives(panel, spot, part) }
+      every spot: Rect { not way.gives(panel, spot, part) }
     }
   }
 
@@ -260,11 +266,11 @@ pub fn Shop.choose(
   for done, index in smallest_first {
     invariant if best is none {
       every i in smallest_first[..done] {
-        every spot: Rect { not gives(panels[i], spot, part) }
+        every spot: Rect { not way.gives(panels[i], spot, part) }
       }
     }
 
-    option = @best_option(panels[index], part, edit effort) else continue
+    option = @best_option(panels[index], part, way, edit effort) else continue
     if best is not some((_, leader)) or option.cost < leader.cost { best = (index, option) }
     if effort > effort_limit { break }
   }

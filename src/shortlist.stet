@@ -6,7 +6,8 @@ import ./clear_areas
 import ./geometry { Dimensions, Rect }
 import ./jobs { Piece, Step, takes }
 import ./panel { Panel, Stock }
-import ./part { gives, Part }
+import ./part { Part }
+import ./ways { Way }
 
 // Roughly the most that each blemish adds to finding the clear areas, in the planner's units.
 const effort_per_blemish = 100
@@ -44,21 +45,21 @@ pub fn candidates(stock: Stock) -> List<Candidate> {
     .sorted_by(candidate => candidate.piece.panel.area())
 }
 
-fn Candidate.could_give(edit self, part: Part) -> Bool {
+fn Candidate.could_give(edit self, part: Part, way: Way) -> Bool {
   claim @piece == old @piece
-  claim result == any spot: Rect { gives(@piece.panel, spot, part) }
+  claim result == any spot: Rect { way.gives(@piece.panel, spot, part) }
 
-  footprints = part.footprints(@piece.panel)
+  footprints = part.footprints(@piece.panel, way)
   if not footprints.any(size => size.fits_in(@piece.panel.size)) { return false }
 
   if @clear_sizes is none { @clear_sizes = largest_clear_sizes(@piece.panel) }
   prove every size in footprints, area: Rect {
     if clear_areas.is_clear(@piece.panel, area) and size.fits_in(area.size()) {
-      any spot: Rect { gives(@piece.panel, spot, part) }
+      any spot: Rect { way.gives(@piece.panel, spot, part) }
     }
   } by {
     corner = Rect { ..area, right: area.left + size.length, top: area.bottom + size.width }
-    prove gives(@piece.panel, corner, part)
+    prove way.gives(@piece.panel, corner, part)
   }
 
   @clear_sizes is some(sizes) and footprints.any(size => sizes.any(clear => size.fits_in(clear)))
@@ -85,7 +86,13 @@ fn largest_clear_sizes(panel: Panel) -> List<Dimensions> {
 }
 
 // The first panels that could give the part and that no step has taken, up to `effort_limit`.
-pub fn of(edit stock: [Candidate], steps: [Step], part: Part, effort_limit: Int) -> List<Piece> {
+pub fn of(
+  edit stock: [Candidate],
+  steps: [Step],
+  part: Part,
+  way: Way,
+  effort_limit: Int,
+) -> List<Piece> {
   claim stock.size == (old stock).size
     and every i, candidate in stock { candidate.piece == (old stock)[i].piece }
   claim every piece in result {
@@ -95,9 +102,9 @@ pub fn of(edit stock: [Candidate], steps: [Step], part: Part, effort_limit: Int)
   // However low the limit, it has a panel that can give the part if any can.
   claim every candidate in old stock {
     every spot: Rect {
-      if gives(candidate.piece.panel, spot, part) and not takes(steps, candidate.piece.source) {
+      if way.gives(candidate.piece.panel, spot, part) and not takes(steps, candidate.piece.source) {
         any piece in result {
-          any place: Rect { gives(piece.panel, place, part) }
+          any place: Rect { way.gives(piece.panel, place, part) }
         }
       }
     }
@@ -105,7 +112,7 @@ pub fn of(edit stock: [Candidate], steps: [Step], part: Part, effort_limit: Int)
 
   var pieces = List<Piece>(), effort = 0
   for edit candidate in stock {
-    if not candidate.could_give(part) { continue }
+    if not candidate.could_give(part, way) { continue }
     if steps.any(step => step.source == candidate.piece.source) { continue }
 
     pieces.push(candidate.piece)
