@@ -186,7 +186,7 @@ fn cut_part(edit state: State, shop: Shop, part: Part) -> LabeledPlan fails Refu
   (index, plan) = shop.choose(stock.map(((_, panel)) => panel), part) else fail :no_fit
   (label, _) = stock[index]
   prove plan.layout.cuts.size <= 4
-  new_labels = state.replace_panels([label], plan.layout.cuts.map(cut => shop.remainder(plan, cut)))
+  new_labels = swap_for_remainders(edit state, shop, [label], plan.offcuts())
   LabeledPlan { label, plan, new_labels }
 }
 
@@ -210,10 +210,23 @@ fn cut_all(edit state: State, shop: Shop, items: CutList) -> Outcome fails Refus
   if missing.any(count => count > 0) { return :short(missing) }
 
   job = Job(planned)
-  kept = job.leftovers.map(piece => if shop.keeps(piece.panel) { piece.panel } else { none })
   proof grouping_keeps_every_part(planned, job, items, shop, state.panels)
-  new_labels = state.replace_panels(job.fetched(), kept)
+  offcuts = job.loose_offcuts.map(offcut => some(offcut.panel))
+  new_labels = swap_for_remainders(edit state, shop, job.fetched(), offcuts)
   labeled = LabeledJob { job, new_labels }
   prove labeled.is_right(items, shop, old state.panels, state.panels)
   :accepted(labeled)
+}
+
+// Takes the panels out of the stock, and puts in those of their offcuts that the shop keeps.
+// Returns a label for each offcut, which is none unless it's kept.
+fn swap_for_remainders(
+  edit state: State,
+  shop: Shop,
+  taken: [Label],
+  offcuts: [Panel?],
+) -> List<Label?> fails Refusal {
+  kept =
+    offcuts.map(offcut => if offcut is some(panel) and shop.keeps(panel) { panel } else { none })
+  state.replace_panels(taken, kept)
 }

@@ -67,7 +67,7 @@ test "a plan gives the rack, the cuts and the new labels, and the stock follows 
     == "OK c\npanel 2 birch-18 597x800 length A3\nblemish 20x20@567,700\n"
 }
 
-test "a cut that only shaves an edge leaves no piece" {
+test "a cut that only shaves an edge leaves no offcut" {
   var state = State.new()
   _ = send(edit state, "ADD a acrylic 402x600 none B")
   expect send(edit state, "CUT b acrylic 600x400 any") == """
@@ -149,7 +149,7 @@ fn stock_of(state: State) -> List<Int> { state.panels.all().keys().map(label => 
 
 const two_shelves = "JOB j oak 300x400 length 1 oak 600x400 length 1"
 
-test "a job labels only the remainders that it doesn't cut again" {
+test "a job labels only the offcuts that it doesn't cut again" {
   var state = State.new()
   _ = send(edit state, "ADD a oak 1200x400 length A")
   expect send(edit state, two_shelves) == """
@@ -203,7 +203,7 @@ test "a short job names each short item, uses nothing, and stays refused" {
   expect stock_of(state) == [2, 3]
 }
 
-test "a blemish is carried through a held piece" {
+test "a blemish is carried through a held offcut" {
   var state = State.new()
   _ = send(edit state, "ADD a oak 1200x400 length A 20x20@1100,100")
   expect send(edit state, "JOB j oak 400x400 length 2").starts_with("OK j\nsteps 2 labels 1\n")
@@ -316,7 +316,7 @@ test "a job only gets full for what it leaves at its end, and only if it isn't s
     == "OK k\nsteps 4 labels 0\nfetch 1\narea 644809 part 640000 keep 0 scrap 0 kerf 4809\n"
   expect send(edit state, "JOB l ash 400x400 length 1").starts_with("OK l\nsteps 1 labels 2\n")
 
-  // The first panel leaves one piece too many, and the second makes room for it.
+  // The first panel leaves one remainder too many, and the second makes room for it.
   expect send(edit state, "JOB m ash 700x700 length 1 ash 400x400 length 2")
     .starts_with("OK m\nsteps 3 labels 3\nfetch 3 10002 10001\n")
 }
@@ -383,7 +383,7 @@ test "a CUT saves the panel that it took, and where its new labels lie" {
   expect remainders_of(state, "c") == [(2, 1, 403, 0)]
 }
 
-test "a JOB saves where its new labels lie on the panels fetched, and not on the held pieces" {
+test "a JOB saves where its new labels lie on the panels fetched, and not on the held offcuts" {
   var state = State.new()
   _ = send(edit state, "ADD a pmma 500x500 none B")
   _ = send(edit state, "ADD b oak 1200x400 length A")

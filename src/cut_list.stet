@@ -1,6 +1,6 @@
 // Plans a whole cut list, one part at a time.
 import ./geometry { Rect }
-import ./jobs { are_linked, count_for, frees, leftovers, Piece, Step, takes }
+import ./jobs { are_linked, count_for, frees, loose_offcuts, Piece, Step, takes }
 import ./panel { Stock }
 import ./part { Part }
 import ./planner { Shop, usual_effort_limit, worth_of }
@@ -58,8 +58,8 @@ spec fn is_left_for(item: Int, piece: Piece, steps: [Step], items: [Item], stock
   is_there = match piece.source {
     :stocked(_) => piece.is_in(stock)
     :offcut(parent, cut) => parent < steps.size
-      and steps[parent].plan.layout.cuts.get(cut)?.offcut is some(offcut)
-      and piece.panel == steps[parent].plan.panel.piece(offcut)
+      and steps[parent].plan.layout.cuts.get(cut)?.offcut is some(place)
+      and piece.panel == steps[parent].plan.panel.piece(place)
       and not goes_before(items, item, steps[parent].item)
   }
 
@@ -111,8 +111,8 @@ fn loss(shop: Shop, steps: [Step]) -> Int {
   proved require are_linked(steps)
 
   fetched = steps.filter(step => step.source is :stocked(_))
-  kept = leftovers(steps).filter(piece => shop.keeps(piece.panel))
-  fetched.sum(step => worth_of(step.plan.panel)) - kept.sum(piece => worth_of(piece.panel))
+  kept = loose_offcuts(steps).filter(offcut => shop.keeps(offcut.panel))
+  fetched.sum(step => worth_of(step.plan.panel)) - kept.sum(offcut => worth_of(offcut.panel))
 }
 
 // Plans each part as a CUT would, from the stock and what the earlier parts leave.
@@ -208,7 +208,7 @@ fn next_step(
   }
 
   // Of equals, the first is chosen.
-  pieces = shortlist.of(edit candidates, steps, part, way, effort_limit) + leftovers(steps)
+  pieces = shortlist.of(edit candidates, steps, part, way, effort_limit) + loose_offcuts(steps)
   (index, plan) = try shop.choose(pieces.map(piece => piece.panel), part, way, effort_limit)
   Step(item, pieces[index].source, plan)
 }

@@ -25,14 +25,14 @@ test "parts are planned largest first, and equal areas in the list's order" {
   expect plan(usual_shop, strips([2400]), items).map(step => step.item) == [3, 1, 1, 0, 2]
 }
 
-test "a part can come from an earlier part's remainder, which is then no longer left over" {
+test "a part can come from an earlier part's offcut, which is then no longer loose" {
   steps = plan(usual_shop, strips([1200]), [oak_item(300), oak_item(600)])
   expect steps.map(step => step.source) == [:stocked(Label(1)), :offcut(0, 0)]
-  expect leftovers(steps).map(piece => (piece.source, piece.panel.size.length))
+  expect loose_offcuts(steps).map(offcut => (offcut.source, offcut.panel.size.length))
     == [(:offcut(1, 0), 294)]
 }
 
-test "in a tie, a remainder ranks after a numbered panel, and after an older remainder" {
+test "in a tie, an offcut ranks after a numbered panel, and after an older offcut" {
   expect sources([903, 903, 300], [oak_item(600, 2), oak_item(300, 3)])
     == [:stocked(Label(1)), :stocked(Label(2)), :stocked(Label(3)), :offcut(0, 0), :offcut(1, 0)]
 }

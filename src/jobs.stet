@@ -1,4 +1,4 @@
-// The steps that saw a cut list, and the pieces that they leave.
+// The steps that saw a cut list, and the offcuts that they leave.
 import ./geometry { Rect }
 import ./panel { Label, Panel, Stock }
 import ./planner { Plan }
@@ -7,6 +7,7 @@ import ./planner { Plan }
 // it, which count from 0.
 pub type Source = stocked(Label) | offcut(Size, Size)
 
+// What a step can cut: a stock panel, or an offcut of an earlier step.
 pub data Piece { source: Source, panel: Panel }
 
 pub spec fn Piece.is_in(self, stock: Stock) -> Bool {
@@ -36,16 +37,16 @@ pub type Step {
 pub fn Step.new(item: Size, source: Source, take plan: Plan) -> Step {
   claim result.item == item and result.source == source and result.plan == plan
 
-  offcuts = plan.layout.cuts.map(cut => cut.offcut.map(place => plan.panel.piece(place)))
+  offcuts = plan.offcuts()
   Step { item, source, plan, offcuts }
 }
 
-// The steps are in the order that they're shown, and so are the offcuts that they leave to be
-// labeled or scrapped.
-pub type Job { pub readonly steps: List<Step>, pub readonly leftovers: List<Piece> }
+// An offcut is either held for a later step, or else it's loose, and will be labeled or scrapped.
+// The steps and the loose offcuts are in the order that they're shown.
+pub type Job { pub readonly steps: List<Step>, pub readonly loose_offcuts: List<Piece> }
   claim are_linked(@steps)
-  claim are_leftovers(@leftovers, @steps)
-  claim is_balanced(@leftovers, @steps)
+  claim are_loose(@loose_offcuts, @steps)
+  claim is_balanced(@loose_offcuts, @steps)
 
 // Groups the steps that were planned.
 pub fn Job.new(planned: [Step]) -> Job {
@@ -57,7 +58,7 @@ pub fn Job.new(planned: [Step]) -> Job {
   claim every item: Int { count_for(result.steps, item) == count_for(planned, item) }
 
   steps = grouped(planned)
-  Job { leftovers: leftovers(steps), steps }
+  Job { loose_offcuts: loose_offcuts(steps), steps }
 }
 
 // The stock panels that the steps take, in order.
@@ -73,10 +74,10 @@ pub fn Job.fetched(self) -> List<Label> {
 
 // The stock panel that an offcut comes from, and where the offcut lies on it.
 pub fn Job.locate(self, source: Source) -> (Label, Rect) {
-  claim every piece: Panel {
-    if frees(@steps, source, piece) {
+  claim every panel: Panel {
+    if frees(@steps, source, panel) {
       any step in @steps {
-        step.source == :stocked(result.0) and step.plan.panel.has_piece_at(result.1, piece)
+        step.source == :stocked(result.0) and step.plan.panel.has_piece_at(result.1, panel)
       }
     }
   }
@@ -86,12 +87,12 @@ pub fn Job.locate(self, source: Source) -> (Label, Rect) {
 
   :offcut(index, cut) = source else panic("it isn't an offcut")
   step = @steps[index]
-  offcut = step.plan.layout.cuts[cut].offcut else panic("that cut has no offcut")
-  if step.source is :stocked(label) { return (label, offcut) }
+  place = step.plan.layout.cuts[cut].offcut else panic("that cut has no offcut")
+  if step.source is :stocked(label) { return (label, place) }
 
   // allow(deep-input): each call goes to an earlier step, and a job has forty at most.
   (label, held) = @locate(step.source)
-  (label, offcut.placed_in(held))
+  (label, place.placed_in(held))
 }
 
 // Whether one of the steps frees this panel, as that offcut.
@@ -119,17 +120,17 @@ pub spec fn are_linked(steps: [Step]) -> Bool {
 }
 
 // Whether these are just the offcuts that no step cuts again, and each of them once.
-pub spec fn are_leftovers(pieces: [Piece], steps: [Step]) -> Bool {
+pub spec fn are_loose(offcuts: [Piece], steps: [Step]) -> Bool {
   (every piece: Piece {
-    pieces.has(piece)
+    offcuts.has(piece)
       == (frees(steps, piece.source, piece.panel) and not takes(steps, piece.source))
-  }) and are_distinct(pieces)
+  }) and are_distinct(offcuts)
 }
 
-// All the area that the steps cut off is either cut again or left over.
-pub spec fn is_balanced(pieces: [Piece], steps: [Step]) -> Bool {
+// All the area that the steps cut off is either held or loose.
+pub spec fn is_balanced(loose: [Piece], steps: [Step]) -> Bool {
   steps.sum(step => step.offcut_area())
-    == steps.sum(step => step.held_area()) + pieces.sum(piece => piece.panel.area())
+    == steps.sum(step => step.held_area()) + loose.sum(offcut => offcut.panel.area())
 }
 
 pub spec fn Step.offcut_area(self) -> Int { @offcuts.sum(offcut => offcut?.area() else 0) }
@@ -151,61 +152,61 @@ pub spec fn Step.is_renumbered(self, original: Step) -> Bool {
 }
 
 // Returns them in the order that the steps free them.
-pub fn leftovers(steps: [Step]) -> List<Piece> {
+pub fn loose_offcuts(steps: [Step]) -> List<Piece> {
   proved require are_linked(steps)
-  claim are_leftovers(result, steps)
+  claim are_loose(result, steps)
   claim is_balanced(result, steps)
 
-  var left = List<Piece>()
+  var loose = List<Piece>()
   for index, step in steps {
-    invariant are_leftovers(left, steps[..index])
+    invariant are_loose(loose, steps[..index])
 
-    // Each step takes its held piece off the pile, and adds its offcuts.
-    invariant is_balanced(left, steps[..index])
+    // Each step takes its held offcut off the pile, and adds its offcuts.
+    invariant is_balanced(loose, steps[..index])
 
-    remove_taken(edit left, step)
-    add_offcuts(edit left, index, step.offcuts)
+    remove_taken(edit loose, step)
+    add_offcuts(edit loose, index, step.offcuts)
   }
 
-  left
+  loose
 }
 
-fn remove_taken(edit left: List<Piece>, step: Step) {
-  proved require are_distinct(left)
+fn remove_taken(edit loose: List<Piece>, step: Step) {
+  proved require are_distinct(loose)
   proved require if step.source is :offcut(_, _) {
-    left.has(Piece { source: step.source, panel: step.plan.panel })
+    loose.has(Piece { source: step.source, panel: step.plan.panel })
   }
 
-  proved require every piece in left { piece.source is :offcut(_, _) }
-  claim are_distinct(left)
+  proved require every piece in loose { piece.source is :offcut(_, _) }
+  claim are_distinct(loose)
   claim every piece: Piece {
-    left.has(piece) == ((old left).has(piece) and piece.source != step.source)
+    loose.has(piece) == ((old loose).has(piece) and piece.source != step.source)
   }
 
-  claim left.sum(piece => piece.panel.area())
-    == (old left).sum(piece => piece.panel.area()) - step.held_area()
+  claim loose.sum(offcut => offcut.panel.area())
+    == (old loose).sum(offcut => offcut.panel.area()) - step.held_area()
 
-  if left.find_where(piece => piece.source == step.source) is some(at) { _ = left.remove(at) }
+  if loose.find_where(piece => piece.source == step.source) is some(at) { _ = loose.remove(at) }
 }
 
-fn add_offcuts(edit left: List<Piece>, index: Size, offcuts: [Panel?]) {
-  proved require are_distinct(left)
-  proved require every piece in left { piece.source is :offcut(earlier, _) and earlier < index }
-  claim are_distinct(left)
+fn add_offcuts(edit loose: List<Piece>, index: Size, offcuts: [Panel?]) {
+  proved require are_distinct(loose)
+  proved require every piece in loose { piece.source is :offcut(earlier, _) and earlier < index }
+  claim are_distinct(loose)
   claim every piece: Piece {
-    left.has(piece)
-      == ((old left).has(piece)
+    loose.has(piece)
+      == ((old loose).has(piece)
         or (piece.source is :offcut(parent, cut)
           and parent == index
           and cut < offcuts.size
           and offcuts[cut] == piece.panel))
   }
 
-  claim left.sum(piece => piece.panel.area())
-    == (old left).sum(piece => piece.panel.area()) + offcuts.sum(offcut => offcut?.area() else 0)
+  claim loose.sum(offcut => offcut.panel.area())
+    == (old loose).sum(offcut => offcut.panel.area()) + offcuts.sum(offcut => offcut?.area() else 0)
 
   for cut, offcut in offcuts {
-    if offcut is some(panel) { left.push(Piece { source: :offcut(index, cut), panel }) }
+    if offcut is some(panel) { loose.push(Piece { source: :offcut(index, cut), panel }) }
   }
 }
 

@@ -8,6 +8,7 @@ import ./part { gives, Part }
 import ./planner { Plan, Shop }
 import ./protocol { Command, RequestId }
 import ./refusals { Refusal }
+import ./sawing { Cut }
 import ./state { undo_may_be_refused }
 import ./undo { Plans, Remainder, SavedPlan, Taken }
 
@@ -16,30 +17,30 @@ import ./undo { Plans, Remainder, SavedPlan, Taken }
 pub data LabeledPlan { label: Label, plan: Plan, new_labels: List<Label?> }
   where new_labels.size == plan.layout.cuts.size
 
-// `new_labels` has an item for each of the job's leftovers, which is none unless it's kept.
+// `new_labels` has an item for each of the job's loose offcuts, which is none unless it's kept.
 pub data LabeledJob { job: Job, new_labels: List<Label?> }
-  where job.steps.size <= max_parts and new_labels.size == job.leftovers.size
+  where job.steps.size <= max_parts and new_labels.size == job.loose_offcuts.size
 
 // What a plan calls a piece: its number, or else the position of the step that it's held for.
 pub type Tag = label(Label) | held(Size)
 
 // Returns none unless the offcut of that step's cut is held or labeled.
 pub fn LabeledJob.offcut_tag(self, index: Size, cut: Size) -> Tag? {
-  // It's held for the one step that cuts it, or else has the number of the leftover that it is.
+  // It's held for the one step that cuts it, or else has the number of the loose offcut that it is.
   claim if result is some(:held(later)) {
     index < later < @job.steps.size and @job.steps[later].source == :offcut(index, cut)
   }
 
   claim if result is some(:label(label)) {
     any i in 0..@new_labels.size {
-      @new_labels[i] == label and @job.leftovers[i].source == :offcut(index, cut)
+      @new_labels[i] == label and @job.loose_offcuts[i].source == :offcut(index, cut)
     }
   }
 
   // An offcut is only shown as scrap if no step cuts it and it has no number.
   claim if result is none {
-    not takes(@job.steps, :offcut(index, cut)) and every i, piece in @job.leftovers {
-      if piece.source == :offcut(index, cut) { @new_labels[i] is none }
+    not takes(@job.steps, :offcut(index, cut)) and every i, offcut in @job.loose_offcuts {
+      if offcut.source == :offcut(index, cut) { @new_labels[i] is none }
     }
   }
 
@@ -47,7 +48,7 @@ pub fn LabeledJob.offcut_tag(self, index: Size, cut: Size) -> Tag? {
     return :held(later)
   }
 
-  at = try @job.leftovers.find_where(piece => piece.source == :offcut(index, cut))
+  at = try @job.loose_offcuts.find_where(offcut => offcut.source == :offcut(index, cut))
   :label(try @new_labels[at])
 }
 
@@ -114,12 +115,12 @@ fn LabeledJob.saved(self) -> SavedPlan {
   })
 
   var remainders = List<Remainder>()
-  for index, piece in @job.leftovers {
+  for index, offcut in @job.loose_offcuts {
     invariant every remainder in remainders {
       any i in 0..index {
         @new_labels[i] == remainder.label and any fetched in taken {
           fetched.label == remainder.origin
-            and fetched.panel.has_piece_at(remainder.place, @job.leftovers[i].panel)
+            and fetched.panel.has_piece_at(remainder.place, @job.loose_offcuts[i].panel)
         }
       }
     }
@@ -131,7 +132,7 @@ fn LabeledJob.saved(self) -> SavedPlan {
     }
 
     label = @new_labels[index] else continue
-    (origin, place) = @job.locate(piece.source)
+    (origin, place) = @job.locate(offcut.source)
     remainders.push(Remainder { label, origin, place })
   }
 
@@ -203,14 +204,14 @@ pub spec fn may_refuse(
       stock.row(label) == plan.panel
         and plan.part == part
         and plan.layout.is_made_by(shop.blade)
-        and stock.size() - 1 + plan.layout.cuts.count(cut => shop.remainder(plan, cut) is not none)
+        and stock.size() - 1 + plan.layout.cuts.count(cut => frees_usable_offcut(plan, cut, shop))
           > 10_000
     }
     (:full, :job(items)) => any job: Job {
       gives_all(job, items, shop, stock)
         and stock.size()
             - job.steps.count(step => step.source is :stocked(_))
-            + job.leftovers.count(piece => shop.is_usable(piece.panel))
+            + job.loose_offcuts.count(offcut => shop.is_usable(offcut.panel))
           > 10_000
     }
     (:full, :add(_)) => stock.size() + 1 > 10_000
@@ -218,6 +219,10 @@ pub spec fn may_refuse(
     (_, :undo(plan_id)) => undo_may_be_refused(plan_id, reason, stock, plans)
     else => false
   }
+}
+
+spec fn frees_usable_offcut(plan: Plan, cut: Cut, shop: Shop) -> Bool {
+  cut.offcut is some(place) and shop.is_usable(plan.panel.piece(place))
 }
 
 // Whether the plan gives the part, and the stock has changed just as the racks will.
@@ -239,8 +244,8 @@ pub spec fn LabeledPlan.is_right(
 
 spec fn LabeledPlan.stocks_usable_offcuts(self, shop: Shop, after: Stock) -> Bool {
   @new_labels.size == @plan.layout.cuts.size and every i, cut in @plan.layout.cuts {
-    if cut.offcut is some(offcut) and shop.is_usable(@plan.panel.piece(offcut)) {
-      @new_labels[i] is some(label) and after.row(label) == @plan.panel.piece(offcut)
+    if cut.offcut is some(place) and shop.is_usable(@plan.panel.piece(place)) {
+      @new_labels[i] is some(label) and after.row(label) == @plan.panel.piece(place)
     } else {
       @new_labels[i] is none
     }
@@ -279,9 +284,9 @@ pub spec fn LabeledJob.is_right(
 ) -> Bool {
   gives_all(@job, items, shop, before)
     and are_new_and_distinct(@new_labels, before)
-    and (every i, piece in @job.leftovers {
-      if shop.is_usable(piece.panel) {
-        @new_labels[i] is some(label) and after.row(label) == piece.panel
+    and (every i, offcut in @job.loose_offcuts {
+      if shop.is_usable(offcut.panel) {
+        @new_labels[i] is some(label) and after.row(label) == offcut.panel
       } else {
         @new_labels[i] is none
       }

@@ -15,7 +15,7 @@ pub const usual_effort_limit = 5_000_000
 
 pub const max_area = max_side * max_side
 
-// A remainder is kept if it has a clear square whose side is `min_side`.
+// An offcut is kept if it has a clear square whose side is `min_side`.
 pub data Shop { blade: Blade, min_side: Length }
 
 pub type Plan { pub readonly panel: Panel, pub readonly part: Part, pub readonly layout: Layout }
@@ -24,6 +24,11 @@ pub type Plan { pub readonly panel: Panel, pub readonly part: Part, pub readonly
 
   // No cut is needless. There's just one for each side of the part that isn't at the panel's edge.
   claim @layout.cuts.size == uncut_sides(@layout.whole, @layout.rest)
+
+// This has an item for each cut, which is none if it only shaves an edge.
+pub fn Plan.offcuts(self) -> List<Panel?> {
+  @layout.cuts.map(cut => cut.offcut.map(place => @panel.piece(place)))
+}
 
 // A piece is worth its sound area times the area of its largest clear rectangle. That grows faster
 // than the area does, so cutting into a large piece costs more than using up a small one.
@@ -118,22 +123,10 @@ pub spec fn Shop.is_usable(self, panel: Panel) -> Bool {
   }
 }
 
-pub fn Shop.keeps(self, remainder: Panel) -> Bool {
-  claim result == @is_usable(remainder)
+pub fn Shop.keeps(self, offcut: Panel) -> Bool {
+  claim result == @is_usable(offcut)
 
-  @has_clear_square(remainder.size.outline(), clear_areas.of(remainder))
-}
-
-// The panel that a cut leaves for the racks, if its offcut is worth keeping.
-pub fn Shop.remainder(self, plan: Plan, cut: Cut) -> Panel? {
-  claim if cut.offcut is some(offcut) and @is_usable(plan.panel.piece(offcut)) {
-    result == plan.panel.piece(offcut)
-  } else {
-    result is none
-  }
-
-  piece = plan.panel.piece(try cut.offcut)
-  if @keeps(piece) { piece } else { none }
+  @has_clear_square(offcut.size.outline(), clear_areas.of(offcut))
 }
 
 // An order of cuts. Only the first is recorded, since the rest are the best order for what it

@@ -62,7 +62,7 @@ test "a part that needs no grain is turned if that saves material" {
   expect layout_on(oak(1500, 600), Part { ..shelf, grain: none }).rest == rect(400, 600, 0, 0)
 }
 
-test "a remainder is kept only if it has a clear square of the least size" {
+test "an offcut is kept only if it has a clear square of the least size" {
   expect usual_shop.keeps(oak(100, 100)) and not usual_shop.keeps(oak(2000, 99))
   expect usual_shop.keeps(oak(200, 100, [rect(1, 1, 99, 50)]))
   expect not usual_shop.keeps(oak(200, 100, [rect(2, 1, 99, 50)]))

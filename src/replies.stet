@@ -62,7 +62,7 @@ fn step_lines(labeled: LabeledJob, index: Size) -> Text {
   "step {index + 1} of {labeled.job.steps.size} item {item + 1}\n{plan_lines(taken, plan, tags)}"
 }
 
-// `tags` has an item for each cut, which is none unless its offcut is kept.
+// `tags` has an item for each cut, which is none unless its offcut is held or labeled.
 fn plan_lines(taken: Tag, plan: Plan, tags: [Tag?]) -> Text {
   layout = plan.layout
   var lines = "take {label_text(taken, plan.panel)}\npart {rect_text(layout.rest)}\n"
@@ -102,17 +102,17 @@ fn Areas.line(self) -> Text {
   "area {@panel} part {@part} keep {@kept} scrap {@scrap} kerf {@kerf}\n"
 }
 
-// A held piece counts neither as a panel nor as kept. `new_labels` has an item for each leftover.
+// A held offcut counts neither as a panel nor as kept. `new_labels` has an item for each loose one.
 fn job_areas(job: Job, new_labels: [Label?]) -> Areas {
-  proved require job.steps.size <= max_parts and new_labels.size == job.leftovers.size
+  proved require job.steps.size <= max_parts and new_labels.size == job.loose_offcuts.size
   claim result.part + result.kept + result.scrap + result.kerf == result.panel
 
-  // The sum would hold even if a piece were counted under the wrong word.
+  // The sum would hold even if an offcut were counted under the wrong word.
   claim result.panel
     == job.steps.sum(step => if step.source is :stocked(_) { step.plan.panel.area() } else { 0 })
   claim result.part == job.steps.sum(step => step.plan.layout.rest.area())
-  claim result.kept == range_list(0, job.leftovers.size)
-    .sum(i => if new_labels[i] is none { 0 } else { job.leftovers[i].panel.area() })
+  claim result.kept == range_list(0, job.loose_offcuts.size)
+    .sum(i => if new_labels[i] is none { 0 } else { job.loose_offcuts[i].panel.area() })
   claim result.kerf == job.steps.sum(step => step.plan.layout.cuts.sum(cut => cut.kerf.area()))
 
   var total = Areas { panel: 0, part: 0 }
@@ -127,44 +127,44 @@ fn job_areas(job: Job, new_labels: [Label?]) -> Areas {
       and 0 <= total.part <= done * max_area
       and 0 <= total.kerf <= done * max_area
 
-    areas = step_areas(step)
-    if step.source is :stocked(_) { total.panel += areas.panel }
-    total.part += areas.part
-    total.kerf += areas.kerf
+    if step.source is :stocked(_) { total.panel += step.plan.panel.area() }
+    total.part += step.plan.layout.rest.area()
+    total.kerf += kerf_area(step)
   }
 
   var kept = 0, scrap = 0
-  for index, piece in job.leftovers {
+  for index, offcut in job.loose_offcuts {
     invariant kept >= 0
       and scrap >= 0
-      and kept + scrap == job.leftovers[..index].sum(earlier => earlier.panel.area())
+      and kept + scrap == job.loose_offcuts[..index].sum(earlier => earlier.panel.area())
 
-    area = piece.panel.area()
+    area = offcut.panel.area()
     if new_labels[index] is none { scrap += area } else { kept += area }
   }
 
   Areas { ..total, kept, scrap }
 }
 
-fn step_areas(step: Step) -> Areas {
-  claim result.panel == step.plan.panel.area()
-  claim result.part + result.kerf + step.offcut_area() == result.panel
-  claim result.part == step.plan.layout.rest.area()
-  claim result.kerf == step.plan.layout.cuts.sum(cut => cut.kerf.area())
-  claim 0 <= result.part <= max_area and 0 <= result.kerf <= max_area
+fn kerf_area(step: Step) -> Int {
+  claim result == step.plan.layout.cuts.sum(cut => cut.kerf.area())
+  claim step.plan.layout.rest.area() + result + step.offcut_area() == step.plan.panel.area()
+  claim 0 <= result <= max_area
 
-  areas_of(step.plan.layout, step.offcuts)
+  var total = 0
+  for cut in step.plan.layout.cuts { total += cut.kerf.area() }
+
+  total
 }
 
-// `keeps` has an item for each cut, which is none unless its offcut is kept.
-fn areas_of<T>(layout: Layout, keeps: [T?]) -> Areas {
+// `tags` has an item for each cut, which is none unless its offcut is held or labeled.
+fn areas_of(layout: Layout, tags: [Tag?]) -> Areas {
   claim result.panel == layout.whole.area() and result.part == layout.rest.area()
   claim result.part + result.kept + result.scrap + result.kerf == result.panel
 
   // The sum would hold even if an offcut were counted under the wrong word.
   claim result.kerf == layout.cuts.sum(cut => cut.kerf.area())
   claim result.kept == range_list(0, layout.cuts.size)
-    .sum(i => kept_area(layout.cuts[i], keeps.get(i) is some(some(_))))
+    .sum(i => kept_area(layout.cuts[i], tags.get(i) is some(some(_))))
 
   var areas = Areas { panel: layout.whole.area(), part: layout.rest.area() }
   for index, cut in layout.cuts {
@@ -173,7 +173,7 @@ fn areas_of<T>(layout: Layout, keeps: [T?]) -> Areas {
 
     areas.kerf += cut.kerf.area()
     offcut = cut.offcut else continue
-    if keeps[index] is none { areas.scrap += offcut.area() } else { areas.kept += offcut.area() }
+    if tags[index] is none { areas.scrap += offcut.area() } else { areas.kept += offcut.area() }
   }
 
   areas

@@ -78,7 +78,7 @@ test "a job is its parts' CUTs, and its steps read the same after later jobs" (s
   sawyer.check_stock()
 }
 
-test "a job settles ties between its remainders and the stock as CUTs would" (seed: u32) {
+test "a job settles ties between its offcuts and the stock as CUTs would" (seed: u32) {
   set_time_limit(120s)
   var sawyer = Sawyer {}, rng = random.new(seed)
   for _ in 0..8 {

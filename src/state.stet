@@ -167,24 +167,24 @@ pub fn State.add_panel(edit self, take panel: Panel) -> Label fails Refusal {
   @insert_panel(panel)
 }
 
-// Takes panels out of the stock, and puts in what each cut leaves. Returns their labels.
-pub fn State.replace_panels(edit self, taken: [Label], remainders: [Panel?]) -> List<Label?>
+// Takes panels out of the stock, and gives a number to each offcut in `kept`. The result has each
+// number in its offcut's position, and none where `kept` has none.
+pub fn State.replace_panels(edit self, taken: [Label], kept: [Panel?]) -> List<Label?>
     fails Refusal {
   require every i, label in taken {
     @panels.has(label) and every j in 0..i { taken[j] != label }
   }
 
   claim if fails { fails :full and identical(self, old self) }
-  spec new_size =
-    (old @panels).size() - taken.size + remainders.count(remainder => remainder is not none)
+  spec new_size = (old @panels).size() - taken.size + kept.count(offcut => offcut is not none)
   claim fails == (new_size > max_panels)
   claim if succeeds { @panels.size() == new_size }
   claim if succeeds {
-    result.size == remainders.size and every label in taken { @panels.row(label) is none }
+    result.size == kept.size and every label in taken { @panels.row(label) is none }
   }
 
   claim if succeeds {
-    every i in 0..result.size { @stocks(result[i], remainders[i]) }
+    every i in 0..result.size { @stocks(result[i], kept[i]) }
   }
 
   // Each new label differs from the others, and from every one that was in stock.
@@ -212,13 +212,13 @@ pub fn State.replace_panels(edit self, taken: [Label], remainders: [Panel?]) -> 
     }
   }
 
-  @check_room_for(remainders.count(remainder => remainder is not none) - taken.size)
+  @check_room_for(kept.count(offcut => offcut is not none) - taken.size)
   var labels = List<Label?>()
-  for done, remainder in remainders {
+  for done, offcut in kept {
     invariant labels.size == done
 
     invariant @panels.size()
-      == (old @panels).size() + remainders[..done].count(earlier => earlier is not none)
+      == (old @panels).size() + kept[..done].count(earlier => earlier is not none)
 
     // This shows why each label is new. The proof is slow without it.
     invariant every other: Label {
@@ -229,7 +229,7 @@ pub fn State.replace_panels(edit self, taken: [Label], remainders: [Panel?]) -> 
       }
     }
 
-    labels.push(if remainder is some(panel) { @insert_panel(panel) } else { none })
+    labels.push(if offcut is some(panel) { @insert_panel(panel) } else { none })
   }
 
   for label in taken { @panels.remove(label) }

@@ -7,7 +7,8 @@ import ./protocol { RequestId }
 // A panel as it was when a plan took it.
 pub data Taken { label: Label, panel: Panel }
 
-// A new label, the number of the panel that it's planned from, and where it lies on that panel.
+// An offcut that was kept: its new label, the number of the panel that it's planned from, and where
+// it lies on that panel.
 pub data Remainder { label: Label, origin: Label, place: Rect }
 
 // The panels are in the order that the plan took them.
@@ -26,8 +27,8 @@ pub spec fn SavedPlan.makes(self, label: Label) -> Bool {
   any remainder in @remainders { remainder.label == label }
 }
 
-// Whether the plan lists just the panels that left the stock, and the pieces of them that came
-// into it.
+// Whether the plan lists just the panels that left the stock, and their remainders that came into
+// it.
 pub spec fn SavedPlan.records(self, before: Stock, after: Stock) -> Bool {
   not @is_undone
     and (every taken in @taken {
@@ -35,9 +36,9 @@ pub spec fn SavedPlan.records(self, before: Stock, after: Stock) -> Bool {
     })
     and (every remainder in @remainders {
       before.row(remainder.label) is none
-        and after.row(remainder.label) is some(piece)
+        and after.row(remainder.label) is some(stocked)
         and any taken in @taken {
-          taken.label == remainder.origin and taken.panel.has_piece_at(remainder.place, piece)
+          taken.label == remainder.origin and taken.panel.has_piece_at(remainder.place, stocked)
         }
     })
     and @leaves_others_alone(before, after)
@@ -83,8 +84,8 @@ spec fn SavedPlan.has_every_blemish(self, taken: Taken, panel: Panel, stock: Sto
 // Whether the remainder has a blemish at that position on the panel.
 spec fn Remainder.blemishes(self, taken: Taken, x: Int, y: Int, stock: Stock) -> Bool {
   @origin == taken.label
-    and stock.row(@label) is some(piece)
-    and piece.is_blemished_at(x - @place.left, y - @place.bottom)
+    and stock.row(@label) is some(stocked)
+    and stocked.is_blemished_at(x - @place.left, y - @place.bottom)
 }
 
 // The limit is README.md's, and is written out so that a slip in the code's can't change it.
@@ -98,12 +99,12 @@ pub spec fn SavedPlan.is_too_late(self, stock: Stock) -> Bool {
 
 // How many blemishes the remainder would add to the panel.
 spec fn Remainder.count_new(self, taken: Taken, stock: Stock) -> Int {
-  piece = stock.row(@label) else return 0
+  stocked = stock.row(@label) else return 0
   if @origin != taken.label { return 0 }
-  piece.blemishes.count(blemish => is_new(blemish, @place, taken.panel))
+  stocked.blemishes.count(blemish => is_new(blemish, @place, taken.panel))
 }
 
-// Whether a blemish of the piece at `place` is within none of the panel's.
+// Whether a blemish of the remainder at `place` is within none of the panel's.
 spec fn is_new(blemish: Rect, place: Rect, panel: Panel) -> Bool {
   not any known in panel.blemishes {
     known.left <= place.left + blemish.left
@@ -147,28 +148,28 @@ fn SavedPlan.new_blemishes(self, taken: Taken, stock: Stock) -> List<Rect> {
   var found = List<Rect>()
   for remainder in @remainders {
     if remainder.origin != taken.label { continue }
-    piece = stock.get(remainder.label) else panic("it's in stock")
-    found += blemishes_to_add(taken.panel, piece, remainder.place)
+    stocked = stock.get(remainder.label) else panic("it's in stock")
+    found += blemishes_to_add(taken.panel, stocked, remainder.place)
   }
 
   found
 }
 
-// The piece's blemishes, measured from the corner of the panel that it lies on. Each that it
+// A remainder's blemishes, measured from the corner of the panel that it lies on. Each that it
 // inherited is within one of the panel's, so it's left out.
-fn blemishes_to_add(panel: Panel, piece: Panel, place: Rect) -> List<Rect> {
-  claim result.size == piece.blemishes.count(blemish => is_new(blemish, place, panel))
+fn blemishes_to_add(panel: Panel, stocked: Panel, place: Rect) -> List<Rect> {
+  claim result.size == stocked.blemishes.count(blemish => is_new(blemish, place, panel))
   claim every x: Int, y: Int {
     if not panel.is_blemished_at(x, y) {
       (any blemish in result { blemish.covers(x, y) })
-        == piece.is_blemished_at(x - place.left, y - place.bottom)
+        == stocked.is_blemished_at(x - place.left, y - place.bottom)
     }
   }
 
-  placed = piece.blemishes.map(blemish => blemish.placed_in(place))
+  placed = stocked.blemishes.map(blemish => blemish.placed_in(place))
   prove every x: Int, y: Int {
     (any blemish in placed { blemish.covers(x, y) })
-      == piece.is_blemished_at(x - place.left, y - place.bottom)
+      == stocked.is_blemished_at(x - place.left, y - place.bottom)
   }
 
   placed.filter(blemish => not panel.blemishes.any(known => known.contains(blemish)))

@@ -11,7 +11,7 @@ const tiny_shop = Shop { blade, min_side }
 
 pub data Exchange { request: Text, reply: Text }
 
-// Where a kept piece lay on the board that it was cut from.
+// Where a remainder lay on the board that it was cut from.
 pub data Origin { label: Int, place: Region }
 
 // An accepted CUT or JOB, with the racks and the count of labels as they were before it.
