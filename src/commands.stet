@@ -1,13 +1,16 @@
 // Carries out the commands. Nothing here waits, so the tests need no fakes.
 import ./cut_list { CutList }
 import ./jobs { Job }
-import ./outcome { LabeledJob, LabeledPlan, grouping_keeps_every_part, may_refuse, Outcome }
+import ./outcome {
+  LabeledJob, LabeledPlan, grouping_keeps_every_part, may_refuse, Outcome, saves_plans,
+}
 import ./panel { BlemishError, Label, Panel }
 import ./part { Part }
 import ./planner { Shop }
 import ./protocol { Command, RequestId }
 import ./refusals { Refusal }
 import ./replies
+import ./saved_plans
 import ./state { Receipt, State }
 
 pub fn show(state: State, id: RequestId, label: Label) -> Text {
@@ -113,26 +116,8 @@ pub fn answer_once(
   outcome = carry_out(edit state, shop, command)
   reply = replies.to_command(id, outcome)
   state.receipts.insert(id, Receipt { request, reply, steps: replies.steps_of(outcome) })
-  if outcome.saved_plan() is some(plan) { state.plans.insert(id, plan) }
+  if saved_plans.of(outcome) is some(plan) { state.plans.insert(id, plan) }
   reply
-}
-
-// An accepted CUT or JOB is saved under its id, an UNDO marks its plan, and nothing else alters
-// one.
-spec fn saves_plans(
-  outcome: Outcome,
-  id: RequestId,
-  command: Command,
-  before: State,
-  after: State,
-) -> Bool {
-  match outcome {
-    :planned(_) | :accepted(_) => after.has_planned(id, before)
-    :taken_back(_) => command is :undo(plan_id)
-      and RequestId.of(plan_id) is some(key)
-      and after.has_undone(key, before)
-    else => identical(after.plans, before.plans) and after.has_only_new_numbers(before)
-  }
 }
 
 fn carry_out(edit state: State, shop: Shop, command: Command) -> Outcome {

@@ -9,8 +9,10 @@ import ./planner { Plan, Shop }
 import ./protocol { Command, RequestId }
 import ./refusals { Refusal }
 import ./sawing { Cut }
-import ./state { undo_may_be_refused }
-import ./undo { Plans, Remainder, SavedPlan, Taken }
+import ./state { State }
+import ./undo { Plans }
+
+part proofs/outcome
 
 // `label` is the panel to cut, and `new_labels` has an item for each of the plan's cuts, which is
 // none unless its offcut is kept.
@@ -21,37 +23,6 @@ pub data LabeledPlan { label: Label, plan: Plan, new_labels: List<Label?> }
 pub data LabeledJob { job: Job, new_labels: List<Label?> }
   where job.steps.size <= max_parts and new_labels.size == job.loose_offcuts.size
 
-// What a plan calls a piece: its number, or else the position of the step that it's held for.
-pub type Tag = label(Label) | held(Size)
-
-// Returns none unless the offcut of that step's cut is held or labeled.
-pub fn LabeledJob.offcut_tag(self, index: Size, cut: Size) -> Tag? {
-  // It's held for the one step that cuts it, or else has the number of the loose offcut that it is.
-  claim if result is some(:held(later)) {
-    index < later < @job.steps.size and @job.steps[later].source == :offcut(index, cut)
-  }
-
-  claim if result is some(:label(label)) {
-    any i in 0..@new_labels.size {
-      @new_labels[i] == label and @job.loose_offcuts[i].source == :offcut(index, cut)
-    }
-  }
-
-  // An offcut is only shown as scrap if no step cuts it and it has no number.
-  claim if result is none {
-    not takes(@job.steps, :offcut(index, cut)) and every i, offcut in @job.loose_offcuts {
-      if offcut.source == :offcut(index, cut) { @new_labels[i] is none }
-    }
-  }
-
-  if @job.steps.find_where(step => step.source == :offcut(index, cut)) is some(later) {
-    return :held(later)
-  }
-
-  at = try @job.loose_offcuts.find_where(offcut => offcut.source == :offcut(index, cut))
-  :label(try @new_labels[at])
-}
-
 pub type Outcome =
   | planned(LabeledPlan)
   | accepted(LabeledJob)
@@ -61,83 +32,6 @@ pub type Outcome =
   | taken_back(List<Label>)  // These are the panels that are back in stock.
   | refused(Refusal)
   | not_marked(BlemishError)
-
-// Returns none unless it's an accepted CUT or JOB.
-pub fn Outcome.saved_plan(self) -> SavedPlan? {
-  claim (result is not none) == (self is :planned(_) | :accepted(_))
-  claim every command: Command, shop: Shop, plans: Plans, before: Stock, after: Stock {
-    if result is some(plan) and @is_right(command, shop, plans, before, after) {
-      plan.records(before, after)
-    }
-  }
-
-  match self {
-    :planned(labeled) => labeled.saved()
-    :accepted(labeled) => labeled.saved()
-    else => none
-  }
-}
-
-fn LabeledPlan.saved(self) -> SavedPlan {
-  claim every part: Part, shop: Shop, before: Stock, after: Stock {
-    if @is_right(part, shop, before, after) { result.records(before, after) }
-  }
-
-  var remainders = List<Remainder>()
-  for index, cut in @plan.layout.cuts {
-    invariant every remainder in remainders {
-      remainder.origin == @label and any i in 0..index {
-        @new_labels[i] == remainder.label and @plan.layout.cuts[i].offcut == remainder.place
-      }
-    }
-
-    invariant every i in 0..index {
-      if @new_labels[i] is some(done) {
-        any remainder in remainders { remainder.label == done }
-      }
-    }
-
-    label = @new_labels[index] else continue
-    place = cut.offcut else panic("only an offcut gets a label")
-    remainders.push(Remainder { label, origin: @label, place })
-  }
-
-  SavedPlan { taken: [Taken { label: @label, panel: @plan.panel }], remainders }
-}
-
-fn LabeledJob.saved(self) -> SavedPlan {
-  claim every items: List<Item>, shop: Shop, before: Stock, after: Stock {
-    if @is_right(items, shop, before, after) { result.records(before, after) }
-  }
-
-  taken = @job.steps.filter_map(step => {
-    if step.source is :stocked(label) { Taken { label, panel: step.plan.panel } } else { none }
-  })
-
-  var remainders = List<Remainder>()
-  for index, offcut in @job.loose_offcuts {
-    invariant every remainder in remainders {
-      any i in 0..index {
-        @new_labels[i] == remainder.label and any fetched in taken {
-          fetched.label == remainder.origin
-            and fetched.panel.has_piece_at(remainder.place, @job.loose_offcuts[i].panel)
-        }
-      }
-    }
-
-    invariant every i in 0..index {
-      if @new_labels[i] is some(done) {
-        any remainder in remainders { remainder.label == done }
-      }
-    }
-
-    label = @new_labels[index] else continue
-    (origin, place) = @job.locate(offcut.source)
-    remainders.push(Remainder { label, origin, place })
-  }
-
-  SavedPlan { taken, remainders }
-}
 
 // Whether the command may end like this, and take the stock from `before` to `after`.
 pub spec fn Outcome.is_right(
@@ -174,6 +68,24 @@ pub spec fn Outcome.is_right(
       and before.row(label) is some(panel)
       and panel.may_refuse(blemish, reason)
       and identical(after, before)
+  }
+}
+
+// An accepted CUT or JOB is saved under its id, an UNDO marks its plan, and nothing else alters
+// one.
+pub spec fn saves_plans(
+  outcome: Outcome,
+  id: RequestId,
+  command: Command,
+  before: State,
+  after: State,
+) -> Bool {
+  match outcome {
+    :planned(_) | :accepted(_) => after.has_planned(id, before)
+    :taken_back(_) => command is :undo(plan_id)
+      and RequestId.of(plan_id) is some(key)
+      and after.has_undone(key, before)
+    else => identical(after.plans, before.plans) and after.has_only_new_numbers(before)
   }
 }
 
@@ -218,6 +130,19 @@ pub spec fn may_refuse(
     (:no_such_panel, :mark(label, _) | :move(label, _) | :drop(label)) => stock.row(label) is none
     (_, :undo(plan_id)) => undo_may_be_refused(plan_id, reason, stock, plans)
     else => false
+  }
+}
+
+// The limit is README.md's, and is written out so that a slip in the code's can't change it.
+pub spec fn undo_may_be_refused(plan_id: Str, reason: Refusal, stock: Stock, plans: Plans) -> Bool {
+  if RequestId.of(plan_id) is some(id) and plans.row(id) is some(plan) {
+    if plan.is_too_late(stock) {
+      reason is :too_late
+    } else {
+      reason is :full and stock.size() - plan.remainders.size + plan.taken.size > 10_000
+    }
+  } else {
+    reason is :no_such_plan
   }
 }
 
@@ -315,21 +240,4 @@ pub spec fn is_short_by(missing: [Int], items: [Item], shop: Shop, stock: Stock)
         and missing[i] == item.count - count_for(steps, i)
     }
   }
-}
-
-// A job that's made of the planned steps, in any order, gives what they do.
-pub proof fn grouping_keeps_every_part(
-  planned: [Step],
-  job: Job,
-  items: [Item],
-  shop: Shop,
-  stock: Stock,
-) {
-  require cut_list.are_for(planned, items, shop, stock)
-  require every step in job.steps {
-    any original in planned { step.is_renumbered(original) }
-  }
-
-  require every i, item in items { count_for(job.steps, i) == item.count }
-  claim gives_all(job, items, shop, stock)
 }

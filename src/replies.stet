@@ -1,8 +1,8 @@
 // The text of each reply. README.md describes the protocol.
 import ./cut_list { max_parts }
 import ./geometry { Dimensions, Rect }
-import ./jobs { Job, Step }
-import ./outcome { LabeledJob, LabeledPlan, Outcome, Tag }
+import ./jobs { Job, Step, takes }
+import ./outcome { LabeledJob, LabeledPlan, Outcome }
 import ./panel { BlemishError, Label, Panel }
 import ./planner { max_area, Plan }
 import ./protocol { Mistake, RequestId }
@@ -50,6 +50,9 @@ pub fn panel_lines(label: Label, panel: Panel) -> Text {
   lines
 }
 
+// What a plan calls a piece: its number, or else the position of the step that it's held for.
+type Tag = label(Label) | held(Size)
+
 fn cut_lines(labeled: LabeledPlan) -> Text {
   LabeledPlan { label, plan, new_labels } = labeled
   plan_lines(:label(label), plan, new_labels.map(new_label => Tag.label(try new_label)))
@@ -58,8 +61,38 @@ fn cut_lines(labeled: LabeledPlan) -> Text {
 fn step_lines(labeled: LabeledJob, index: Size) -> Text {
   Step { item, source, plan, .. } = labeled.job.steps[index]
   taken: Tag = if source is :stocked(label) { :label(label) } else { :held(index) }
-  tags = List.filled_by(plan.layout.cuts.size, cut => labeled.offcut_tag(index, cut))
+  tags = List.filled_by(plan.layout.cuts.size, cut => offcut_tag(labeled, index, cut))
   "step {index + 1} of {labeled.job.steps.size} item {item + 1}\n{plan_lines(taken, plan, tags)}"
+}
+
+// Returns none unless the offcut of that step's cut is held or labeled.
+fn offcut_tag(labeled: LabeledJob, index: Size, cut: Size) -> Tag? {
+  // It's held for the one step that cuts it, or else has the number of the loose offcut that it is.
+  claim if result is some(:held(later)) {
+    index < later < labeled.job.steps.size
+      and labeled.job.steps[later].source == :offcut(index, cut)
+  }
+
+  claim if result is some(:label(label)) {
+    any i in 0..labeled.new_labels.size {
+      labeled.new_labels[i] == label and labeled.job.loose_offcuts[i].source == :offcut(index, cut)
+    }
+  }
+
+  // An offcut is only shown as scrap if no step cuts it and it has no number.
+  claim if result is none {
+    not takes(labeled.job.steps, :offcut(index, cut))
+      and every i, offcut in labeled.job.loose_offcuts {
+        if offcut.source == :offcut(index, cut) { labeled.new_labels[i] is none }
+      }
+  }
+
+  if labeled.job.steps.find_where(step => step.source == :offcut(index, cut)) is some(later) {
+    return :held(later)
+  }
+
+  at = try labeled.job.loose_offcuts.find_where(offcut => offcut.source == :offcut(index, cut))
+  :label(try labeled.new_labels[at])
 }
 
 // `tags` has an item for each cut, which is none unless its offcut is held or labeled.

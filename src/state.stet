@@ -1,7 +1,8 @@
 // The stored data, and the rules that every change to it has to follow.
 import server/saved_state
 import server/store
-import ./panel { BlemishError, Label, Panel, Stock }
+import ./outcome { undo_may_be_refused }
+import ./panel { BlemishError, Label, Panel }
 import ./protocol { RequestId }
 import ./refusals { Refusal }
 import ./undo { Plans, SavedPlan, Taken }
@@ -289,19 +290,6 @@ fn State.remove_remainders(edit self, plan: SavedPlan) {
   }
 
   for remainder in plan.remainders { @panels.remove(remainder.label) }
-}
-
-// The limit is README.md's, and is written out so that a slip in the code's can't change it.
-pub spec fn undo_may_be_refused(plan_id: Str, reason: Refusal, stock: Stock, plans: Plans) -> Bool {
-  if RequestId.of(plan_id) is some(id) and plans.row(id) is some(plan) {
-    if plan.is_too_late(stock) {
-      reason is :too_late
-    } else {
-      reason is :full and stock.size() - plan.remainders.size + plan.taken.size > 10_000
-    }
-  } else {
-    reason is :no_such_plan
-  }
 }
 
 // Whether the panel is in stock under the label, or else there's neither.
