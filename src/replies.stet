@@ -183,8 +183,14 @@ fn kerf_area(step: Step) -> Int {
   claim step.plan.layout.rest.area() + result + step.offcut_area() == step.plan.panel.area()
   claim 0 <= result <= max_area
 
+  cuts = step.plan.layout.cuts
   var total = 0
-  for cut in step.plan.layout.cuts { total += cut.kerf.area() }
+  for done, cut in cuts {
+    invariant total + step.offcuts[..done].sum(offcut => offcut?.area() else 0)
+      == cuts[..done].sum(earlier => earlier.removed_area())
+
+    total += cut.kerf.area()
+  }
 
   total
 }

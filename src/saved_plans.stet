@@ -29,6 +29,13 @@ fn of_cut(labeled: LabeledPlan) -> SavedPlan {
     if labeled.is_right(part, shop, before, after) { result.records(before, after) }
   }
 
+  // Each remainder lies just where the plan shows its offcut.
+  claim every remainder in result.remainders {
+    remainder.origin == labeled.label and any i, cut in labeled.plan.layout.cuts {
+      labeled.new_labels[i] == remainder.label and cut.offcut == remainder.place
+    }
+  }
+
   LabeledPlan { label, plan, new_labels } = labeled
   places = plan.layout.cuts.map(cut => cut.offcut.map(place => (label, place)))
   SavedPlan {
