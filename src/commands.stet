@@ -211,6 +211,18 @@ fn swap_for_remainders(
   taken: [Label],
   offcuts: [Panel?],
 ) -> List<Label?> fails Refusal {
+  spec usable = offcuts.count(offcut => offcut is some(panel) and shop.is_usable(panel))
+  claim fails == ((old state.panels).size() - taken.size + usable > 10_000)
+  claim if succeeds {
+    result.size == offcuts.size and every i, offcut in offcuts {
+      if offcut is some(panel) and shop.is_usable(panel) {
+        state.stocks(result[i], panel)
+      } else {
+        result[i] is none
+      }
+    }
+  }
+
   kept =
     offcuts.map(offcut => if offcut is some(panel) and shop.keeps(panel) { panel } else { none })
   state.replace_panels(taken, kept)
