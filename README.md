@@ -1,30 +1,25 @@
 # Find Me an Offcut
 
-A UDP server for a shop's racks of leftover plywood and acrylic. A terminal at the saw asks for a
-part. The server picks a panel and an order of straight cuts that avoids the recorded blemishes, and
-replies with the rack, the cuts and new labels for the pieces that are worth keeping. It can also
-plan a whole cut list at once, and take back a plan that hasn't been sawn.
+This is a UDP server for a shop's racks of leftover plywood and acrylic. A terminal at the saw asks
+for a part. The server picks a panel and an order of straight cuts that avoids the recorded blemishes,
+and replies with the rack, the cuts and new labels for what's worth keeping. It can also plan a whole
+cut list at once, and take back a plan that hasn't been sawn.
+
+A *panel* is in a rack, and has a number on its label. Cutting a part from it frees some *offcuts*. An
+offcut that's worth keeping gets a label of its own and is called a *remainder*, and any other is
+*scrap*. A *piece* is either a panel or an offcut.
 
 ## Running it
+
+Build the server and start it:
 
     stet build
     tmp/main --listen 127.0.0.1:7400
 
-`--data DIR` is where the stock is saved (`data`), `--blade MM` is the width of a saw cut (3), and a
-remainder is kept if it has a blemish-free square of `--min-side MM` (100). There's no sign-in, and
-replies are larger than requests, so listen only on a network that you trust.
+There's no sign-in, and replies are larger than requests, so listen only on a network that you trust.
 
-`--next-label N` makes N the next number, unless a higher one was due. N is from 1 to 1,000,000,000,
-and a skipped number gets `no_such_panel`. The skip is saved for good before the server says that
-it's listening, or else the server doesn't start. It's safe to leave the option in a start script.
-
-After the first start, set `DATA_THERE=1` in the server's environment. Without it, a wrong or missing
-data folder starts an empty stock, whose numbers begin again at 1.
-
-Data from before there were jobs or UNDO still opens, though an UNDO of a plan from then gets
-`no_such_plan`. A build from then won't open it afterward, so back up first if you may want to go back.
-
-In another bash:
+In another bash, add a panel that has one blemish, and ask for a part. The examples on this page run
+in order on one server, starting from an empty stock.
 
     $ ask() { { echo "$*" >&3; timeout 15 dd bs=1400 count=1 status=none <&3; } 3<>/dev/udp/127.0.0.1/7400; }
     $ ask ADD office-1 birch-18 1200x800 length A3 40x40@100,20
@@ -42,44 +37,32 @@ In another bash:
     scrap 600x97@0,0
     area 960000 part 420000 keep 477600 scrap 58200 kerf 4200
 
-## Backing up and restoring
+The reply says to take panel 1 from rack A3, and make two cuts. The first offcut goes back in the rack
+as panel 2, and the second, which has the blemish, is scrap. The last line accounts for the whole
+panel in square millimeters, and `kerf` is what the saw turns to dust.
 
-To back up, stop the server, copy its whole data folder to a new one, and start it again. Keep the
-copy on another disk.
+### Options and exit codes
 
-    mkdir backup-monday.part && cp -a data/. backup-monday.part && sync &&
-      mv -T backup-monday.part backup-monday && sync
+- `--data DIR` is the folder where the stock is saved, which is `data` by default.
+- `--blade MM` is the width of a saw cut, which is 3 by default. Round it up to a whole millimeter.
+- `--min-side MM` is 100 by default. An offcut is kept if it has a blemish-free square of that size.
+- `--next-label N` makes N the next number, unless a higher one was due. N is from 1 to 1,000,000,000,
+  and a skipped number gets `no_such_panel`. The skip is saved for good before the server says that
+  it's listening, or else the server doesn't start. It's safe to leave the option in a start script.
 
-The copy only gets its name once it's whole. If that name is taken, the commands stop with an error and
-leave the earlier backup alone, so give each backup a new name.
+After the first start, set `DATA_THERE=1` in the server's environment. Without it, a wrong or missing
+data folder starts an empty stock, whose numbers begin again at 1.
 
-To restore:
+Data from before there were jobs or UNDO still opens, though an UNDO of a plan from then gets
+`no_such_plan`. A build from then won't open it afterward, so back up first if you may want to go back.
 
-1. Stop the server, and stop the terminals from resending old requests.
-2. Choose an N above every number that was ever handed out, including those of pieces that have since
-   been cut or dropped. The server can't check this, so leave a wide margin. An N from an earlier
-   restore won't do again.
-3. Copy the backup, move any data folder aside, and put the copy in its place.
-4. Start the server with `--next-label N`.
-
-If no number has reached 500, that's:
-
-    n=500 && mkdir data-before-$n &&
-      mkdir data.part && cp -a backup-monday/. data.part && sync &&
-      { test ! -e data || mv -T data data-before-$n; } &&
-      mv -T data.part data && sync &&
-      DATA_THERE=1 tmp/main --listen 127.0.0.1:7400 --next-label $n
-
-The folder that's moved aside is named for N, so these stop with an error if that N has been tried
-before. Choose a higher one.
-
-Both sets of commands need GNU's `mv`. After an error in either, delete any `.part` folder before you
-try again, since it's only a copy. If `data` is a link, give a restore the real folder's name.
-
-**A restored server has forgotten all that happened since the backup, including its replies, jobs
-and UNDOs.** It takes a repeat of such a request for a new one, and may offer a panel that has already
-been cut. So check the racks by hand before the next CUT, JOB or UNDO: DROP the panels that are gone,
-ADD and relabel the pieces that it doesn't know, and redo each MARK and MOVE.
+| Exit code | Meaning |
+|-|-|
+| 0 | The server was told to stop, by Ctrl-C or SIGTERM. |
+| 1 | It failed for a reason that isn't listed here, such as a port that's in use. |
+| 2 | An option is bad, or `DATA_THERE` is set and the data isn't there. |
+| 3 | Another server is using the data folder. |
+| 4 | The data is damaged. |
 
 ## The protocol
 
@@ -134,25 +117,29 @@ The reply begins with `OK id`, or is `ERR id reason`:
 
 If a data file is damaged, a request that needs the damaged part gets `try_again` every time, and changes
 nothing. The log names the file. Restore a backup from before the damage, since in the end it stops all
-changes.
+changes. **A server with a damaged table can start as usual, so a backup can keep the damage
+unnoticed.** The log only shows it once that part is read.
 
 ## Cut lists
 
 A JOB or a TRY has to fit in 1,400 bytes, like any request. A longer one gets no reply, so its list
 has to be split.
 
-A job gives every part on its list, or else uses no panel or number. With just panel 1 in stock, an
-oak 1200x400:
+A job gives every part on its list, or else uses no panel or number. This adds an oak panel, plans two
+parts from it, and reads the first step:
 
+    $ ask ADD office-2 oak 1200x400 length A
+    OK office-2
+    panel 3 oak 1200x400 length A
     $ ask JOB saw-2 oak 300x400 length 1 oak 600x400 length 1
     OK saw-2
     steps 2 labels 1
-    fetch 1
+    fetch 3
     area 480000 part 360000 keep 117600 scrap 0 kerf 2400
     $ ask STEP s saw-2 1
     OK s
     step 1 of 2 item 2
-    take 1 oak 1200x400 length A
+    take 3 oak 1200x400 length A
     part 600x400@0,0
     cut right 3x400@600,0 leaves 600x400
     keep 597x400@603,0
@@ -160,11 +147,11 @@ oak 1200x400:
     area 480000 part 240000 keep 238800 scrap 0 kerf 1200
 
 `fetch` lists the panels to take from the racks. `area` is their total, and `keep` counts only the
-pieces that get labels. Each part has one step, and the steps that come from one panel are together.
+remainders. Each part has one step, and the steps that come from one panel are together.
 Items and steps are numbered from 1.
 
 An offcut that the job cuts again is *held*, and never gets a number. Its `hold` line names the step
-that cuts it, which begins with `take step-2`. That step's positions are on the held piece, so don't
+that cuts it, which begins with `take step-2`. That step's positions are on the held offcut, so don't
 turn it in between, or else mark its bottom left corner.
 
 Parts are planned largest area first, and equal areas in the list's order. Each is planned as a CUT
@@ -184,10 +171,11 @@ part, the reply is the first way's `short`. **Some other layout may still do bet
 ## Taking back a plan
 
 If no sawing has begun, an UNDO takes back a CUT or a JOB. The server takes your word for that.
+This takes back the job above:
 
     $ ask UNDO saw-3 saw-2
     OK saw-3
-    back 1
+    back 3
 
 `back` lists the panels in the order that the plan took them. Each is in stock again under its own
 number, in the rack that it came from. The plan's new labels leave the stock, even if they've been
@@ -214,23 +202,86 @@ into large, clean ones. On a blemished panel, a place between the corners is occ
 To keep a search to a few seconds, it goes from the smallest panel up, and may settle for the best so
 far. That happens after roughly 100 panels that could give the part if each has 16 blemishes, 500 if
 each has 8, or 2,500 if each has 4. With an awkward pattern of 16, it can be after 40. That
-order goes by whole area, so a search that settles may not have reached a large ruined sheet.
+order goes by whole area, so a search that settles may not have reached a large ruined sheet. The
+slowest CUT that was measured took 5.3 seconds.
 
 A job's parts share about the effort of one CUT, so they settle sooner. Each of forty gets through
 about a fortieth as many blemished panels, and may not reach a large offcut of the job's own. It
-never settles without a plan. Forty parts on a full stock usually take about a second. The slowest
-that we found took 4.5 seconds, with 16 blemishes on every panel and one part that none could give.
-A list that's planned three ways can take three times as long, and the slowest that we found took 8
+never settles without a plan. Forty parts on a full stock usually take about a second. With 16
+blemishes on every panel, the slowest list that was measured took 5.8 seconds when it was planned one
+way. A list that's planned three ways can take three times as long, and the slowest of those took 8
 seconds. Other requests wait meanwhile, and each copy of a TRY searches afresh, so wait a few seconds
 before you send one again.
 
-## What's proved
+## Backing up and restoring
 
-The proofs begin with a request that has been read, and end with the values that its reply is
-written from. src/outcome.stet says what each command may do.
+To back up, stop the server, copy its whole data folder to a new one, and start it again. Keep the
+copy on another disk.
 
-They only cover what the data folder remembers. After a restore, or a start with the wrong folder, a
-number can be issued twice, a repeat can take a second panel, and a sawn panel can be back in stock.
+    mkdir backup-monday.part && cp -a data/. backup-monday.part && sync &&
+      mv -T backup-monday.part backup-monday && sync
+
+The copy only gets its name once it's whole. If that name is taken, the commands stop with an error and
+leave the earlier backup alone, so give each backup a new name.
+
+To restore:
+
+1. Stop the server, and stop the terminals from resending old requests.
+2. Choose an N above every number that was ever handed out, including those of pieces that have since
+   been cut or dropped. The server can't check this, so leave a wide margin. An N from an earlier
+   restore won't do again.
+3. Copy the backup, move any data folder aside, and put the copy in its place.
+4. Start the server with `--next-label N`.
+
+If no number has reached 500, that's:
+
+    n=500 && mkdir data-before-$n &&
+      mkdir data.part && cp -a backup-monday/. data.part && sync &&
+      { test ! -e data || mv -T data data-before-$n; } &&
+      mv -T data.part data && sync &&
+      DATA_THERE=1 tmp/main --listen 127.0.0.1:7400 --next-label $n
+
+The folder that's moved aside is named for N, so these stop with an error if that N has been tried
+before. Choose a higher one.
+
+Both sets of commands need GNU's `mv`. After an error in either, delete any `.part` folder before you
+try again, since it's only a copy. If `data` is a link, give a restore the real folder's name.
+
+**A restored server has forgotten all that happened since the backup, including its replies, jobs
+and UNDOs.** It takes a repeat of such a request for a new one, and may offer a panel that has already
+been cut. So check the racks by hand before the next CUT, JOB or UNDO: DROP the panels that are gone,
+ADD and relabel the pieces that it doesn't know, and redo each MARK and MOVE.
+
+## What's proved and what's tested
+
+The compiler proves these things for every stock and every request:
+
+- A plan gives the part that was asked for, along its grain and clear of recorded blemishes. Its cuts
+  are straight, and the part, the offcuts and the saw cuts add up exactly to the panel.
+- A command changes only the panels that it's about. A job or an UNDO is done whole or not at all.
+- You're only told `no_fit` if no panel in stock could give your part.
+- A repeated command uses no second panel, and a number never means two different pieces.
+
+It isn't proved that the plan is the best one, that a request's words are read and its reply is worded
+correctly, that the server answers in time, or that its data survives a power cut. Those things are
+only tested.
+
+The proofs have these limits:
+
+- They begin with a request that has been read, and end with the values that its reply is written from.
+- They only cover what the data folder remembers. After a restore, or a start with the wrong folder, a
+  number can be issued twice, a repeat can take a second panel, and a sawn panel can be back in stock.
+- They take the store's word for how its tables work and that it saves a change, and suppose that
+  memory and time don't run out.
+- They rule out a panic in only a few places, and don't rule out a saved row that can't be read. Any
+  request may then get `try_again` in place of the reply that's described here.
+
+To check it all, run `stet prove --thorough` and `stet test --thorough --scripts`. The rest of this page
+has the details, along with the limits of each proof.
+
+### The proofs in detail
+
+src/outcome.stet says what each command may do.
 
 **A plan**
 - The part, the offcuts and the saw cuts cover the panel exactly, with no gap or overlap. Each total
@@ -285,8 +336,8 @@ number can be issued twice, a repeat can take a second panel, and a sawn panel c
   order is only tested.
 - A panel comes back with its number, material, size, grain, rack and blemishes. It gains any blemish
   that was marked on a new label cut from it, and no other.
-- Such a blemish is placed by where the label's piece lay. For a job, what's proved is that this place
-  has the piece's size and earlier blemishes. That it's the very place in the steps is only tested.
+- Such a blemish is placed by where its remainder lay. For a job, what's proved is that this place
+  has the remainder's size and earlier blemishes. That it's the very place in the steps is only tested.
 - A refusal changes no panel or plan, and its reason is true, except that an older build's plan gets
   `no_such_plan`. No plan is undone twice, or while one of its new labels is out of stock.
 - A panel is never in stock with a piece that was planned from it, through any number of plans. That
@@ -310,23 +361,24 @@ number can be issued twice, a repeat can take a second panel, and a sawn panel c
   and could only panic if its count of effort overflowed, or if it had no stack for its four levels
   of recursion. The rest of a job's planning isn't covered.
 
-The proofs take the store's word for how its tables work and that it saves a change, and suppose that
-memory and time don't run out. They don't rule out a panic elsewhere, or a saved row that can't be
-read. Any request may then get `try_again` in place of the reply that's described above.
+### What's only tested
 
-## What's only tested
-
-- That the options and a request's words are read as they were meant, and which requests are malformed.
-- The text of each reply. A slow model follows the replies to random mixes of commands.
-- Which plan is best, and how ties are settled, against that model.
-- That a job's parts get the plans that CUTs would, and the order of its steps and new numbers. The
-  model has a twin shop cut the parts one by one, in each of the three ways.
-- That a list with `any` items does no worse than it would with all of those parts laid one way.
-- How far a search gets before it settles, that a full stock is searched in time, and that each reply
-  fits in one datagram.
-- That requests are answered at all, that terminals can ask at once, and that a reply that was sent
-  survives a crash, a power cut or a failing disk. A skip does too, and a job or an UNDO survives
-  whole or not at all.
-- That a request whose saved reply or plan is damaged gets `try_again`, and changes nothing.
-- That a copy of the data folder can be put back, and that `--next-label` then keeps numbers unique.
-  test/backup.stet runs the commands above again and again, and makes each of them fail in turn.
+- Tests check that the options and a request's words are read as they were meant, and which requests
+  are malformed.
+- A slow model follows the replies to random mixes of commands. It checks the text of each reply, which
+  plan is best, and how ties are settled.
+- The model also has a twin shop cut a job's parts one by one, in each of the three ways. That checks
+  that the parts get the plans that CUTs would, and the order of the job's steps and new numbers.
+- A test checks that a list with `any` items does no worse than it would with all of those parts laid
+  one way.
+- Others check how far a search gets before it settles, that a full stock is searched in time, and that
+  each reply fits in one datagram.
+- Simulations check that requests are answered at all, that terminals can ask at once, and that a reply
+  that was sent survives a crash, a power cut or a failing disk. A skip does too, and a job or an UNDO
+  survives whole or not at all.
+- Tests damage the saved replies and plans, and check that a request which needs one gets `try_again`
+  and changes nothing.
+- Tests check that a copy of the data folder can be put back, and that `--next-label` then keeps
+  numbers unique. test/backup.stet runs the commands above again and again, and makes each of them
+  fail in turn.
+- test/readme.stet runs this page's `ask` examples in order, and compares their replies.
